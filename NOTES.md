@@ -1,0 +1,18 @@
+# Notes
+
+## Open questions
+- **Do districts that meet only at a corner touch?** We say no. Two districts touch when they have
+  pixels that share a side, and a district is in one piece when its pixels are linked side by side.
+- **Is it the polygons' contacts that are kept, or the pixels'?** The pixels', as they are before
+  the first trade. A border or a gap that's narrower than a pixel may be lost in the filling.
+- **May the coast move?** We say no, since the quotas have to add up to the land. So an island
+  keeps its size, and the table shows what it has too much or too little.
+
+## Rules that must always hold
+1. The quotas add up exactly to the number of land pixels, and each is within one pixel of the
+   district's share of the people.
+2. Trading never splits a district.
+3. No district is erased, however small it is and however few people live there.
+4. Districts that touched before the trading still touch, and no others do.
+5. The areas in the table are the numbers of pixels in the picture, outlines included.
+6. Land stays land, and water stays water.
