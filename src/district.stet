@@ -1,0 +1,26 @@
+// The districts as they're given: a name, a population and some polygons.
+
+// Coordinates are on a plane, where x grows to the east and y to the north.
+pub data Point { x: F64, y: F64 }
+
+// The last point is joined to the first.
+pub type Ring = List<Point>
+
+pub data Polygon { outline: Ring, holes: List<Ring> = [] }
+
+pub data District { name: Text, population: Size, polygons: List<Polygon> }
+
+pub fn District.area(self) -> F64 { @polygons.sum(polygon => polygon.area()) }
+
+pub fn Polygon.area(self) -> F64 { ring_area(@outline) - @holes.sum(hole => ring_area(hole)) }
+
+// Adds up triangles that fan out from the first point, which stays accurate far from the origin.
+fn ring_area(ring: [Point]) -> F64 {
+  var doubled = 0.0
+  for i in 2..ring.size {
+    (first, a, b) = (ring[0], ring[i - 1], ring[i])
+    doubled += (a.x - first.x) * (b.y - first.y) - (b.x - first.x) * (a.y - first.y)
+  }
+
+  doubled.abs() / 2.0
+}
