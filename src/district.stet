@@ -14,6 +14,11 @@ pub fn District.area(self) -> F64 { @polygons.sum(polygon => polygon.area()) }
 
 pub fn Polygon.area(self) -> F64 { ring_area(@outline) - @holes.sum(hole => ring_area(hole)) }
 
+pub fn Polygon.each_ring(self, visit: fn([Point])) {
+  visit(@outline)
+  for hole in @holes { visit(hole) }
+}
+
 // Adds up triangles that fan out from the first point, which stays accurate far from the origin.
 fn ring_area(ring: [Point]) -> F64 {
   var doubled = 0.0

@@ -1,0 +1,56 @@
+// The label buffer, which says whose each pixel is.
+
+// The first district has label 1, the second has label 2, and so on.
+pub type Label = u16
+pub const water: Label = 0
+pub const max_districts = 65_535
+
+// This keeps a pixel's position within a u32.
+pub const max_pixels = 1 << 30
+
+// Every grid has this many pixels of water on each side, so code that looks around a land pixel
+// needs no special case for the edges.
+pub const margin = 8
+
+pub type Length = Int where 0 < it <= max_pixels
+
+// A pixel is named by its position in `labels`, which runs row by row from the top left.
+pub data Grid { width: Length, height: Length, labels: List<Label> }
+
+// Returns a grid of water, with room for this many columns and rows of land inside its margin.
+pub fn Grid.new(columns: Size, rows: Size) -> Grid {
+  (width, height) = (columns + 2 * margin, rows + 2 * margin)
+  Grid { width, height, labels: List.filled(width * height, water) }
+}
+
+// Columns and rows are counted from inside the margin.
+pub fn Grid.pixel_at(self, column: Int, row: Int) -> Int {
+  (row + margin) * @width + column + margin
+}
+
+pub fn Grid.columns(self) -> Int { @width - 2 * margin }
+
+pub fn Grid.rows(self) -> Int { @height - 2 * margin }
+
+// Returns the four pixels that share a side with this one.
+pub inline fn Grid.beside(self, pixel: Int) -> [Int; 4] {
+  [pixel - @width, pixel + 1, pixel + @width, pixel - 1]
+}
+
+// Returns the number of pixels that have each label, starting with water.
+pub fn Grid.count_areas(self, district_count: Size) -> List<Int> {
+  claim result.size == district_count + 1
+  claim every owner in 0..result.size { result[owner] == @labels.count(label => label == owner) }
+
+  var areas = List.filled(district_count + 1, 0)
+  for done, pixel_label in @labels {
+    invariant areas.size == district_count + 1
+    invariant every owner in 0..areas.size {
+      areas[owner] == @labels[..done].count(label => label == owner)
+    }
+
+    areas[pixel_label] += 1
+  }
+
+  areas
+}

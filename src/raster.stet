@@ -1,0 +1,81 @@
+// Fills the districts' polygons into a grid.
+import ./district { District, Point, Polygon }
+import ./grid { Grid, Label, margin, max_districts, max_pixels }
+
+pub type Error = too_large
+
+// Where the map lies on the grid. The scale is in pixels for each unit of the coordinates.
+type Frame { west: F64, north: F64, scale: F64, columns: Size, rows: Size }
+
+// Draws the districts at the scale at which they cover about `land` pixels in all. A pixel belongs
+// to the district that its center is in, or to the smallest if there are several.
+pub fn rasterize(districts: [District], land: F64) -> Grid {
+  require 1 <= districts.size <= max_districts, land > 0.0
+
+  frame = Frame.around(districts, land)
+  var grid = Grid.new(frame.columns, frame.rows)
+  areas = districts.map(district => district.area())
+  largest_first = List.filled_by(districts.size, i => i).sorted_by(i => -areas[i])
+  for i in largest_first {
+    for polygon in districts[i].polygons { fill(edit grid, frame, polygon, Label(i + 1)) }
+  }
+
+  grid
+}
+
+fn Frame.around(districts: [District], land: F64) -> Frame {
+  var west = F64.infinity(), east = -F64.infinity()
+  var south = F64.infinity(), north = -F64.infinity()
+  for district in districts {
+    for polygon in district.polygons {
+      polygon.each_ring(
+        ring => for point in ring {
+          (west, east) = (min(west, point.x), max(east, point.x))
+          (south, north) = (min(south, point.y), max(north, point.y))
+        }
+      )
+    }
+  }
+
+  scale = land.sqrt() / districts.sum(district => district.area()).sqrt()
+  columns = ((east - west) * scale).ceil().to_int(1, max_pixels) else fail Error.too_large
+  rows = ((north - south) * scale).ceil().to_int(1, max_pixels) else fail Error.too_large
+  if (columns + 2 * margin) * (rows + 2 * margin) > max_pixels { fail Error.too_large }
+  Frame { west, north, scale, columns, rows }
+}
+
+// Converts a point to pixels, with y growing downward.
+fn Frame.place(self, point: Point) -> Point {
+  Point { x: (point.x - @west) * @scale, y: (@north - point.y) * @scale }
+}
+
+// Finds where the polygon's edges cross each row's center line. A row has an even number of
+// crossings, so in sorted order they pair up as the starts and ends of the runs that are inside.
+fn fill(edit grid: Grid, frame: Frame, polygon: Polygon, label: Label) {
+  var crossings = List<Int>()
+  polygon.each_ring(
+    ring => for i, point in ring {
+      next = ring[(i + 1) % ring.size]
+      add_crossings(edit crossings, grid, frame.place(point), frame.place(next))
+    }
+  )
+
+  crossings.sort_by_int(pixel => pixel)
+  for i in 0..crossings.size by 2 { grid.labels[crossings[i]..crossings[i + 1]].fill(label) }
+}
+
+// For each row that the edge crosses, adds the first pixel on its right.
+fn add_crossings(edit crossings: List<Int>, grid: Grid, a: Point, b: Point) {
+  // Neighbors go along a shared edge in opposite directions. Working from the top makes them round
+  // alike, so that no pixel falls between them.
+  (top, bottom) = if a.y < b.y { (a, b) } else { (b, a) }
+  for row in first_center_from(top.y)..first_center_from(bottom.y) {
+    progress = (F64(row) + 0.5 - top.y) / (bottom.y - top.y)
+    crossings.push(grid.pixel_at(first_center_from(top.x + progress * (bottom.x - top.x)), row))
+  }
+}
+
+// Returns the first row or column whose center is at this coordinate or past it.
+fn first_center_from(coordinate: F64) -> Int {
+  (coordinate - 0.5).ceil().to_int() else panic("every point is inside the frame")
+}

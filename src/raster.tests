@@ -1,0 +1,77 @@
+import ./district { Ring }
+import ./sketch
+
+fn ring(corners: [(F64, F64)]) -> Ring { corners.map(((x, y)) => Point { x, y }) }
+
+fn box(west: F64, south: F64, east: F64, north: F64) -> Ring {
+  ring([(west, south), (east, south), (east, north), (west, north)])
+}
+
+fn shaped(outline: Ring, holes: List<Ring> = []) -> District {
+  District { name: "", population: 1, polygons: [Polygon { outline, holes }] }
+}
+
+// Draws one pixel for each unit of the coordinates.
+fn at_full_size(districts: [District]) -> Grid {
+  rasterize(districts, districts.sum(district => district.area()))
+}
+
+test "north is at the top, and the scale comes from the land that's wanted" {
+  districts = [shaped(box(10.0, 51.0, 12.0, 52.0)), shaped(box(10.0, 50.0, 12.0, 51.0))]
+  expect sketch.show(rasterize(districts, 4.0)) == "AA BB"
+  expect sketch.show(rasterize(districts, 16.0)) == "AAAA AAAA BBBB BBBB"
+}
+
+test "a hole is water" {
+  lakeside = shaped(box(0.0, 0.0, 4.0, 3.0), [box(1.0, 1.0, 3.0, 2.0)])
+  expect sketch.show(at_full_size([lakeside])) == "AAAA A..A AAAA"
+}
+
+test "where districts overlap, the smaller one gets the pixel" {
+  (town, county) = (shaped(box(1.0, 1.0, 2.0, 2.0)), shaped(box(0.0, 0.0, 3.0, 3.0)))
+  expect sketch.show(at_full_size([town, county])) == "BBB BAB BBB"
+  expect sketch.show(at_full_size([county, town])) == "AAA ABA AAA"
+}
+
+test "a picture that's too large is refused before it's allocated" {
+  expect rasterize([shaped(box(0.0, 0.0, 1.0, 1.0))], 2e9) fails :too_large
+  expect rasterize([shaped(box(0.0, 0.0, 1e200, 1e-200))], 100.0) fails :too_large
+}
+
+// Coordinates in halves of a pixel often put an edge right through a pixel's center.
+type Halves = Int where 1 <= it <= 15
+
+test "no pixel falls between neighbors" (top: Halves, bend: (Halves, Halves), bottom: Halves) {
+  border =
+    ring([(F64(top) / 2.0, 8.0), (F64(bend.0) / 2.0, F64(bend.1) / 2.0), (F64(bottom) / 2.0, 0.0)])
+
+  left = shaped(border + ring([(0.0, 0.0), (0.0, 8.0)]))
+  right = shaped(border.reversed() + ring([(8.0, 8.0), (8.0, 0.0)]))
+  expect not sketch.show(rasterize([left, right], 64.0)).has('.')
+}
+
+// Counts the edges that a ray crosses on its way west from the point.
+fn is_inside(corners: [Point], point: Point) -> Bool {
+  var crossed = 0
+  for i, a in corners {
+    b = corners[(i + 1) % corners.size]
+    side = (b.x - a.x) * (point.y - a.y) - (b.y - a.y) * (point.x - a.x)
+    if (a.y < point.y) != (b.y < point.y) and (side < 0.0) == (a.y < b.y) { crossed += 1 }
+  }
+
+  crossed % 2 == 1
+}
+
+test "any polygon covers the pixels whose centers are inside it" (corners: List<(Halves, Halves)>) {
+  // The odd offsets keep the edges off the centers, where rounding would decide.
+  outline = ring(corners.map(((x, y)) => (F64(x) / 2.0 + 0.0137, F64(y) / 2.0 + 0.0071)))
+  var grid = Grid.new(8, 8)
+  frame = Frame { west: 0.0, north: 8.0, scale: 1.0, columns: 8, rows: 8 }
+  fill(edit grid, frame, Polygon { outline }, 1)
+  for row in 0..8 {
+    for column in 0..8 {
+      center = Point { x: F64(column) + 0.5, y: 7.5 - F64(row) }
+      expect (grid.labels[grid.pixel_at(column, row)] == 1) == is_inside(outline, center)
+    }
+  }
+}
