@@ -6,15 +6,15 @@ pub fn parse(sketch: Str) -> Grid {
   rows = sketch.words().list()
   var grid = Grid.new(rows[0].size, rows.size)
   for row, letters in rows {
-    for column, letter in letters.bytes {
-      grid.labels[grid.pixel_at(column, row)] = label(letter)
-    }
+    for column, letter in letters.bytes { grid.labels[grid.pixel_at(column, row)] = label(letter) }
   }
 
   grid
 }
 
-pub fn label(letter: u8) -> Label { if letter == '.' { water } else { Label(letter - 'A' + 1) } }
+pub fn label(letter: u8) -> Label {
+  if letter == '.' { water } else { Label(letter - 'A' + 1) }
+}
 
 // Rows are separated by spaces.
 pub fn show(grid: Grid) -> Text {

@@ -1,0 +1,62 @@
+// Turns districts into a picture and a table of its areas.
+import csv
+import ./district { District }
+import ./grid { Grid, Label, max_districts }
+import ./picture { Paint }
+import ./png { Color }
+import ./quota
+import ./raster
+
+pub type PeoplePerPixel = F64 where it > 0.0 and it.is_finite(), "must be a number above 0"
+
+pub table Problem    | message: LogLine {
+  too_many_districts | "there are more than 65,535 districts"
+  no_people          | "nobody lives in any district"
+  too_large          | "the picture would have over 2^30 pixels: raise --people-per-pixel"
+}
+
+// The lists are indexed by label, so each starts with an entry for the water.
+pub type Cartogram { grid: Grid, quotas: List<Int>, paints: List<Paint> }
+
+// Draws the districts in their real shapes, and works out their quotas.
+pub fn Cartogram.new(districts: [District], people_per_pixel: PeoplePerPixel) -> Cartogram {
+  if districts.size > max_districts { fail Problem.too_many_districts }
+  populations = districts.map(district => district.population)
+  if not populations.any(population => population > 0) { fail Problem.no_people }
+
+  people = populations.sum(population => F64(population))
+  grid = raster.rasterize(districts, people / people_per_pixel) catch :too_large {
+    fail Problem.too_large
+  }
+
+  land = grid.count_areas(districts.size)[1..].sum()
+  quotas = [0] + quota.apportion(land, populations)
+  paints = picture.choose_paints(grid, Label(districts.size))
+  Cartogram { grid, quotas, paints }
+}
+
+pub fn Cartogram.png(self) -> List<u8> { picture.draw(@grid, @paints) }
+
+// The areas are counted afresh from the grid that the picture is drawn from.
+pub fn Cartogram.csv(self, districts: [District]) -> Text {
+  areas = @grid.count_areas(districts.size)
+  var writer = csv.Writer.for_people(',', line_ending: :lf)
+  writer.write_row([
+    "district", "population", "quota", "pixels", "surplus", "shortfall", "fill", "outline",
+  ])
+
+  for i, district in districts {
+    (area, quota, paint) = (areas[i + 1], @quotas[i + 1], @paints[i + 1])
+    writer.write_cell(district.name)
+    for count in [district.population, quota, area, max(area - quota, 0), max(quota - area, 0)] {
+      writer.write_cell("{count}")
+    }
+
+    for color in [paint.fill, paint.outline] { writer.write_cell(css(color)) }
+    writer.end_row()
+  }
+
+  writer.take_text()
+}
+
+fn css(color: Color) -> Text { "#{Int(color).hex(6)}" }
