@@ -16,3 +16,10 @@
 4. Districts that touched before the trading still touch, and no others do.
 5. The areas in the table are the numbers of pixels in the picture, outlines included.
 6. Land stays land, and water stays water.
+
+## Other rules
+- Where polygons overlap, the smaller district gets the pixel.
+- A district that covers no pixel's center gets the nearest pixel that's water or that another
+  district can spare. It touches whatever is beside that pixel.
+- Pixels that are left over from rounding the quotas go to the largest remainders, and to the
+  earlier district in a tie.

@@ -13,6 +13,7 @@ pub table Problem    | message: LogLine {
   too_many_districts | "there are more than 65,535 districts"
   no_people          | "nobody lives in any district"
   too_large          | "the picture would have over 2^30 pixels: raise --people-per-pixel"
+  too_small          | "there are too few pixels for the districts: lower --people-per-pixel"
 }
 
 // The lists are indexed by label, so each starts with an entry for the water.
@@ -25,8 +26,11 @@ pub fn Cartogram.new(districts: [District], people_per_pixel: PeoplePerPixel) ->
   if not populations.any(population => population > 0) { fail Problem.no_people }
 
   people = populations.sum(population => F64(population))
-  grid = raster.rasterize(districts, people / people_per_pixel) catch :too_large {
-    fail Problem.too_large
+  grid = raster.rasterize(districts, people / people_per_pixel) catch e {
+    match e {
+      :too_large => fail Problem.too_large
+      :too_small => fail Problem.too_small
+    }
   }
 
   land = grid.count_areas(districts.size)[1..].sum()

@@ -12,6 +12,16 @@ pub data District { name: Text, population: Size, polygons: List<Polygon> }
 
 pub fn District.area(self) -> F64 { @polygons.sum(polygon => polygon.area()) }
 
+// Returns the average of the corners of the largest polygon.
+pub fn District.middle(self) -> Point {
+  largest = @polygons.max_by(polygon => polygon.area()) else panic("a district has a polygon")
+  count = F64(largest.outline.size)
+  Point {
+    x: largest.outline.sum(corner => corner.x / count),
+    y: largest.outline.sum(corner => corner.y / count),
+  }
+}
+
 pub fn Polygon.area(self) -> F64 { ring_area(@outline) - @holes.sum(hole => ring_area(hole)) }
 
 pub fn Polygon.each_ring(self, visit: fn([Point])) {

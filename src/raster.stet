@@ -1,14 +1,16 @@
 // Fills the districts' polygons into a grid.
 import ./district { District, Point, Polygon }
-import ./grid { Grid, Label, margin, max_districts, max_pixels }
+import ./grid { Grid, Label, margin, max_districts, max_pixels, water }
+import ./neighborhood
 
-pub type Error = too_large
+pub type Error = too_large | too_small
 
 // Where the map lies on the grid. The scale is in pixels for each unit of the coordinates.
 type Frame { west: F64, north: F64, scale: F64, columns: Size, rows: Size }
 
 // Draws the districts at the scale at which they cover about `land` pixels in all. A pixel belongs
-// to the district that its center is in, or to the smallest if there are several.
+// to the district that its center is in, or to the smallest if there are several. Every district
+// gets at least one pixel.
 pub fn rasterize(districts: [District], land: F64) -> Grid {
   require 1 <= districts.size <= max_districts, land > 0.0
 
@@ -20,7 +22,41 @@ pub fn rasterize(districts: [District], land: F64) -> Grid {
     for polygon in districts[i].polygons { fill(edit grid, frame, polygon, Label(i + 1)) }
   }
 
+  place_missed_districts(edit grid, frame, districts)
   grid
+}
+
+// A small, crowded district may cover no pixel's center. It gets one pixel to grow from.
+fn place_missed_districts(edit grid: Grid, frame: Frame, districts: [District]) {
+  var areas = grid.count_areas(districts.size)
+  for i, district in districts {
+    if areas[i + 1] > 0 { continue }
+    pixel =
+      nearest_spare_pixel(grid, areas, frame.place(district.middle())) else fail Error.too_small
+    areas[grid.labels[pixel]] -= 1
+    grid.labels[pixel] = Label(i + 1)
+    areas[i + 1] = 1
+  }
+}
+
+// Searches in growing squares for water, or for a pixel that its district can do without.
+fn nearest_spare_pixel(grid: Grid, areas: [Int], point: Point) -> Int? {
+  (x, y) = (first_center_from(point.x - 0.5), first_center_from(point.y - 0.5))
+  for reach in 0..=max(grid.columns(), grid.rows()) {
+    for row in max(y - reach, 0)..min(y + reach + 1, grid.rows()) {
+      step = if (row - y).abs() == reach { 1 } else { 2 * reach }
+      for column in x - reach..=x + reach by step {
+        if column < 0 or column >= grid.columns() { continue }
+        pixel = grid.pixel_at(column, row)
+        owner = grid.labels[pixel]
+        if owner == water or (areas[owner] > 1 and neighborhood.has_detour(grid, pixel)) {
+          return pixel
+        }
+      }
+    }
+  }
+
+  none
 }
 
 fn Frame.around(districts: [District], land: F64) -> Frame {

@@ -33,6 +33,29 @@ test "where districts overlap, the smaller one gets the pixel" {
   expect sketch.show(at_full_size([county, town])) == "AAA ABA AAA"
 }
 
+test "a district that's smaller than a pixel gets one, even if another has taken the nearest" {
+  county = shaped(box(0.0, 0.0, 5.0, 5.0))
+  (first, second) = (shaped(box(2.1, 2.1, 2.2, 2.2)), shaped(box(2.2, 2.1, 2.3, 2.2)))
+  expect sketch.show(rasterize([county, first, second], 24.0)) == "AAAAA ACAAA AABAA AAAAA AAAAA"
+}
+
+test "making room for a tiny district doesn't split another" {
+  (road, inn) = (shaped(box(0.0, 0.0, 5.0, 1.0)), shaped(box(1.1, 0.1, 1.2, 0.2)))
+  expect sketch.show(rasterize([road, inn], 5.0)) == "BAAAA"
+}
+
+test "a tiny island gets a pixel of the water" {
+  (mainland, rock) = (shaped(box(0.0, 0.0, 2.0, 2.0)), shaped(box(3.8, 0.0, 3.9, 0.1)))
+  expect sketch.show(rasterize([mainland, rock], 4.0)) == "AA.. AA.B"
+}
+
+test "a picture with no room for every district is refused" {
+  expect rasterize(
+    [shaped(box(0.0, 0.0, 1.0, 1.0)), shaped(box(1.0, 0.0, 2.0, 1.0))],
+    0.3,
+  ) fails :too_small
+}
+
 test "a picture that's too large is refused before it's allocated" {
   expect rasterize([shaped(box(0.0, 0.0, 1.0, 1.0))], 2e9) fails :too_large
   expect rasterize([shaped(box(0.0, 0.0, 1e200, 1e-200))], 100.0) fails :too_large
