@@ -17,3 +17,26 @@ pub fn pieces(grid: Grid, district: Label) -> Int {
 
   count
 }
+
+// Returns each two districts that have pixels side by side, in both orders.
+pub fn contacts(grid: Grid) -> Set<(Label, Label)> {
+  var found = Set<(Label, Label)>()
+  for pixel, label in grid.labels {
+    if label == water { continue }
+    for step in [-1, 1, -grid.width, grid.width] {
+      other = grid.labels[pixel + step]
+      if other != water and other != label { found.add((label, other)) }
+    }
+  }
+
+  found
+}
+
+// Whether trading may turn one grid into the other, going by the rules in NOTES.md.
+pub fn keeps_the_rules(before: Grid, after: Grid) -> Bool {
+  districts = Set.of(before.labels)
+  districts == Set.of(after.labels)
+    and before.labels.map(label => label == water) == after.labels.map(label => label == water)
+    and contacts(before) == contacts(after)
+    and districts.all(label => label == water or pieces(after, label) <= pieces(before, label))
+}
