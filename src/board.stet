@@ -22,6 +22,13 @@ pub fn Board.new(take grid: Grid, district_count: Size) -> Board {
   Board { areas: grid.count_areas(district_count), border_lengths: borders.measure(grid), grid }
 }
 
+// Returns the total of the districts' surpluses and shortfalls. The goals are indexed by label.
+pub fn Board.distance_from(self, goals: [Int]) -> Int {
+  var distance = 0
+  for label in 1..@areas.size { distance += (@areas[label] - goals[label]).abs() }
+  distance
+}
+
 // Makes all of the moves in order, or none of them. Which districts touch is only judged at the
 // end, so several moves may be allowed together where the first alone would be refused.
 pub fn Board.transfer(edit self, moves: [Move]) -> Refusal? {

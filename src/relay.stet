@@ -1,0 +1,153 @@
+// Passes exact numbers of pixels from oversized districts to undersized ones. If the two don't
+// touch, each district on the way takes pixels on one side and gives as many on the other.
+import ./board { Board, Move }
+import ./borders
+import ./grid { Grid, Label, water }
+
+// A border, crossed in one direction.
+data Hop { from: Label, to: Label }
+
+type Relay {
+  goals: List<Int>,
+  neighbors: List<List<Label>>,
+
+  // The pixels that each hop could move. A list may also have repeats, and pixels that no longer
+  // belong in it, which are weeded out when it's used.
+  fronts: Map<Hop, List<u32>>,
+
+  // The hops that have run out of pixels that they may move, in this sweep.
+  blocked: Set<Hop> = Set(),
+
+  // The district from which the search for a route reached each one, or water if it hasn't.
+  reached_from: List<Label>,
+}
+
+// Brings the areas as near to the goals as it can. The goals are indexed by label.
+pub fn settle(edit board: Board, goals: [Int]) {
+  var relay = Relay.new(board, goals)
+
+  // One sweep's transfers may clear a hop that was blocked, so it goes on while there's progress.
+  var previous = Int.max_value()
+  while 0 < board.distance_from(goals) < previous {
+    previous = board.distance_from(goals)
+    relay.sweep(edit board)
+  }
+}
+
+fn Relay.new(board: Board, goals: [Int]) -> Relay {
+  // Routes try long borders first, where the same number of pixels makes less of a bulge.
+  var neighbors = List.filled(goals.size, List<Label>())
+  for border in board.border_lengths.entry_list().sorted_by(border => -border.value) {
+    neighbors[border.key.low].push(border.key.high)
+    neighbors[border.key.high].push(border.key.low)
+  }
+
+  reached_from = List.filled(goals.size, water)
+  var relay = Relay { goals, neighbors, fronts: Map(), reached_from }
+  borders.each_side(board.grid, (a, b) => relay.note_side(board.grid, a, b))
+  relay
+}
+
+fn Relay.note_side(edit self, grid: Grid, a: Int, b: Int) {
+  @fronts.get_or_insert(Hop { from: grid.labels[a], to: grid.labels[b] }, []).push(u32(a))
+  @fronts.get_or_insert(Hop { from: grid.labels[b], to: grid.labels[a] }, []).push(u32(b))
+}
+
+fn Relay.surplus(self, board: Board, district: Label) -> Int {
+  board.areas[district] - @goals[district]
+}
+
+// Each route either brings the areas nearer to the goals or blocks a hop, so a sweep ends.
+fn Relay.sweep(edit self, edit board: Board) {
+  @blocked.clear()
+  @reached_from.fill(water)
+  for label in 1..@goals.size {
+    source = Label(label)
+    while @surplus(board, source) > 0 {
+      route = @find_route(board, source) else break
+      var amount = min(@surplus(board, source), -@surplus(board, route[0].to))
+      for hop in reverse route {
+        passed = @pass(edit board, hop, amount)
+        if passed < amount { @blocked.add(hop) }
+        amount = passed
+      }
+    }
+  }
+}
+
+// Returns the hops to the nearest undersized district, last first. A search that fails leaves its
+// marks, which saves later ones from going over the same ground.
+fn Relay.find_route(edit self, board: Board, source: Label) -> List<Hop>? {
+  var queue: List<Label> = [source], next = 0
+  @reached_from[source] = source
+  while next < queue.size and @surplus(board, queue[next]) >= 0 {
+    from = queue[next]
+    next += 1
+    for to in @neighbors[from] {
+      if @reached_from[to] != water or @blocked.has(Hop { from, to }) { continue }
+      @reached_from[to] = from
+      queue.push(to)
+    }
+  }
+
+  var end = try queue.get(next), route = List<Hop>()
+  while end != source {
+    route.push(Hop { from: @reached_from[end], to: end })
+    end = @reached_from[end]
+  }
+
+  for district in queue { @reached_from[district] = water }
+  route
+}
+
+// Moves up to `amount` pixels across a border, and returns how many it moved.
+fn Relay.pass(edit self, edit board: Board, hop: Hop, amount: Int) -> Int {
+  var passed = 0
+  while passed < amount {
+    // Only the better part of a layer is taken at once, which keeps the border smooth.
+    offers = @offers(board.grid, hop)
+    (before, limit) = (passed, min(amount, passed + offers.size.ceil_div(3)))
+    for pixel in offers {
+      if passed == limit { break }
+      if board.transfer([Move { pixel, to: hop.to }]) is not none { continue }
+      passed += 1
+      for neighbor in board.grid.beside(pixel) {
+        other = board.grid.labels[neighbor]
+        if other != hop.to and other != water { @note_side(board.grid, pixel, neighbor) }
+      }
+    }
+
+    if passed == before { break }
+  }
+
+  passed
+}
+
+// Returns the pixels that a hop could move, starting with those that jut furthest into the taker.
+fn Relay.offers(edit self, grid: Grid, hop: Hop) -> List<u32> {
+  edit front = @fronts.get(hop) else panic("neighbors have a front")
+  front.retain(pixel => {
+    grid.labels[pixel] == hop.from and grid.beside(pixel).any(next => grid.labels[next] == hop.to)
+  })
+
+  front.sort()
+  front.dedup()
+  var ranked = front.map(pixel => (giver_lead(grid, pixel, hop), pixel))
+  ranked.sort()
+  ranked.map(((_, pixel)) => pixel)
+}
+
+// Returns how much more of the 7 by 7 pixels around this one is the giver's than the taker's.
+// Nearer pixels count for more.
+fn giver_lead(grid: Grid, pixel: Int, hop: Hop) -> Int {
+  weights = [1, 3, 6, 8, 6, 3, 1]
+  var lead = 0
+  for row, row_weight in weights {
+    start = pixel + (row - 3) * grid.width - 3
+    for column, label in grid.labels[start..start + 7] {
+      lead += row_weight * weights[column] * (Int(label == hop.from) - Int(label == hop.to))
+    }
+  }
+
+  lead
+}

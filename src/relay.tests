@@ -1,0 +1,54 @@
+import ./plain
+import ./sketch
+
+fn settled(drawing: Str, goals: [Int]) -> Board {
+  before = sketch.parse(drawing)
+  var board = Board.new(before, goals.size)
+  settle(edit board, [0] + goals)
+  expect plain.keeps_the_rules(before, board.grid)
+  board
+}
+
+test "a neighbor takes the surplus" {
+  expect sketch.show(settled("AAAB AAAB", [2, 6]).grid) == "ABBB ABBB"
+}
+
+test "a district in between shifts along and keeps its size" {
+  expect sketch.show(settled("AAAABBC AAAABBC", [2, 4, 8]).grid) == "ABBCCCC ABBCCCC"
+}
+
+test "a pixel that juts out goes first" {
+  expect sketch.show(settled("AABB AAAB AABB", [6, 6]).grid) == "AABB AABB AABB"
+}
+
+test "a district keeps its last pixel" {
+  expect sketch.show(settled("AAAB", [0, 4]).grid) == "ABBB"
+}
+
+test "a district keeps the strip that holds two others apart" {
+  expect settled("ABBC ABBC ABBC", [6, 1, 5]).areas[2] == 3
+}
+
+test "a blocked border is bypassed" {
+  // The only border between A and B is at a neck of A's, so the land has to go by way of C.
+  expect settled("AA... .ABBB AA.BB AAACC AAACC", [9, 7, 4]).areas[1..] == [9, 7, 4]
+}
+
+test "land can't cross water" { expect sketch.show(settled("AAA.B", [1, 3]).grid) == "AAA.B" }
+
+type Owner = Label where it <= 4
+
+test "settling keeps the rules, and never moves away from the goals" (
+  scribbles: List<(u8, Owner)>,
+  goals: [u8; 4],
+) {
+  var grid = sketch.parse("AAABBB AAABBB AAABBB CCCCDD CCCCDD CCCCDD")
+  for (place, owner) in scribbles { grid.labels[grid.pixel_at(place % 6, place / 6 % 6)] = owner }
+
+  wanted = [0] + goals.map(goal => Int(goal % 20))
+  var board = Board.new(grid, 4)
+  before = board.distance_from(wanted)
+  settle(edit board, wanted)
+  expect plain.keeps_the_rules(grid, board.grid)
+  expect board.distance_from(wanted) <= before
+}
