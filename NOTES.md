@@ -23,3 +23,7 @@
   district can spare. It touches whatever is beside that pixel.
 - Pixels that are left over from rounding the quotas go to the largest remainders, and to the
   earlier district in a tie.
+- Districts that are linked by borders share their land in proportion to their quotas. So all the
+  districts on a crowded island fall short alike.
+- A district with no people has a quota of 0, and keeps at least one pixel as a surplus.
+- A district that starts in several pieces may have them joined, or lose a piece to a neighbor.

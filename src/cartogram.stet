@@ -6,6 +6,7 @@ import ./picture { Paint }
 import ./png { Color }
 import ./quota
 import ./raster
+import ./trade
 
 pub type PeoplePerPixel = F64 where it > 0.0 and it.is_finite(), "must be a number above 0"
 
@@ -38,6 +39,8 @@ pub fn Cartogram.new(districts: [District], people_per_pixel: PeoplePerPixel) ->
   paints = picture.choose_paints(grid, Label(districts.size))
   Cartogram { grid, quotas, paints }
 }
+
+pub fn Cartogram.balance(edit self) { @grid = trade.balance(@grid, @quotas) }
 
 pub fn Cartogram.png(self) -> List<u8> { picture.draw(@grid, @paints) }
 

@@ -16,6 +16,7 @@ data Options {
   people_per_pixel: PeoplePerPixel = 100.0,  // how many people a pixel stands for
   name: Text = "name",                       // the property that holds a district's name
   population: Text = "population",           // the property that holds its population
+  no_trade: Bool,                            // draw the districts in their real shapes
 }
 
 Options is cli.Cli {
@@ -35,7 +36,8 @@ fn run(options: Options) {
 
   fields = geojson.Fields { name: options.name, population: options.population }
   districts = geojson.read_districts(source, fields)
-  map = Cartogram.new(districts, options.people_per_pixel)
+  var map = Cartogram.new(districts, options.people_per_pixel)
+  if not options.no_trade { map.balance() }
 
   // The table comes last, so that there's never one for a picture that wasn't saved.
   io.save(output, map.png())

@@ -52,6 +52,29 @@ test "a pixel stands for a hundred people" with scenarios {
     run = run_command("in out")
     expect run.stdout.lines() == [
       "district,population,quota,pixels,surplus,shortfall,fill,outline",
+      `Town,15000,150,150,0,0,"#e0a081","#804041"`,
+      `"Moor, North",5000,50,50,0,0,"#80c1c0","#206180"`,
+    ]
+
+    expect_table_matches_picture(run.stdout)
+  })
+}
+
+test "islands can't trade, and the table says what's left" with scenarios {
+  with_input(collection([strip("Skerry", 15_000, 0, 5), strip("Main", 5000, 8, 23)]), () => {
+    run = run_command("in out")
+    rows = csv.decode<Row>(run.stdout, ',')
+    expect rows.map(row => (row.surplus, row.shortfall)) == [(0, 100), (100, 0)]
+    expect run.exit_code == 0
+    expect_table_matches_picture(run.stdout)
+  })
+}
+
+test "--no-trade shows the real shapes" with scenarios {
+  with_input(town_and_moor(), () => {
+    run = run_command("in out --no-trade")
+    expect run.stdout.lines() == [
+      "district,population,quota,pixels,surplus,shortfall,fill,outline",
       `Town,15000,150,50,0,100,"#e0a081","#804041"`,
       `"Moor, North",5000,50,150,100,0,"#80c1c0","#206180"`,
     ]
@@ -113,7 +136,8 @@ test "damaged input doesn't crash or hang the program" (position: u16, new_byte:
   if new_byte is some(byte) { input[index] = byte } else { input.truncate(index) }
   _ = tasks.isolated(limits: tasks.Limits { cpu: :total(10s), memory: 1 << 28 }, () => {
     districts = geojson.read_districts(input, geojson.Fields {}) catch _ { return 0 }
-    map = Cartogram.new(districts, 100.0) catch _ { return 0 }
+    var map = Cartogram.new(districts, 100.0) catch _ { return 0 }
+    map.balance()
     map.csv(districts).size
   })
 }
