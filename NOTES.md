@@ -27,3 +27,4 @@
   districts on a crowded island fall short alike.
 - A district with no people has a quota of 0, and keeps at least one pixel as a surplus.
 - A district that starts in several pieces may have them joined, or lose a piece to a neighbor.
+- Trading never leaves the total of the surpluses and shortfalls larger than it was.

@@ -14,7 +14,11 @@ const min_cells = 10_000
 // more than this part of its error, and no pixel is carried further than this.
 const max_strain = 0.4
 const max_step = 0.6
-pub const max_shift = 16.0
+pub const max_shift = 16
+
+// No cell is asked to grow by more than this many times its size, so that one crowded spot can't
+// hold the whole map to tiny steps.
+const max_growth = 20.0
 
 // A distance in pixels, with y growing downward.
 pub data Shift { x: F32 = 0.0, y: F32 = 0.0 }
@@ -71,15 +75,16 @@ pub fn Current.aim(edit self, grid: Grid, areas: [Int], goals: [Int]) {
   // The fastest few cells, which are in narrows, are held back so that they don't slow the rest.
   speeds = velocities.map(((x, y)) => x.hypot(y)).sorted_by(speed => speed)
   typical_top_speed = speeds[speeds.size * 99 / 100]
+  reach = F64(max_shift)
   var step = max_step
-  if step * typical_top_speed > max_shift { step = max_shift / typical_top_speed }
+  if step * typical_top_speed > reach { step = reach / typical_top_speed }
   for inflow in inflows {
     strain = inflow.abs() / F64(@cell_size * @cell_size)
     if step * strain > max_strain { step = max_strain / strain }
   }
 
   for vessel, (x, y) in velocities {
-    scale = if step * x.hypot(y) > max_shift { max_shift / x.hypot(y) } else { step }
+    scale = if step * x.hypot(y) > reach { reach / x.hypot(y) } else { step }
     @cells[@cell_of_vessel[vessel]].shift = Shift { x: F32(scale * x), y: F32(scale * y) }
   }
 }
@@ -97,6 +102,8 @@ fn Current.inflows(self, grid: Grid, areas: [Int], goals: [Int]) -> List<F64> {
       row = grid.labels[y * grid.width..][left..min(left + @cell_size, grid.width)]
       inflows[vessel] += row.sum(label => per_pixel[label])
     }
+
+    inflows[vessel] = min(inflows[vessel], max_growth * F64(@cell_size * @cell_size))
   }
 
   @network.cancel_net_inflows(edit inflows)

@@ -29,3 +29,9 @@ pub fn show(grid: Grid) -> Text {
 
   sketch
 }
+
+// Like `parse`, but each letter becomes a square of pixels.
+pub fn enlarged(sketch: Str, scale: Size) -> Grid {
+  rows = sketch.words().map(row => row.char_list().map(letter => "{letter}".repeat(scale)).join(""))
+  parse(rows.map(row => "{row} ".repeat(scale)).join(""))
+}

@@ -1,16 +1,70 @@
 // Trades border pixels until the districts' areas are as near to their quotas as it can get them.
 import graph
 import ./board { Board }
+import ./drift { Drift }
 import ./grid { Grid }
 import ./quota
 import ./relay
 
+// The drifting stops after this many rounds in a row that don't cut the misfit by this part.
+const patience = 3
+const min_gain = 0.002
+
+// The current does the bulk of the work and keeps the shapes, and the relay makes the counts exact.
 // The quotas are indexed by label.
-pub fn balance(take grid: Grid, quotas: [Int]) -> Grid {
-  var board = Board.new(grid, quotas.size - 1)
-  goals = reachable_goals(board, quotas)
+pub fn balance(grid: Grid, quotas: [Int]) -> Grid {
+  var board = Board.new(copy grid, quotas.size - 1)
+  (goals, first_distance) = (reachable_goals(board, quotas), board.distance_from(quotas))
+  if is_worth_drifting(board, goals) {
+    grow_tiny_districts(edit board, goals)
+    drift_toward(edit board, goals)
+  }
+
   relay.settle(edit board, goals)
+
+  // On a very cramped map, drifting can jam the districts. The relay alone never makes things
+  // worse.
+  if board.distance_from(quotas) > first_distance {
+    board = Board.new(copy grid, quotas.size - 1)
+    relay.settle(edit board, quotas)
+  }
+
   board.grid
+}
+
+// A round of drifting is only accurate to a small part of a pixel along each border.
+fn is_worth_drifting(board: Board, goals: [Int]) -> Bool {
+  board.distance_from(goals) > board.border_lengths.values().sum() / 6
+}
+
+// Makes each undersized district large enough for the current to get a grip on.
+fn grow_tiny_districts(edit board: Board, goals: [Int]) {
+  first_goals = List.filled_by(goals.size, label => {
+    min(goals[label], max(board.areas[label], drift.min_area))
+  })
+
+  relay.settle(edit board, first_goals)
+}
+
+fn drift_toward(edit board: Board, goals: [Int]) {
+  var drifting = Drift.new(board), best = misfit(board, goals), setbacks = 0
+  while setbacks < patience and is_worth_drifting(board, goals) {
+    drifting.run_round(edit board, goals)
+    latest = misfit(board, goals)
+    if latest < (1.0 - min_gain) * best { (best, setbacks) = (latest, 0) } else { setbacks += 1 }
+  }
+}
+
+// Weighs each district's error by how many times too large or small it is. So a tiny city that
+// doubles counts as progress, though it has gained few pixels.
+fn misfit(board: Board, goals: [Int]) -> F64 {
+  var total = 0.0
+  for label in 1..goals.size {
+    (area, goal) = (F64(board.areas[label]), F64(goals[label]))
+    total += (goal - area) * ((goal + 1.0) / (area + 1.0)).ln()
+  }
+
+  total
 }
 
 // Land can't cross water, so each group of districts that's linked by borders shares out the land

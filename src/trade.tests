@@ -1,3 +1,4 @@
+import ./borders
 import ./plain
 import ./sketch
 
@@ -18,4 +19,41 @@ test "an island's districts share its surplus or its shortfall in proportion" {
 
 test "a district with no people keeps one pixel" {
   expect balanced_areas(sketch.parse("AAAB AAAB AAAB"), [0, 12]) == [1, 11]
+}
+
+test "a city of one pixel grows to most of the map, and stays compact" {
+  var before = sketch.enlarged("BBBB BAAB BAAB BBBB", 12)
+  before.labels[before.pixel_at(24, 24)] = 3
+  after = balance(before, [0, 400, 500, 1404])
+  expect plain.keeps_the_rules(before, after)
+  expect after.count_areas(3)[1..] == [400, 500, 1404]
+
+  // A square of that size would have a border of 150.
+  expect (borders.measure(after).get(borders.Pair.of(1, 3)) else 0) < 200
+}
+
+test "a cramped map isn't made worse" {
+  before = sketch.parse(".... B... .B.. .A.. ABCD EF..")
+  expect balanced_areas(before, [2, 2, 2, 1, 1, 1]) == [2, 3, 1, 1, 1, 1]
+}
+
+type Owner = Int where 0 <= it <= 6
+type Scale = Int where 1 <= it <= 6
+
+// The blocks make islands, lakes, enclaves, corners and districts in several pieces.
+test "any map and any populations keep the rules" (
+  blocks: [Owner; 16],
+  scale: Scale,
+  populations: [u16; 6],
+) {
+  letters = blocks.map(owner => ".ABCDEF"[owner..owner + 1])
+  before =
+    sketch.enlarged(letters.chunks(4).map(row => row.join("")).join(" ") + " ABCD EF..", scale)
+  land = before.count_areas(6)[1..].sum()
+  quotas = [0] + quota.apportion(land, populations.map(population => Size(population) + 1))
+  after = balance(before, quotas)
+  expect plain.keeps_the_rules(before, after)
+
+  // Trading never makes a map less true than it was.
+  expect Board.new(after, 6).distance_from(quotas) <= Board.new(before, 6).distance_from(quotas)
 }

@@ -1,0 +1,154 @@
+// Lets the borders drift with the current, a pixel at a time.
+//
+// Each round starts from a snapshot of the map. At each tick of the round, a border pixel looks a
+// little further upstream in the snapshot, and goes to the district that it sees there if the board
+// allows. Neighboring borders move together, so districts keep their looks.
+import arrays
+import ./board { Board, Move }
+import ./borders
+import ./current { Current, max_shift }
+import ./grid { Grid, Label, margin, water }
+import ./neighborhood
+
+// The line of sight grows by at most a pixel in each tick, so it can't skip a thin district.
+const ticks = max_shift
+
+// Sight lines are measured in 256ths of a pixel.
+const fraction_bits = 8
+
+// A district that's smaller than this could slip through the current, or be smoothed away.
+pub const min_area = 25
+
+// A pixel that has been on a border in this round, and how much further it sees at each tick.
+type Lookout { pixel: u32, dx: i16, dy: i16 }
+
+pub type Drift {
+  current: Current,
+  snapshot: List<Label>,
+
+  // Pairs each pixel of water near the coast with the nearest land.
+  shore: List<(u32, u32)>,
+
+  // The pixels that have become lookouts in this round, as a list and as a flag for each pixel.
+  posted: List<u32> = [],
+  is_posted: List<Bool>,
+
+  // A lookout sleeps until the first tick at which it sees another district.
+  due_at: List<List<Lookout>>,
+
+  // Sight lines round up from this fraction. It's different in each round, so that a current of
+  // less than half a pixel still moves a border now and then.
+  rounding: (u8, u8) = (128, 128),
+}
+
+pub fn Drift.new(board: Board) -> Drift {
+  Drift {
+    current: Current.new(board.grid, board.areas[1..].sum(), board.areas.size - 1),
+    snapshot: board.grid.labels,
+    shore: find_shore(board.grid),
+    is_posted: List.filled(board.grid.labels.size, false),
+    due_at: List.filled(ticks + 1, List<Lookout>()),
+  }
+}
+
+// Spreads out from the coast, as far as the grid's margin allows.
+fn find_shore(grid: Grid) -> List<(u32, u32)> {
+  var shore = List<(u32, u32)>(), is_reached = grid.labels.map(label => label != water)
+  for pixel, label in grid.labels {
+    if label != water { spread(grid, pixel, u32(pixel), edit is_reached, edit shore) }
+  }
+
+  var done = 0
+  for _ in 1..margin {
+    end = shore.size
+    for i in done..end {
+      spread(grid, shore[i].0, shore[i].1, edit is_reached, edit shore)
+    }
+
+    done = end
+  }
+
+  shore
+}
+
+fn spread(grid: Grid, from: Int, land: u32, edit is_reached: [Bool], edit shore: List<(u32, u32)>) {
+  for next in grid.beside(from) {
+    if not replace(edit is_reached[next], true) { shore.push((u32(next), land)) }
+  }
+}
+
+// Brings the districts part of the way to their goals, which are indexed by label.
+pub fn Drift.run_round(edit self, edit board: Board, goals: [Int]) {
+  @current.aim(board.grid, board.areas, goals)
+
+  // The districts reach into the water here, so that a lookout on a curving coast still sees one.
+  @snapshot.copy_from(board.grid.labels)
+  for (sea, land) in @shore { @snapshot[sea] = @snapshot[land] }
+
+  borders.each_side(board.grid, (a, b) => for pixel in [a, b] { @post(board.grid, pixel, 1) })
+  for tick in 1..=ticks {
+    while @due_at[tick].pop() is some(lookout) { @wake(edit board, lookout, tick) }
+  }
+
+  for pixel in @posted {
+    smooth(edit board, pixel, goals)
+    @is_posted[pixel] = false
+  }
+
+  @posted.clear()
+  @rounding = (@rounding.0 +% 193, @rounding.1 +% 147)
+}
+
+// Makes a land pixel a lookout from this tick on, unless it's one already.
+inline fn Drift.post(edit self, grid: Grid, pixel: Int, tick: Int) {
+  if @is_posted[pixel] or grid.labels[pixel] == water { return }
+  @is_posted[pixel] = true
+  @posted.push(u32(pixel))
+  shift = @current.shift_at(u32(pixel) % u32(grid.width), u32(pixel) / u32(grid.width))
+  @schedule(grid, Lookout { pixel: u32(pixel), dx: per_tick(shift.x), dy: per_tick(shift.y) }, tick)
+}
+
+inline fn per_tick(shift: F32) -> i16 {
+  i16((shift * F32((1 << fraction_bits) / ticks)).round().to_int() else panic("a shift is finite"))
+}
+
+inline fn Drift.schedule(edit self, grid: Grid, lookout: Lookout, earliest: Int) {
+  own = grid.labels[lookout.pixel]
+  for tick in earliest..=ticks {
+    if @seen_by(grid, lookout, tick) != own { return @due_at[tick].push(lookout) }
+  }
+}
+
+inline fn Drift.seen_by(self, grid: Grid, lookout: Lookout, tick: Int) -> Label {
+  x = (tick * lookout.dx + @rounding.0) >> fraction_bits
+  y = (tick * lookout.dy + @rounding.1) >> fraction_bits
+
+  // A long sight line can leave the grid. If it comes back in on the other side, whatever it sees
+  // there is only a proposal like any other.
+  @snapshot.get(lookout.pixel - y * grid.width - x) else water
+}
+
+fn Drift.wake(edit self, edit board: Board, lookout: Lookout, tick: Int) {
+  (pixel, to) = (Int(lookout.pixel), @seen_by(board.grid, lookout, tick))
+  is_beside = board.grid.beside(pixel).any(next => board.grid.labels[next] == to)
+  if is_beside and board.transfer([Move { pixel, to }]) is none {
+    for next in board.grid.beside(pixel) { @post(board.grid, next, tick) }
+  }
+
+  @schedule(board.grid, lookout, tick + 1)
+}
+
+// Gives a pixel to a neighbor that has more of the eight around it than its own district has.
+// Without this, a growing district would show its first pixels as large steps.
+fn smooth(edit board: Board, pixel: Int, goals: [Int]) {
+  own = board.grid.labels[pixel]
+  ring = arrays.map(neighborhood.around(board.grid, pixel), next => board.grid.labels[next])
+  support = ring.count(label => label == own)
+  if support >= 4 or board.areas[own] <= min(goals[own], min_area) { return }
+  for next in board.grid.beside(pixel) {
+    to = board.grid.labels[next]
+    if ring.count(label => label == to) > support and board.transfer([Move { pixel, to }]) is none {
+      return
+    }
+  }
+}
