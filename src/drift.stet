@@ -8,6 +8,7 @@ import ./board { Board, Move }
 import ./borders
 import ./current { Current, max_shift }
 import ./grid { Grid, Label, margin, water }
+import ./handover { hand_over }
 import ./neighborhood
 
 // The line of sight grows by at most a pixel in each tick, so it can't skip a thin district.
@@ -39,6 +40,9 @@ pub type Drift {
   // Sight lines round up from this fraction. It's different in each round, so that a current of
   // less than half a pixel still moves a border now and then.
   rounding: (u8, u8) = (128, 128),
+
+  // The moves of the latest handover.
+  moves: List<Move> = [],
 }
 
 pub fn Drift.new(board: Board) -> Drift {
@@ -91,7 +95,7 @@ pub fn Drift.run_round(edit self, edit board: Board, goals: [Int]) {
   }
 
   for pixel in @posted {
-    smooth(edit board, pixel, goals)
+    smooth_from(edit board, pixel, goals, edit @moves)
     @is_posted[pixel] = false
   }
 
@@ -131,24 +135,41 @@ inline fn Drift.seen_by(self, grid: Grid, lookout: Lookout, tick: Int) -> Label 
 fn Drift.wake(edit self, edit board: Board, lookout: Lookout, tick: Int) {
   (pixel, to) = (Int(lookout.pixel), @seen_by(board.grid, lookout, tick))
   is_beside = board.grid.beside(pixel).any(next => board.grid.labels[next] == to)
-  if is_beside and board.transfer([Move { pixel, to }]) is none {
-    for next in board.grid.beside(pixel) { @post(board.grid, next, tick) }
+  if is_beside and hand_over(edit board, Move { pixel, to }, edit @moves) {
+    for i in 0..@moves.size {
+      for next in board.grid.beside(@moves[i].pixel) { @post(board.grid, next, tick) }
+    }
   }
 
   @schedule(board.grid, lookout, tick + 1)
 }
 
+// Smooths a pixel away, and then any that this leaves sticking out, so that a whole spur goes at
+// once. Otherwise a growing district would show its first pixels as large steps.
+fn smooth_from(edit board: Board, start: Int, goals: [Int], edit moves: List<Move>) {
+  if not smooth(edit board, start, goals, edit moves) { return }
+
+  // A snagged border can't have fallen further behind than this in one round.
+  var tip = start
+  for _ in 0..2 * max_shift {
+    around = neighborhood.around(board.grid, tip)
+    tip = around[around.find_where(next => smooth(edit board, next, goals, edit moves)) else return]
+  }
+}
+
 // Gives a pixel to a neighbor that has more of the eight around it than its own district has.
-// Without this, a growing district would show its first pixels as large steps.
-fn smooth(edit board: Board, pixel: Int, goals: [Int]) {
+// Returns whether it did.
+fn smooth(edit board: Board, pixel: Int, goals: [Int], edit moves: List<Move>) -> Bool {
   own = board.grid.labels[pixel]
+  if own == water { return false }
   ring = arrays.map(neighborhood.around(board.grid, pixel), next => board.grid.labels[next])
   support = ring.count(label => label == own)
-  if support >= 4 or board.areas[own] <= min(goals[own], min_area) { return }
+  if support >= 4 or board.areas[own] <= min(goals[own], min_area) { return false }
   for next in board.grid.beside(pixel) {
     to = board.grid.labels[next]
-    if ring.count(label => label == to) > support and board.transfer([Move { pixel, to }]) is none {
-      return
-    }
+    if ring.count(label => label == to) <= support { continue }
+    if hand_over(edit board, Move { pixel, to }, edit moves) { return true }
   }
+
+  false
 }

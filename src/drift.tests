@@ -29,9 +29,19 @@ test "an enclave moves with the district that it's in" {
 
 test "smoothing removes a spur, but not a corner of a tiny district" {
   var board = Board.new(sketch.parse("AAAAA AAAAA BBABB BBBBB BBBCC BBBCC"), 3)
+  var moves = List<Move>()
   for pixel, label in copy board.grid.labels {
-    if label != water { smooth(edit board, pixel, [0, 5, 5, 20]) }
+    if label != water { smooth_from(edit board, pixel, [0, 5, 5, 20], edit moves) }
   }
 
   expect sketch.show(board.grid) == "AAAAA AAAAA BBBBB BBBBB BBBCC BBBCC"
+}
+
+test "a corner where four districts meet drifts too, and trails no threads" {
+  board = drifted(sketch.enlarged("AB CD", 30), [2025, 675, 675, 225], 8)
+
+  // The borders start out 120 long. Rounding moves a straight one by a whole pixel at a time, so on
+  // average they're only within half a pixel of their places.
+  expect board.distance_from([0, 2025, 675, 675, 225]) <= 120
+  expect board.border_lengths.values().sum() < 135
 }
