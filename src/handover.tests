@@ -22,3 +22,15 @@ test "a corner slides in each direction" {
 test "a corner stays if the partner can't be spared" {
   expect after("AAB .CD", 1, 0, 'B') == "AAB .CD"
 }
+
+test "a cape goes with its base" {
+  // The rest of A is too large to be taken for the dead end.
+  inland = " AAAAAAAA".repeat(6)
+  expect after("..AA.... ..A..... AAABBBBB{inland}", 2, 2, 'B')
+    == "..BB.... ..B..... AABBBBBB{inland}"
+}
+
+test "a peninsula that's too large stays" {
+  drawing = "{"AAAAAAA ".repeat(6)}...ABBB{" AAAAAAA".repeat(6)}"
+  expect after(drawing, 3, 6, 'B') == drawing
+}

@@ -1,5 +1,5 @@
 // Decides from the eight pixels around a pixel whether its district can do without it.
-import ./grid { Grid }
+import ./grid { Grid, water }
 
 // Which of the eight pixels belong to the same district as the one in the middle. The bits go
 // clockwise, so the even ones are the pixels that share a side with it.
@@ -14,6 +14,10 @@ const sides: Ring = 0b0101_0101
 // Whether every route through this land pixel has a detour in its own district, just around it. If
 // so, the district stays whole without the pixel.
 pub inline fn has_detour(grid: Grid, pixel: Int) -> Bool { sides_are_linked(ring_at(grid, pixel)) }
+
+pub inline fn is_by_water(grid: Grid, pixel: Int) -> Bool {
+  around(grid, pixel).any(neighbor => grid.labels[neighbor] == water)
+}
 
 // Returns the eight pixels in the order of a Ring's bits.
 pub inline fn around(grid: Grid, pixel: Int) -> [Int; 8] {
