@@ -1,4 +1,4 @@
-// Decides from the eight pixels around a pixel whether its district can do without it.
+// Decides from the pixels around a pixel whether its district can do without it.
 import ./grid { Grid, water }
 
 // Which of the eight pixels belong to the same district as the one in the middle. The bits go
@@ -11,9 +11,16 @@ type Ring = u8
 
 const sides: Ring = 0b0101_0101
 
-// Whether every route through this land pixel has a detour in its own district, just around it. If
-// so, the district stays whole without the pixel.
-pub inline fn has_detour(grid: Grid, pixel: Int) -> Bool { sides_are_linked(ring_at(grid, pixel)) }
+// Beside water, a detour may go this far from the pixel. It has to be within the grid's margin.
+const reach = 7
+const window = 2 * reach + 1
+
+// Whether every route through this land pixel has a detour nearby, in its own district. If so, the
+// district stays whole without the pixel.
+pub inline fn has_detour(grid: Grid, pixel: Int) -> Bool {
+  sides_are_linked(ring_at(grid, pixel))
+    or (is_by_water(grid, pixel) and has_wide_detour(grid, pixel))
+}
 
 pub inline fn is_by_water(grid: Grid, pixel: Int) -> Bool {
   around(grid, pixel).any(neighbor => grid.labels[neighbor] == water)
@@ -32,6 +39,37 @@ inline fn ring_at(grid: Grid, pixel: Int) -> Ring {
   }
 
   ring
+}
+
+// Looks for a way around a pond, so that a district can let go of one. It floods the district from
+// one side of the pixel, with a row of the window in each word, to see if that reaches the others.
+fn has_wide_detour(grid: Grid, pixel: Int) -> Bool {
+  var own = [u32(0); window]
+  for y, edit row in own {
+    start = pixel + (y - reach) * grid.width - reach
+    for x, label in grid.labels[start..start + window] {
+      row |= u32(label == grid.labels[pixel]) << x
+    }
+  }
+
+  middle = u32(1) << reach
+  own[reach] &= ~middle
+  beside = [(reach - 1, middle), (reach, middle << 1), (reach + 1, middle), (reach, middle >> 1)]
+  (first_row, first_bit) = beside.first_where(((y, bit)) => own[y] & bit != 0) else return true
+
+  var flooded = [u32(0); window], is_rising = true
+  flooded[first_row] = first_bit
+  while is_rising {
+    before = flooded
+    for y in 0..window {
+      vertical = flooded[max(y - 1, 0)] | flooded[min(y + 1, window - 1)]
+      flooded[y] |= (vertical | (flooded[y] << 1) | (flooded[y] >> 1)) & own[y]
+    }
+
+    is_rising = flooded != before
+  }
+
+  beside.all(((y, bit)) => own[y] & bit == flooded[y] & bit)
 }
 
 // Each group of linked sides has one last side, going clockwise, unless it's the whole ring.
