@@ -17,6 +17,8 @@ const ticks = max_shift
 // Sight lines are measured in 256ths of a pixel.
 const fraction_bits = 8
 
+const prefetch_distance = 6
+
 // A district that's smaller than this could slip through the current, or be smoothed away.
 pub const min_area = 25
 
@@ -91,7 +93,10 @@ pub fn Drift.run_round(edit self, edit board: Board, goals: [Int]) {
 
   borders.each_side(board.grid, (a, b) => for pixel in [a, b] { @post(board.grid, pixel, 1) })
   for tick in 1..=ticks {
-    while @due_at[tick].pop() is some(lookout) { @wake(edit board, lookout, tick) }
+    while @due_at[tick].pop() is some(lookout) {
+      @prefetch(board.grid, tick)
+      @wake(edit board, lookout, tick)
+    }
   }
 
   for pixel in @posted {
@@ -124,12 +129,27 @@ inline fn Drift.schedule(edit self, grid: Grid, lookout: Lookout, earliest: Int)
 }
 
 inline fn Drift.seen_by(self, grid: Grid, lookout: Lookout, tick: Int) -> Label {
-  x = (tick * lookout.dx + @rounding.0) >> fraction_bits
-  y = (tick * lookout.dy + @rounding.1) >> fraction_bits
-
   // A long sight line can leave the grid. If it comes back in on the other side, whatever it sees
   // there is only a proposal like any other.
-  @snapshot.get(lookout.pixel - y * grid.width - x) else water
+  @snapshot.get(@upstream(grid, lookout, tick)) else water
+}
+
+inline fn Drift.upstream(self, grid: Grid, lookout: Lookout, tick: Int) -> Int {
+  x = (tick * lookout.dx + @rounding.0) >> fraction_bits
+  y = (tick * lookout.dy + @rounding.1) >> fraction_bits
+  lookout.pixel - y * grid.width - x
+}
+
+// The lookouts are scattered, so on a large map most of the time would go on waiting for memory.
+inline fn Drift.prefetch(self, grid: Grid, tick: Int) {
+  soon = @due_at[tick].get(@due_at[tick].size - prefetch_distance) else return
+  pixel = Int(soon.pixel)
+  for row in [pixel - grid.width, pixel, pixel + grid.width] {
+    grid.labels.prefetch(row)
+    @is_posted.prefetch(row)
+  }
+
+  @snapshot.prefetch(@upstream(grid, soon, tick))
 }
 
 fn Drift.wake(edit self, edit board: Board, lookout: Lookout, tick: Int) {
