@@ -1,5 +1,6 @@
 // Turns districts into a picture and a table of its areas.
 import csv
+import ./audit
 import ./district { District }
 import ./grid { Grid, Label, max_districts }
 import ./picture { Paint }
@@ -40,7 +41,13 @@ pub fn Cartogram.new(districts: [District], people_per_pixel: PeoplePerPixel) ->
   Cartogram { grid, quotas, paints }
 }
 
-pub fn Cartogram.balance(edit self) { @grid = trade.balance(@grid, @quotas) }
+pub fn Cartogram.balance(edit self) {
+  claim audit.keeps_the_rules(old @grid, @grid, @quotas.size - 1)
+
+  traded = trade.balance(@grid, @quotas)
+  if not audit.keeps_the_rules(@grid, traded, @quotas.size - 1) { panic("a trade broke the rules") }
+  @grid = traded
+}
 
 pub fn Cartogram.png(self) -> List<u8> { picture.draw(@grid, @paints) }
 
