@@ -39,3 +39,29 @@ fn ring_area(ring: [Point]) -> F64 {
 
   doubled.abs() / 2.0
 }
+
+pub type NotDegrees {}
+
+// Turns longitudes and latitudes into a plane, by narrowing the map as much as the globe does at
+// its middle latitude. Areas needn't come out true, since the trading changes them anyway.
+pub fn flatten_degrees(edit districts: [District]) {
+  var south = 90.0, north = -90.0
+  edit_points(edit districts, (edit point) => {
+    (south, north) = (min(south, point.y), max(north, point.y))
+  })
+
+  if south < -90.0 or north > 90.0 { fail NotDegrees {} }
+  narrowing = ((south + north) / 2.0).to_radians().cos()
+  edit_points(edit districts, (edit point) => point.x *= narrowing)
+}
+
+fn edit_points(edit districts: [District], change: fn(edit Point)) {
+  for edit district in districts {
+    for edit polygon in district.polygons {
+      for edit point in polygon.outline { change(edit point) }
+      for edit hole in polygon.holes {
+        for edit point in hole { change(edit point) }
+      }
+    }
+  }
+}

@@ -6,6 +6,7 @@ import io
 import json
 import system
 import ./cartogram { Cartogram, PeoplePerPixel }
+import ./district
 import ./geojson
 
 // Reads DISTRICTS as GeoJSON, saves PICTURE as a PNG map in which area stands for people, and
@@ -16,6 +17,7 @@ data Options {
   people_per_pixel: PeoplePerPixel = 100.0,  // how many people a pixel stands for
   name: Text = "name",                       // the property that holds a district's name
   population: Text = "population",           // the property that holds its population
+  degrees: Bool,                             // the coordinates are longitudes and latitudes
   no_trade: Bool,                            // draw the districts in their real shapes
 }
 
@@ -35,7 +37,8 @@ fn run(options: Options) {
   if io.is_same_file(input, output) { fail WouldOverwriteInput {} }
 
   fields = geojson.Fields { name: options.name, population: options.population }
-  districts = geojson.read_districts(source, fields)
+  var districts = geojson.read_districts(source, fields)
+  if options.degrees { district.flatten_degrees(edit districts) }
   var map = Cartogram.new(districts, options.people_per_pixel)
   if not options.no_trade { map.balance() }
 
@@ -50,6 +53,7 @@ fn main() -> u8 {
     return match e {
       json.Error(mistake) => report(1, "{mistake}")
       cartogram.Problem(problem) => report(1, "{problem.message}")
+      district.NotDegrees(_) => report(1, "a latitude is beyond a pole: leave out --degrees")
       WouldOverwriteInput(_) => report(2, "the picture would overwrite the districts")
       io.Error(failure) => report(2, "{failure}")
     }

@@ -90,6 +90,23 @@ test "the scale and the properties can be chosen" with scenarios {
   })
 }
 
+test "--degrees narrows a map that's far from the equator" with scenarios {
+  northern = collection([strip("A", 40_000, 0, 20)]).replace(",10]", ",65]").replace(",0]", ",55]")
+  with_input(northern, () => {
+    expect run_command("in out --degrees").exit_code == 0
+    rows = png_reader.decode(read_file_bytes("out") else panic("no picture was saved"))
+    expect rows.count(row => row.any(color => color != 0xffffff)) == 20
+    expect rows[10].count(color => color != 0xffffff) == 20
+  })
+}
+
+test "--degrees refuses coordinates that can't be degrees" with scenarios {
+  with_input(town_and_moor().replace(",10]", ",91]"), () => {
+    expect run_command("in out --degrees")
+      == refusal(1, "a latitude is beyond a pole: leave out --degrees")
+  })
+}
+
 test "a name can't run as a formula in a spreadsheet" with scenarios {
   with_input(collection([strip("=1+1", 10_000, 0, 10)]), () => {
     expect run_command("in out").stdout.contains("'=1+1")
@@ -111,6 +128,13 @@ test "districts that can't be drawn are refused, and nothing is saved" with scen
   with_input(districts, () => {
     expect run_command("in out") == refusal(1, message)
     expect read_file_bytes("out") is none
+  })
+}
+
+test "a map with fewer pixels than districts is refused" with scenarios {
+  with_input(town_and_moor(), () => {
+    expect run_command("in out --people-per-pixel 100000")
+      == refusal(1, "there are too few pixels for the districts: lower --people-per-pixel")
   })
 }
 
