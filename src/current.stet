@@ -3,6 +3,7 @@
 // The land is cut into square cells, which are joined by pipes wherever land runs from one into the
 // next. Undersized districts pump into their cells, and oversized ones drain theirs. So the current
 // runs from the first to the second, and along the coast, never across it.
+import math
 import ./grid { Grid, water }
 import ./pressure { Network, Pipe }
 
@@ -66,8 +67,9 @@ pub fn Current.new(grid: Grid, land: Size, district_count: Size) -> Current {
   Current { cell_size, cells_across, cells, cell_of_vessel, network }
 }
 
-// Sets the current for the next round. The areas and the goals are indexed by label.
-pub fn Current.aim(edit self, grid: Grid, areas: [Int], goals: [Int]) {
+// Sets the current for the next round. The areas and the goals are indexed by label. Returns the
+// work that the pumps do, which grows with how much land has to move and how far.
+pub fn Current.aim(edit self, grid: Grid, areas: [Int], goals: [Int]) -> F64 {
   inflows = @inflows(grid, areas, goals)
   @network.solve(inflows)
   velocities = @velocities()
@@ -87,6 +89,8 @@ pub fn Current.aim(edit self, grid: Grid, areas: [Int], goals: [Int]) {
     scale = if step * x.hypot(y) > reach { reach / x.hypot(y) } else { step }
     @cells[@cell_of_vessel[vessel]].shift = Shift { x: F32(scale * x), y: F32(scale * y) }
   }
+
+  math.dot(inflows, @network.pressures)
 }
 
 // Spreads each district's shortfall or surplus evenly over its pixels, and adds that up by vessel.

@@ -6,7 +6,7 @@ fn shifts(rows: [Text], goals: [Int], places: [(Int, Int)]) -> List<(Int, Int)> 
   grid = sketch.parse(rows.join(" "))
   areas = grid.count_areas(goals.size)
   var current = Current.new(grid, areas[1..].sum(), goals.size)
-  current.aim(grid, areas, [0] + goals)
+  _ = current.aim(grid, areas, [0] + goals)
   places.map(((column, row)) => {
     shift = current.shift_at(column + margin, row + margin)
     (whole(shift.x), whole(shift.y))

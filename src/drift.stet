@@ -83,9 +83,10 @@ fn spread(grid: Grid, from: Int, land: u32, edit is_reached: [Bool], edit shore:
   }
 }
 
-// Brings the districts part of the way to their goals, which are indexed by label.
-pub fn Drift.run_round(edit self, edit board: Board, goals: [Int]) {
-  @current.aim(board.grid, board.areas, goals)
+// Brings the districts part of the way to their goals, which are indexed by label. Returns a
+// measure of the hauling that was left to do when it began.
+pub fn Drift.run_round(edit self, edit board: Board, goals: [Int]) -> F64 {
+  haul = @current.aim(board.grid, board.areas, goals)
 
   // The districts reach into the water here, so that a lookout on a curving coast still sees one.
   @snapshot.copy_from(board.grid.labels)
@@ -106,6 +107,7 @@ pub fn Drift.run_round(edit self, edit board: Board, goals: [Int]) {
 
   @posted.clear()
   @rounding = (@rounding.0 +% 193, @rounding.1 +% 147)
+  haul
 }
 
 // Makes a land pixel a lookout from this tick on, unless it's one already.

@@ -4,7 +4,7 @@ import ./sketch
 fn drifted(before: Grid, goals: [Int], rounds: Int) -> Board {
   var board = Board.new(before, goals.size)
   var drift = Drift.new(board)
-  for _ in 0..rounds { drift.run_round(edit board, [0] + goals) }
+  for _ in 0..rounds { _ = drift.run_round(edit board, [0] + goals) }
   expect plain.keeps_the_rules(before, board.grid)
   board
 }

@@ -6,7 +6,7 @@ import ./grid { Grid }
 import ./quota
 import ./relay
 
-// The drifting stops after this many rounds in a row that don't cut the misfit by this part.
+// The drifting stops after this many rounds in a row that don't gain this part on the best so far.
 const patience = 3
 const min_gain = 0.002
 
@@ -46,13 +46,24 @@ fn grow_tiny_districts(edit board: Board, goals: [Int]) {
   relay.settle(edit board, first_goals)
 }
 
+// Progress has two measures. Where districts are only a few pixels wide, rounding hides the gains
+// in the misfit, but the haul still shows that land is getting to the right part of the map.
 fn drift_toward(edit board: Board, goals: [Int]) {
-  var drifting = Drift.new(board), best = misfit(board, goals), setbacks = 0
+  var drifting = Drift.new(board), setbacks = 0
+  var least_misfit = misfit(board, goals), least_haul = F64.infinity()
   while setbacks < patience and is_worth_drifting(board, goals) {
-    drifting.run_round(edit board, goals)
-    latest = misfit(board, goals)
-    if latest < (1.0 - min_gain) * best { (best, setbacks) = (latest, 0) } else { setbacks += 1 }
+    haul = drifting.run_round(edit board, goals)
+    hauls_less = set_record(edit least_haul, haul)
+    fits_better = set_record(edit least_misfit, misfit(board, goals))
+    setbacks = if hauls_less or fits_better { 0 } else { setbacks + 1 }
   }
+}
+
+// Returns whether the latest value is clearly below the record, and if so keeps it.
+fn set_record(edit record: F64, latest: F64) -> Bool {
+  if not (latest < (1.0 - min_gain) * record) { return false }
+  record = latest
+  true
 }
 
 // Weighs each district's error by how many times too large or small it is. So a tiny city that

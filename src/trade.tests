@@ -57,3 +57,15 @@ test "any map and any populations keep the rules" (
   // Trading never makes a map less true than it was.
   expect Board.new(after, 6).distance_from(quotas) <= Board.new(before, 6).distance_from(quotas)
 }
+
+test "land is hauled across a map of many small districts" {
+  var before = Grid.new(120, 20)
+  for row in 0..20 {
+    for column in 0..120 {
+      before.labels[before.pixel_at(column, row)] = u16(1 + column / 5 * 4 + row / 5)
+    }
+  }
+
+  quotas = List.filled(48, 19) + List.filled(48, 31)
+  expect balanced_areas(before, quotas) == quotas
+}
