@@ -2,7 +2,10 @@
 // touch, each district on the way takes pixels on one side and gives as many on the other.
 import ./board { Board, Move }
 import ./borders
-import ./grid { Grid, Label, water }
+import ./grid { Grid, Label, max_districts, water }
+
+// How many districts a search for a route may look at, in each pass of a sweep.
+const search_limits = [16, 128, 1024, 8192, max_districts]
 
 // A border, crossed in one direction.
 data Hop { from: Label, to: Label }
@@ -18,8 +21,9 @@ type Relay {
   // The hops that have run out of pixels that they may move, in this sweep.
   blocked: Set<Hop> = Set(),
 
-  // The district from which the search for a route reached each one, or water if it hasn't.
-  reached_from: List<Label>,
+  // For each district that the search for a route has reached, the next one on the way. The others
+  // have water.
+  leads_to: List<Label>,
 }
 
 // Brings the areas as near to the goals as it can. The goals are indexed by label.
@@ -42,8 +46,8 @@ fn Relay.new(board: Board, goals: [Int]) -> Relay {
     neighbors[border.key.high].push(border.key.low)
   }
 
-  reached_from = List.filled(goals.size, water)
-  var relay = Relay { goals, neighbors, fronts: Map(), reached_from }
+  leads_to = List.filled(goals.size, water)
+  var relay = Relay { goals, neighbors, fronts: Map(), leads_to }
   borders.each_side(board.grid, (a, b) => relay.note_side(board.grid, a, b))
   relay
 }
@@ -57,46 +61,58 @@ fn Relay.surplus(self, board: Board, district: Label) -> Int {
   board.areas[district] - @goals[district]
 }
 
-// Each route either brings the areas nearer to the goals or blocks a hop, so a sweep ends.
+// Each route either brings the areas nearer to the goals or blocks a hop, so a sweep ends. Short
+// routes are used up first, so that land isn't hauled past a district that needs it.
 fn Relay.sweep(edit self, edit board: Board) {
   @blocked.clear()
-  @reached_from.fill(water)
-  for label in 1..@goals.size {
-    source = Label(label)
-    while @surplus(board, source) > 0 {
-      route = @find_route(board, source) else break
-      var amount = min(@surplus(board, source), -@surplus(board, route[0].to))
-      for hop in reverse route {
-        passed = @pass(edit board, hop, amount)
-        if passed < amount { @blocked.add(hop) }
-        amount = passed
-      }
+  @leads_to.fill(water)
+  for search_limit in search_limits {
+    for label in 1..@goals.size { @supply(edit board, Label(label), search_limit) }
+  }
+}
+
+fn Relay.supply(edit self, edit board: Board, district: Label, search_limit: Int) {
+  while @surplus(board, district) < 0 {
+    route = @find_route(board, district, search_limit) else return
+    var amount = min(@surplus(board, route[0].from), -@surplus(board, district))
+    for hop in route {
+      passed = @pass(edit board, hop, amount)
+      if passed < amount { @blocked.add(hop) }
+      amount = passed
+      if amount == 0 { break }
     }
   }
 }
 
-// Returns the hops to the nearest undersized district, last first. A search that fails leaves its
-// marks, which saves later ones from going over the same ground.
-fn Relay.find_route(edit self, board: Board, source: Label) -> List<Hop>? {
-  var queue: List<Label> = [source], next = 0
-  @reached_from[source] = source
-  while next < queue.size and @surplus(board, queue[next]) >= 0 {
-    from = queue[next]
+// Returns the hops from the nearest oversized district, if it's among the `limit` nearest.
+fn Relay.find_route(edit self, board: Board, end: Label, limit: Int) -> List<Hop>? {
+  var queue: List<Label> = [end], next = 0
+  @leads_to[end] = end
+  while next < min(queue.size, limit) and @surplus(board, queue[next]) <= 0 {
+    to = queue[next]
     next += 1
-    for to in @neighbors[from] {
-      if @reached_from[to] != water or @blocked.has(Hop { from, to }) { continue }
-      @reached_from[to] = from
-      queue.push(to)
+    for from in @neighbors[to] {
+      if @leads_to[from] != water or @blocked.has(Hop { from, to }) { continue }
+      @leads_to[from] = to
+      queue.push(from)
     }
   }
 
-  var end = try queue.get(next), route = List<Hop>()
-  while end != source {
-    route.push(Hop { from: @reached_from[end], to: end })
-    end = @reached_from[end]
+  // No surplus can reach these districts. Their marks stay, so that later searches skip them.
+  if next == queue.size { return none }
+
+  route = if next < limit { some(@trace_route(queue[next], end)) } else { none }
+  for district in queue { @leads_to[district] = water }
+  route
+}
+
+fn Relay.trace_route(self, start: Label, end: Label) -> List<Hop> {
+  var route = List<Hop>(), from = start
+  while from != end {
+    route.push(Hop { from, to: @leads_to[from] })
+    from = @leads_to[from]
   }
 
-  for district in queue { @reached_from[district] = water }
   route
 }
 
