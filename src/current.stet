@@ -7,9 +7,11 @@ import math
 import ./grid { Grid, water }
 import ./pressure { Network, Pipe }
 
-// There are about this many cells for each district, and at least `min_cells`.
+// There are about this many cells for each district, within these bounds. With more, solving for
+// the pressures would take longer than moving the pixels.
 const cells_per_district = 12
 const min_cells = 10_000
+const max_cells = 100_000
 
 // In one round, no cell grows or shrinks by more than this part of its size, no district makes up
 // more than this part of its error, and no pixel is carried further than this.
@@ -36,7 +38,8 @@ pub type Current {
 }
 
 pub fn Current.new(grid: Grid, land: Size, district_count: Size) -> Current {
-  cell_size = max((land / max(cells_per_district * district_count, min_cells)).isqrt(), 2)
+  cell_count = (cells_per_district * district_count).clamp(min_cells, max_cells)
+  cell_size = max((land / cell_count).isqrt(), 2)
   cells_across = grid.width / cell_size + 2
   var cells = List.filled(cells_across * (grid.height / cell_size + 2), Cell {})
 
