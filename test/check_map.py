@@ -1,0 +1,103 @@
+"""Runs the built program on some districts, and checks the rules from its output alone."""
+import csv
+import json
+import os
+import re
+import struct
+import subprocess
+import zlib
+
+WATER = "ffffff"
+
+
+def read_runs(path):
+    """Yields each row of a PNG picture as (start, end, color) runs."""
+    with open(path, "rb") as file:
+        data = file.read()
+    assert data[:8] == b"\x89PNG\r\n\x1a\n"
+    width, height = struct.unpack(">II", data[16:24])
+    compressed, at = b"", 8
+    while at < len(data):
+        end = at + 8 + int.from_bytes(data[at:at + 4], "big")
+        assert zlib.crc32(data[at + 4:end]) == int.from_bytes(data[end:end + 4], "big")
+        if data[at + 4:at + 8] == b"IDAT":
+            compressed += data[at + 8:end]
+        at = end + 4
+
+    pixels, stride = zlib.decompress(compressed), 1 + 3 * width
+    assert len(pixels) == height * stride
+    for top in range(0, len(pixels), stride):
+        assert pixels[top] == 0, "a row has a filter"
+        runs = re.finditer(rb"(...)\1*", pixels[top + 1:top + stride], re.DOTALL)
+        yield [(run.start() // 3, run.end() // 3, run[1].hex()) for run in runs]
+
+
+class Survey:
+    """The table of one run, and what its picture shows. A district is its row's index."""
+
+    def __init__(self, *options):
+        command = [os.environ["PROGRAM"], "in.geojson", "map.png", *options]
+        printed = subprocess.run(command, check=True, stdout=subprocess.PIPE, text=True).stdout
+        self.rows = list(csv.DictReader(printed.splitlines()))
+        owners = {row[key][1:]: i for i, row in enumerate(self.rows) for key in ("fill", "outline")}
+        assert len(owners) == 2 * len(self.rows), "a color is shared"
+
+        self.areas, self.pieces = [0] * len(self.rows), [0] * len(self.rows)
+        self.contacts, self.water, self.parents = set(), [], []
+        above = []
+        for runs in read_runs("map.png"):
+            self.water.append([run for run in runs if run[2] == WATER])
+            land = [self.add(start, end, owners[color]) for start, end, color in runs if color != WATER]
+            self.link_row(land, above)
+            above = land
+
+    def add(self, start, end, owner):
+        self.areas[owner] += end - start
+        self.pieces[owner] += 1
+        self.parents.append(len(self.parents))
+        return start, end, owner, self.parents[-1]
+
+    def link_row(self, row, above):
+        for left, right in zip(row, row[1:]):
+            if left[1] == right[0]:
+                self.link(left, right)
+        i = j = 0
+        while i < len(row) and j < len(above):
+            if row[i][0] < above[j][1] and above[j][0] < row[i][1]:
+                self.link(row[i], above[j])
+            i, j = (i + 1, j) if row[i][1] < above[j][1] else (i, j + 1)
+
+    def link(self, a, b):
+        if a[2] != b[2]:
+            self.contacts.add(frozenset((a[2], b[2])))
+        elif self.root(a[3]) != self.root(b[3]):
+            self.parents[self.root(a[3])] = self.root(b[3])
+            self.pieces[a[2]] -= 1
+
+    def root(self, run):
+        while self.parents[run] != run:
+            self.parents[run] = self.parents[self.parents[run]]
+            run = self.parents[run]
+        return run
+
+    def column(self, name):
+        return [int(row[name]) for row in self.rows]
+
+
+def check(districts):
+    """Returns the part of the land that's still surplus after the trading."""
+    with open("in.geojson", "w") as file:
+        json.dump(districts, file)
+    before, after = Survey("--no-trade"), Survey()
+
+    land, people = sum(after.areas), sum(after.column("population"))
+    assert abs(land - people / 100) < 0.01 * land, "a pixel isn't a hundred people"
+    assert sum(after.column("quota")) == land
+    for quota, population in zip(after.column("quota"), after.column("population")):
+        assert abs(quota * people - population * land) < people
+
+    assert before.areas == before.column("pixels") and after.areas == after.column("pixels")
+    assert all(1 <= now <= then for now, then in zip(after.pieces, before.pieces))
+    assert after.contacts == before.contacts
+    assert after.water == before.water
+    return sum(after.column("surplus")) / land
