@@ -3,7 +3,6 @@
 // Each round starts from a snapshot of the map. At each tick of the round, a border pixel looks a
 // little further upstream in the snapshot, and goes to the district that it sees there if the board
 // allows. Neighboring borders move together, so districts keep their looks.
-import arrays
 import ./board { Board, Move }
 import ./borders
 import ./current { Current, max_shift }
@@ -184,12 +183,11 @@ fn smooth_from(edit board: Board, start: Int, goals: [Int], edit moves: List<Mov
 fn smooth(edit board: Board, pixel: Int, goals: [Int], edit moves: List<Move>) -> Bool {
   own = board.grid.labels[pixel]
   if own == water { return false }
-  ring = arrays.map(neighborhood.around(board.grid, pixel), next => board.grid.labels[next])
-  support = ring.count(label => label == own)
+  support = neighborhood.count_around(board.grid, pixel, own)
   if support >= 4 or board.areas[own] <= min(goals[own], min_area) { return false }
   for next in board.grid.beside(pixel) {
     to = board.grid.labels[next]
-    if ring.count(label => label == to) <= support { continue }
+    if neighborhood.count_around(board.grid, pixel, to) <= support { continue }
     if hand_over(edit board, Move { pixel, to }, edit moves) { return true }
   }
 

@@ -1,5 +1,5 @@
 // Decides from the pixels around a pixel whether its district can do without it.
-import ./grid { Grid, water }
+import ./grid { Grid, Label, water }
 
 // Which of the eight pixels belong to the same district as the one in the middle. The bits go
 // clockwise, so the even ones are the pixels that share a side with it.
@@ -24,6 +24,10 @@ pub inline fn has_detour(grid: Grid, pixel: Int) -> Bool {
 
 pub inline fn is_by_water(grid: Grid, pixel: Int) -> Bool {
   around(grid, pixel).any(neighbor => grid.labels[neighbor] == water)
+}
+
+pub inline fn count_around(grid: Grid, pixel: Int, label: Label) -> Int {
+  around(grid, pixel).count(neighbor => grid.labels[neighbor] == label)
 }
 
 // Returns the eight pixels in the order of a Ring's bits.
