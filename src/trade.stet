@@ -59,9 +59,10 @@ fn drift_toward(edit board: Board, goals: [Int]) {
   }
 }
 
-// Returns whether the latest value is clearly below the record, and if so keeps it.
+// Returns whether the latest value is clearly below the record, and if so keeps it. A value below
+// zero can only be rounding noise, and would otherwise beat itself for ever.
 fn set_record(edit record: F64, latest: F64) -> Bool {
-  if not (latest < (1.0 - min_gain) * record) { return false }
+  if not (0.0 <= latest < (1.0 - min_gain) * record) { return false }
   record = latest
   true
 }
