@@ -28,3 +28,9 @@
 - A district with no people has a quota of 0, and keeps at least one pixel as a surplus.
 - A district that starts in several pieces may have them joined, or lose a piece to a neighbor.
 - Trading never leaves the total of the surpluses and shortfalls larger than it was.
+- The picture has 8 pixels of water on each side. The table's rows are in the input's order.
+- A population is a whole number from 0 to 10^15, and may be written as 1200.0. A name may be a
+  whole number. A name that a spreadsheet would run as a formula gets a ' in front.
+- These are refused: a district with no area, a map where nobody lives, a scale that leaves no room
+  for some district, a latitude beyond a pole under `--degrees`, and a picture that would overwrite
+  the input.
