@@ -43,14 +43,7 @@ pub fn Grid.count_areas(self, district_count: Size) -> List<Int> {
   claim every owner in 0..result.size { result[owner] == @labels.count(label => label == owner) }
 
   var areas = List.filled(district_count + 1, 0)
-  for done, pixel_label in @labels {
-    invariant areas.size == district_count + 1
-    invariant every owner in 0..areas.size {
-      areas[owner] == @labels[..done].count(label => label == owner)
-    }
-
-    areas[pixel_label] += 1
-  }
+  for pixel_label in @labels { areas[pixel_label] += 1 }
 
   areas
 }

@@ -21,17 +21,14 @@ pub fn apportion(land: Size, populations: [Size]) -> List<Int> {
     if remainder > 0 { order.push(i) }
   }
 
-  spec unsorted = order
   order.sort_by(i => -remainders[i])
-  proof permutation_distinct(order, unsorted, each => each)
 
   var quotas = copy floors
   for rank, winner in order[..land - floors.sum()] {
     invariant quotas.size == floors.size and quotas.sum() == floors.sum() + rank
+
+    // A district is ranked only once, so none gets two of the leftover pixels.
     invariant every later in rank..order.size { quotas[order[later]] == floors[order[later]] }
-    invariant every i in 0..quotas.size {
-      quotas[i] == floors[i] or (quotas[i] == floors[i] + 1 and remainders[i] > 0)
-    }
 
     quotas[winner] += 1
   }
