@@ -40,3 +40,30 @@ pub fn keeps_the_rules(before: Grid, after: Grid) -> Bool {
     and contacts(before) == contacts(after)
     and districts.all(label => label == water or pieces(after, label) <= pieces(before, label))
 }
+
+// Returns the districts that can be reached from this one over land, including itself.
+pub fn linked_with(grid: Grid, district: Label) -> Set<Label> {
+  pairs = contacts(grid)
+  var linked = Set<Label>(), waiting: List<Label> = [district]
+  while waiting.pop() is some(next) {
+    if linked.has(next) { continue }
+    linked.add(next)
+    for (from, to) in pairs {
+      if from == next { waiting.push(to) }
+    }
+  }
+
+  linked
+}
+
+// Whether a district has all of some square of pixels, which a speck or a thread doesn't.
+pub fn has_square(grid: Grid, district: Label, side: Size) -> Bool {
+  offsets = List.filled_by(side * side, i => i / side * grid.width + i % side)
+  for corner, label in grid.labels {
+    if label == district and offsets.all(offset => grid.labels[corner + offset] == district) {
+      return true
+    }
+  }
+
+  false
+}

@@ -84,8 +84,8 @@ class Survey:
         return [int(row[name]) for row in self.rows]
 
 
-def check(districts):
-    """Returns the part of the land that's still surplus after the trading."""
+def trade(districts):
+    """Checks the rules, and returns the survey of the traded map."""
     with open("in.geojson", "w") as file:
         json.dump(districts, file)
     before, after = Survey("--no-trade"), Survey()
@@ -100,4 +100,10 @@ def check(districts):
     assert all(1 <= now <= then for now, then in zip(after.pieces, before.pieces))
     assert after.contacts == before.contacts
     assert after.water == before.water
-    return sum(after.column("surplus")) / land
+    return after
+
+
+def check(districts):
+    """Returns the part of the land that's still surplus after the trading."""
+    after = trade(districts)
+    return sum(after.column("surplus")) / sum(after.areas)

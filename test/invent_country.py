@@ -33,8 +33,8 @@ def voronoi_cell(site, sites):
     return cell
 
 
-def invent(district_count, people, seed=1):
-    """Points are complex numbers here."""
+def invent(district_count, people, seed=1, wards=0, capital_width=0.01):
+    """Points are complex numbers here. The districts are followed by the wards of a capital."""
     rng = random.Random(seed)
     phases = [rng.uniform(0, math.tau) for _ in range(16)]
 
@@ -73,9 +73,17 @@ def invent(district_count, people, seed=1):
     towns += [on_land(anywhere) for _ in range(district_count - len(towns))]
     sea = [point for _ in range(2 * district_count + 300) if not is_land(point := anywhere())]
     lakes = [on_land(anywhere) for _ in range(district_count // 400)]
+    capital = [cities[0] + capital_width * complex(rng.random(), rng.random()) for _ in range(wards)]
+
+    # These suburbs close in the outer wards, which would otherwise reach far into the country.
+    middle = cities[0] + capital_width * (0.5 + 0.5j)
+    suburbs = [middle + capital_width * 1j ** (i / 2) for i in range(8 if wards else 0)]
+    towns += suburbs + capital
     sites = towns + sea + lakes
 
     def crowding(town):
+        if town in capital:
+            return 1.5
         return 1 + sum(3 * math.exp(-(abs(town - city) / 0.12) ** 2) for city in cities)
 
     weights = [crowding(town) * rng.lognormvariate(0, 0.5) for town in towns]
