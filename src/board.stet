@@ -47,24 +47,29 @@ pub fn Board.transfer(edit self, moves: [Move]) -> Refusal? {
 }
 
 fn Board.attempt(edit self, moves: [Move]) -> Refusal? {
+  // While each pixel goes to a district that's already beside it, nobody gains a piece.
+  var may_strand = false
   for move in moves {
     from = @grid.labels[move.pixel]
     if from == water or move.to == water { return :water }
     if @areas[from] == 1 { return :erases }
     if not neighborhood.has_detour(@grid, move.pixel) { return :splits }
 
+    var is_beside_taker = false
     for neighbor in @grid.beside(move.pixel) {
       other = @grid.labels[neighbor]
       if other == water { continue }
       if other != from { @note_change(Pair.of(from, other), -1) }
       if other != move.to { @note_change(Pair.of(move.to, other), 1) }
+      if other == move.to { is_beside_taker = true }
     }
 
+    if not is_beside_taker { may_strand = true }
     @undo.push(Move { pixel: move.pixel, to: from })
     relabel(edit @grid.labels, edit @areas, move)
   }
 
-  if not @are_attached(moves) { return :strands }
+  if may_strand and not @are_attached(moves) { return :strands }
   for (pair, change) in @length_changes {
     if change == 0 { continue }
     length = @border_lengths.get(pair) else return :joins

@@ -33,6 +33,12 @@ test "a dead end is handed over from its tip" {
   expect after(".A. .A. AAB AAB", [(1, 0, 'B'), (1, 1, 'B')]) == "strands"
 }
 
+test "a district may move off all of its old pixels" {
+  expect after("AABCC", [(3, 0, 'B'), (2, 0, 'A')]) == "AAABC"
+  expect after("AABCCC", [(4, 0, 'B'), (2, 0, 'A')]) == "splits"
+  expect after("AABCC ...CC", [(4, 1, 'B'), (2, 0, 'A')]) == "strands"
+}
+
 type Owner = Label where it <= 4
 type Place = Int where 0 <= it < 16
 
