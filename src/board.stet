@@ -13,8 +13,11 @@ pub type Board {
   pub readonly areas: List<Int>,  // This is indexed by label.
   pub readonly border_lengths: Map<Pair, Int>,
 
-  // These describe the transfer that's being tried, and are kept only to reuse their memory.
-  undo: List<Move> = [],
+  // Each pixel of the latest transfer, with the district that it came from. If the transfer was
+  // refused at one of its moves, this stops before that one.
+  pub readonly undo: List<Move> = [],
+
+  // This describes the transfer that's being tried, and is kept only to reuse its memory.
   length_changes: List<(Pair, Int)> = [],
 }
 

@@ -49,7 +49,7 @@ fn slide_corner(edit board: Board, move: Move, edit moves: List<Move>) -> Bool {
 
 // A neighbor that advances along the coast can't reach the tip of a narrow cape, and can't take its
 // base without cutting the tip off. So it takes the whole cape at once.
-fn take_dead_end(edit board: Board, move: Move, edit moves: List<Move>) -> Bool {
+pub fn take_dead_end(edit board: Board, move: Move, edit moves: List<Move>) -> Bool {
   if not neighborhood.is_by_water(board.grid, move.pixel) { return false }
   for entrance in board.grid.beside(move.pixel) {
     if board.grid.labels[entrance] != board.grid.labels[move.pixel] { continue }

@@ -1,0 +1,98 @@
+// Moves a border by one pixel, and with it whatever is in its way.
+//
+// Where districts are only a pixel wide, the board refuses every move by itself. But they can all
+// step aside together. Here E grows to the right, and so B and H have to, to keep their corners.
+//
+//     A B C Z Z      A B B C Z
+//     D E F Z Z  ->  D E E F Z
+//     G H I Z Z      G H H I Z
+import ./board { Board, Move }
+import ./grid { Grid, water }
+import ./handover
+
+// A plan is given up when it has more moves than this, which bounds the time that one can waste.
+const max_moves = 256
+
+// Tries to give a pixel to the district that's one step behind it. A step is the difference between
+// two pixels that share a side. Returns whether any moves were made, and leaves them in `moves`.
+pub fn shove(edit board: Board, pixel: Int, step: Int, edit moves: List<Move>) -> Bool {
+  (from, to) = (board.grid.labels[pixel], board.grid.labels[pixel - step])
+  if from == to { return false }
+
+  // A plan would push a bump of one pixel along, where it can simply be taken.
+  moves.clear()
+  moves.push(Move { pixel, to })
+  board.transfer(moves) is none
+    or (plan(board.grid, pixel, step, edit moves) and carry_out(edit board, step, edit moves))
+}
+
+// Finds the moves of a shove, each of which gives a pixel to the district one step behind it.
+// Returns false if there's no border to move, or if there's too much in the way.
+pub fn plan(grid: Grid, first: Int, step: Int, edit moves: List<Move>) -> Bool {
+  across = sideways(grid, step)
+  moves.clear()
+  add_move(grid, first, step, edit moves)
+  var next = 0
+  while next < moves.size {
+    if moves.size > max_moves { return false }
+    (pixel, taker) = (moves[next].pixel, moves[next].to)
+    giver = grid.labels[pixel]
+    next += 1
+
+    // If the giver is one pixel thick, its far border has to move too.
+    add_move(grid, pixel + step, step, edit moves)
+    for side in [pixel - across, pixel + across] {
+      beside = grid.labels[side]
+      if beside == taker { continue }
+
+      // A border that's level with this one keeps up, unless the two have a district in common.
+      if grid.labels[side - step] != taker and beside != giver {
+        add_move(grid, side, step, edit moves)
+      }
+
+      // So does one that's just ahead, or the giver would lose its hold on the pixel at the side.
+      if grid.labels[side + step] != giver { add_move(grid, side + step, step, edit moves) }
+    }
+  }
+
+  not moves.is_empty()
+}
+
+inline fn sideways(grid: Grid, step: Int) -> Int {
+  if step.abs() == 1 { grid.width } else { 1 }
+}
+
+inline fn add_move(grid: Grid, pixel: Int, step: Int, edit moves: List<Move>) {
+  (from, to) = (grid.labels[pixel], grid.labels[pixel - step])
+  if from != to and from != water and to != water { moves.push_unique(Move { pixel, to }) }
+}
+
+// The coast can't step aside, so a plan may cut a district off from a cape. Then that cape is
+// handed over in place of the plan, which clears the way for the next shove. Returns whether any
+// moves were made, and leaves them in `moves`.
+pub fn carry_out(edit board: Board, step: Int, edit moves: List<Move>) -> Bool {
+  put_in_order(board.grid, step, edit moves)
+  refusal = board.transfer(moves) else return true
+  refusal is :splits and handover.take_dead_end(edit board, moves[board.undo.size], edit moves)
+}
+
+// The front goes first, so that each district has its new pixels before it gives up the old ones.
+fn put_in_order(grid: Grid, step: Int, edit moves: [Move]) {
+  moves.sort_by(move => {
+    line = if step.abs() == 1 { move.pixel % grid.width } else { move.pixel / grid.width }
+    (-step.sign() * line, move.pixel)
+  })
+
+  // Within a line, a district gives a pixel up before it takes the one beside that. Otherwise it
+  // would close a loop for a moment, and the board would see opening it again as a split.
+  var start = 0
+  for end in 1..=moves.size {
+    last = moves[end - 1]
+    must_wait = moves.get(end) is some(next)
+      and next.pixel == last.pixel + sideways(grid, step)
+      and grid.labels[next.pixel] == last.to
+    if must_wait { continue }
+    moves[start..end].reverse()
+    start = end
+  }
+}
