@@ -9,6 +9,7 @@ import ./current { Current, max_shift }
 import ./grid { Grid, Label, margin, water }
 import ./handover { hand_over }
 import ./neighborhood
+import ./shove { shove }
 
 // The line of sight grows by at most a pixel in each tick, so it can't skip a thin district.
 const ticks = max_shift
@@ -28,6 +29,9 @@ pub type Drift {
   current: Current,
   snapshot: List<Label>,
 
+  // Whether a border that's held up may shove others out of its way.
+  may_shove: Bool,
+
   // Pairs each pixel of water near the coast with the nearest land.
   shore: List<(u32, u32)>,
 
@@ -46,10 +50,11 @@ pub type Drift {
   moves: List<Move> = [],
 }
 
-pub fn Drift.new(board: Board) -> Drift {
+pub fn Drift.new(board: Board, may_shove: Bool = false) -> Drift {
   Drift {
     current: Current.new(board.grid, board.areas[1..].sum(), board.areas.size - 1),
     snapshot: board.grid.labels,
+    may_shove,
     shore: find_shore(board.grid),
     is_posted: List.filled(board.grid.labels.size, false),
     due_at: List.filled(ticks + 1, List<Lookout>()),
@@ -156,13 +161,30 @@ inline fn Drift.prefetch(self, grid: Grid, tick: Int) {
 fn Drift.wake(edit self, edit board: Board, lookout: Lookout, tick: Int) {
   (pixel, to) = (Int(lookout.pixel), @seen_by(board.grid, lookout, tick))
   is_beside = board.grid.beside(pixel).any(next => board.grid.labels[next] == to)
-  if is_beside and hand_over(edit board, Move { pixel, to }, edit @moves) {
+  if is_beside and @advance(edit board, lookout, to) {
     for i in 0..@moves.size {
       for next in board.grid.beside(@moves[i].pixel) { @post(board.grid, next, tick) }
     }
   }
 
   @schedule(board.grid, lookout, tick + 1)
+}
+
+// Tries to give a lookout's pixel to a district that's beside it. Returns whether any moves were
+// made.
+inline fn Drift.advance(edit self, edit board: Board, lookout: Lookout, to: Label) -> Bool {
+  pixel = Int(lookout.pixel)
+  if hand_over(edit board, Move { pixel, to }, edit @moves) { return true }
+  if not @may_shove { return false }
+
+  // A shove only goes with the current.
+  for step in [Int(lookout.dx).sign(), Int(lookout.dy).sign() * board.grid.width] {
+    if board.grid.labels[pixel - step] == to and shove(edit board, pixel, step, edit @moves) {
+      return true
+    }
+  }
+
+  false
 }
 
 // Smooths a pixel away, and then any that this leaves sticking out, so that a whole spur goes at

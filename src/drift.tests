@@ -45,3 +45,20 @@ test "a corner where four districts meet drifts too, and trails no threads" {
   expect board.distance_from([0, 2025, 675, 675, 225]) <= 120
   expect board.border_lengths.values().sum() < 135
 }
+
+test "a knot of districts of one pixel only opens if borders may shove" {
+  var before = sketch.enlarged("J", 40)
+  for i in 0..9 {
+    before.labels[before.pixel_at(19 + i % 3, 19 + i / 3)] = Label(1 + i)
+  }
+
+  may_shove = each(false, true)
+  var board = Board.new(before, 10)
+  var drift = Drift.new(board, may_shove)
+  for _ in 0..30 {
+    _ = drift.run_round(edit board, [0] + List.filled(9, 50) + [1150])
+  }
+
+  expect plain.keeps_the_rules(before, board.grid)
+  expect if may_shove { board.areas[5] >= 40 } else { board.areas[5] == 1 }
+}

@@ -2,9 +2,10 @@
 import graph
 import ./board { Board }
 import ./drift { Drift }
-import ./grid { Grid }
+import ./grid { Grid, Label }
 import ./quota
 import ./relay
+import ./specks { Specks }
 
 // The drifting stops after this many rounds in a row that don't gain this part on the best so far.
 const patience = 3
@@ -15,9 +16,10 @@ const min_gain = 0.002
 pub fn balance(grid: Grid, quotas: [Int]) -> Grid {
   var board = Board.new(copy grid, quotas.size - 1)
   (goals, first_distance) = (reachable_goals(board, quotas), board.distance_from(quotas))
-  if is_worth_drifting(board, goals) {
-    grow_tiny_districts(edit board, goals)
-    drift_toward(edit board, goals)
+  specks = Specks.find(board, goals)
+  if is_worth_drifting(board, goals, specks) {
+    grow_tiny_districts(edit board, goals, specks)
+    drift_toward(edit board, goals, specks)
   }
 
   relay.settle(edit board, goals)
@@ -32,14 +34,18 @@ pub fn balance(grid: Grid, quotas: [Int]) -> Grid {
   board.grid
 }
 
-// A round of drifting is only accurate to a small part of a pixel along each border.
-fn is_worth_drifting(board: Board, goals: [Int]) -> Bool {
+// A round of drifting is only accurate to a small part of a pixel along each border. A city's
+// shortfall may be lost in that on a large map, but the relay can't open a city up.
+fn is_worth_drifting(board: Board, goals: [Int], specks: Specks) -> Bool {
   board.distance_from(goals) > board.border_lengths.values().sum() / 6
+    or specks.are_crowded(board, goals)
 }
 
-// Makes each undersized district large enough for the current to get a grip on.
-fn grow_tiny_districts(edit board: Board, goals: [Int]) {
+// Makes each undersized district large enough for the current to get a grip on. It leaves the
+// specks, since the outer ones of a city would grow as threads and wall the rest in.
+fn grow_tiny_districts(edit board: Board, goals: [Int], specks: Specks) {
   first_goals = List.filled_by(goals.size, label => {
+    if specks.has(Label(label)) { return board.areas[label] }
     min(goals[label], max(board.areas[label], drift.min_area))
   })
 
@@ -48,10 +54,10 @@ fn grow_tiny_districts(edit board: Board, goals: [Int]) {
 
 // Progress has two measures. Where districts are only a few pixels wide, rounding hides the gains
 // in the misfit, but the haul still shows that land is getting to the right part of the map.
-fn drift_toward(edit board: Board, goals: [Int]) {
-  var drifting = Drift.new(board), setbacks = 0
+fn drift_toward(edit board: Board, goals: [Int], specks: Specks) {
+  var drifting = Drift.new(board, may_shove: not specks.is_empty()), setbacks = 0
   var least_misfit = misfit(board, goals), least_haul = F64.infinity()
-  while setbacks < patience and is_worth_drifting(board, goals) {
+  while setbacks < patience and is_worth_drifting(board, goals, specks) {
     haul = drifting.run_round(edit board, goals)
     hauls_less = set_record(edit least_haul, haul)
     fits_better = set_record(edit least_misfit, misfit(board, goals))

@@ -1,0 +1,32 @@
+// The districts that start too small for the current to get a grip on, and have far to grow.
+import ./board { Board }
+import ./drift
+import ./grid { Label }
+
+// The list is indexed by label, as are the goals below.
+pub type Specks { is_speck: List<Bool> }
+
+pub fn Specks.find(board: Board, goals: [Int]) -> Specks {
+  is_speck = List.filled_by(goals.size, label => {
+    board.areas[label] < drift.min_area <= goals[label] and is_stunted(board, goals, label)
+  })
+
+  Specks { is_speck }
+}
+
+fn is_stunted(board: Board, goals: [Int], label: Int) -> Bool {
+  2 * board.areas[label] < goals[label]
+}
+
+pub inline fn Specks.has(self, label: Label) -> Bool { @is_speck[label] }
+
+pub fn Specks.is_empty(self) -> Bool { not @is_speck.has(true) }
+
+// Whether some speck still has far to grow, and another beside it.
+pub fn Specks.are_crowded(self, board: Board, goals: [Int]) -> Bool {
+  board.border_lengths.any((pair, _) => {
+    @has(pair.low)
+      and @has(pair.high)
+      and (is_stunted(board, goals, pair.low) or is_stunted(board, goals, pair.high))
+  })
+}

@@ -1,0 +1,15 @@
+import ./sketch
+
+test "a speck is tiny, and has to more than double to a size that can be seen" {
+  board = Board.new(sketch.parse("ABCCCCCCCCCCCCC " + "DDDDDDDDDDDDDDD ".repeat(2)), 4)
+  specks = Specks.find(board, [0, 25, 24, 26, 1000])
+  expect [0, 1, 2, 3, 4].map(label => specks.has(Label(label)))
+    == [false, true, false, false, false]
+}
+
+test "specks are only crowded if they touch" {
+  (apart, together) = (Board.new(sketch.parse("ACB"), 3), Board.new(sketch.parse("ABC"), 3))
+  goals = [0, 100, 100, 1]
+  expect not Specks.find(apart, goals).are_crowded(apart, goals)
+  expect Specks.find(together, goals).are_crowded(together, goals)
+}
