@@ -75,3 +75,19 @@ test "every ward of a city becomes a patch, within a tenth of its quota" (city: 
   set_time_limit(300s)
   expect_wards_to_grow(city)
 }
+
+test "the wards of a long, thin city aren't drawn out into stripes" {
+  city = City {
+    columns: 10,
+    rows: 1,
+    ward_width: 10,
+    is_irregular: false,
+    place: :inland,
+    turn: 0,
+    seed: 1,
+  }
+
+  var map = Cartogram.new(city.districts(), 100.0)
+  map.balance()
+  for ward in 2..=11 { expect plain.has_square(map.grid, Label(ward), 8) }
+}

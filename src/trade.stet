@@ -3,6 +3,7 @@ import graph
 import ./board { Board }
 import ./drift { Drift }
 import ./grid { Grid, Label }
+import ./plump { plump }
 import ./quota
 import ./relay
 import ./specks { Specks }
@@ -11,17 +12,17 @@ import ./specks { Specks }
 const patience = 3
 const min_gain = 0.002
 
+// How long the specks may be plumped after each round of drifting, and after the last.
+const sweeps_per_round = 4
+const last_sweeps = 100
+
 // The current does the bulk of the work and keeps the shapes, and the relay makes the counts exact.
 // The quotas are indexed by label.
 pub fn balance(grid: Grid, quotas: [Int]) -> Grid {
   var board = Board.new(copy grid, quotas.size - 1)
   (goals, first_distance) = (reachable_goals(board, quotas), board.distance_from(quotas))
   specks = Specks.find(board, goals)
-  if is_worth_drifting(board, goals, specks) {
-    grow_tiny_districts(edit board, goals, specks)
-    drift_toward(edit board, goals, specks)
-  }
-
+  spread(edit board, goals, specks)
   relay.settle(edit board, goals)
 
   // On a very cramped map, drifting can jam the districts. The relay alone never makes things
@@ -32,6 +33,16 @@ pub fn balance(grid: Grid, quotas: [Int]) -> Grid {
   }
 
   board.grid
+}
+
+// Brings the districts near to their goals.
+fn spread(edit board: Board, goals: [Int], specks: Specks) {
+  if is_worth_drifting(board, goals, specks) {
+    grow_tiny_districts(edit board, goals, specks)
+    drift_toward(edit board, goals, specks)
+  }
+
+  plump(edit board, specks, goals, last_sweeps)
 }
 
 // A round of drifting is only accurate to a small part of a pixel along each border. A city's
@@ -59,10 +70,18 @@ fn drift_toward(edit board: Board, goals: [Int], specks: Specks) {
   var least_misfit = misfit(board, goals), least_haul = F64.infinity()
   while setbacks < patience and is_worth_drifting(board, goals, specks) {
     haul = drifting.run_round(edit board, goals)
+    plump(edit board, specks, interim_targets(board, specks), sweeps_per_round)
     hauls_less = set_record(edit least_haul, haul)
     fits_better = set_record(edit least_misfit, misfit(board, goals))
     setbacks = if hauls_less or fits_better { 0 } else { setbacks + 1 }
   }
+}
+
+// Between rounds the areas are left to the current, once a speck is large enough to feel it.
+fn interim_targets(board: Board, specks: Specks) -> List<Int> {
+  List.filled_by(board.areas.size, label => {
+    max(board.areas[label], if specks.has(Label(label)) { drift.min_area } else { 0 })
+  })
 }
 
 // Returns whether the latest value is clearly below the record, and if so keeps it. A value below

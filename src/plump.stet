@@ -1,0 +1,136 @@
+// Plumps the specks up, so that each is a patch and not a thread.
+//
+// A speck has no shape of its own to keep, and the current would draw it out like a drop of ink. So
+// each district has a cost, for missing its target area and, if it's a speck, for sprawling. A
+// shove at a speck's border is made if it lowers the total.
+import ./board { Board, Move }
+import ./grid { Grid, Label, water }
+import ./shove
+import ./specks { Specks }
+
+// How much a wrong area costs, as against sprawling.
+const stiffness = 10.0
+
+// A smaller saving than this may be rounding noise.
+const min_saving = 0.001
+
+// Sums over a district's pixels: of 1, of each coordinate, and of their squares. Only the first is
+// kept true for a district that isn't a speck.
+type Moments { area: F64 = 0.0, x: F64 = 0.0, y: F64 = 0.0, squares: F64 = 0.0 }
+
+type Plumper {
+  specks: Specks,
+
+  // These are indexed by label.
+  targets: List<Int>,
+  moments: List<Moments>,
+
+  // The pixels to look at in the next sweep, which include all those on a speck's border.
+  rim: List<u32> = [],
+  moves: List<Move> = [],
+}
+
+// Goes around the specks' borders up to `sweeps` times. The targets are indexed by label.
+pub fn plump(edit board: Board, specks: Specks, targets: [Int], sweeps: Int) {
+  if specks.is_empty() { return }
+  var plumper = Plumper.new(board, specks, targets)
+  for _ in 0..sweeps {
+    if not plumper.sweep(edit board) { return }
+  }
+}
+
+fn Plumper.new(board: Board, specks: Specks, targets: [Int]) -> Plumper {
+  var moments = List.filled(targets.size, Moments {}), rim = List<u32>()
+  for pixel, label in board.grid.labels {
+    if not specks.has(label) { continue }
+    moments[label].add(board.grid, pixel, 1.0)
+    if is_on_border(board.grid, pixel) { rim.push(u32(pixel)) }
+  }
+
+  for label, edit sums in moments { sums.area = F64(board.areas[label]) }
+  Plumper { specks, targets, moments, rim }
+}
+
+inline fn is_on_border(grid: Grid, pixel: Int) -> Bool {
+  grid.beside(pixel).any(next => grid.labels[next] != grid.labels[pixel])
+}
+
+// Returns whether enough has moved to be worth another sweep.
+fn Plumper.sweep(edit self, edit board: Board) -> Bool {
+  @rim.retain(pixel => @specks.has(board.grid.labels[pixel]) and is_on_border(board.grid, pixel))
+  @rim.sort_by_int(pixel => Int(pixel))
+  @rim.dedup()
+  count = @rim.size
+  for i in 0..count {
+    pixel = Int(@rim[i])
+    for next in board.grid.beside(pixel) {
+      other = board.grid.labels[next]
+      if other == board.grid.labels[pixel] or other == water { continue }
+
+      // Another speck will shove this way in its own turn.
+      if not @try_shove(edit board, next, next - pixel) and not @specks.has(other) {
+        _ = @try_shove(edit board, pixel, pixel - next)
+      }
+    }
+  }
+
+  // Each move has added its pixel and the four beside it.
+  moved = (@rim.size - count) / 5
+  moved > count / 50
+}
+
+fn Plumper.try_shove(edit self, edit board: Board, pixel: Int, step: Int) -> Bool {
+  if not shove.plan(board.grid, pixel, step, edit @moves) { return false }
+  if @saving(board.grid) < min_saving or not shove.carry_out(edit board, step, edit @moves) {
+    return false
+  }
+
+  for back in board.undo { @moments[back.to].add(board.grid, back.pixel, -1.0) }
+  for move in @moves {
+    @moments[move.to].add(board.grid, move.pixel, 1.0)
+    @rim.push(u32(move.pixel))
+    for next in board.grid.beside(move.pixel) { @rim.push(u32(next)) }
+  }
+
+  true
+}
+
+// Returns how much the planned moves would lower the cost.
+fn Plumper.saving(edit self, grid: Grid) -> F64 {
+  var saving = 0.0
+  for move in @moves {
+    from = grid.labels[move.pixel]
+    saving += @cost(from) + @cost(move.to)
+    @moments[from].add(grid, move.pixel, -1.0)
+    @moments[move.to].add(grid, move.pixel, 1.0)
+    saving -= @cost(from) + @cost(move.to)
+  }
+
+  for move in @moves {
+    @moments[grid.labels[move.pixel]].add(grid, move.pixel, 1.0)
+    @moments[move.to].add(grid, move.pixel, -1.0)
+  }
+
+  saving
+}
+
+inline fn Plumper.cost(self, district: Label) -> F64 {
+  (sums, target) = (@moments[district], F64(@targets[district]))
+  strain = stiffness * (sums.area - target) * (sums.area - target) / (target + 1.0)
+  if @specks.has(district) { strain + sums.sprawl() } else { strain }
+}
+
+inline fn Moments.add(edit self, grid: Grid, pixel: Int, weight: F64) {
+  (x, y) = (F64(u32(pixel) % u32(grid.width)), F64(u32(pixel) / u32(grid.width)))
+  @area += weight
+  @x += weight * x
+  @y += weight * y
+  @squares += weight * (x * x + y * y)
+}
+
+// Returns the mean squared distance from the district's center, less that of a square of its size.
+inline fn Moments.sprawl(self) -> F64 {
+  // A district can be left with no pixels partway through a plan, and that cost cancels out.
+  if @area == 0.0 { return 0.0 }
+  (@squares * @area - @x * @x - @y * @y) / (@area * @area) - @area / 6.0
+}
