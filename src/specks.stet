@@ -2,6 +2,7 @@
 import ./board { Board }
 import ./drift
 import ./grid { Label }
+import ./neighborhood
 
 // The list is indexed by label, as are the goals below.
 pub type Specks { is_speck: List<Bool> }
@@ -29,4 +30,16 @@ pub fn Specks.are_crowded(self, board: Board, goals: [Int]) -> Bool {
       and @has(pair.high)
       and (is_stunted(board, goals, pair.low) or is_stunted(board, goals, pair.high))
   })
+}
+
+// Returns the pixels by the water of the specks that still have far to grow.
+pub fn Specks.find_jams(self, board: Board, goals: [Int]) -> List<Int> {
+  var jams = List<Int>()
+  if @is_empty() { return jams }
+  for pixel, label in board.grid.labels {
+    if not @has(label) or not is_stunted(board, goals, label) { continue }
+    if neighborhood.is_by_water(board.grid, pixel) { jams.push(pixel) }
+  }
+
+  jams
 }

@@ -46,11 +46,9 @@ test "whatever is traded on a stretched grid, undoing the stretch keeps the rule
     _ = board.transfer([Move { pixel, to }])
   }
 
-  stretched = board.grid
-  if stretch.release(edit board) == 0 {
-    expect plain.keeps_the_rules(before, board.grid)
-  } else {
-    expect stretched != stretch_at(before, middle % 6, middle / 6 % 6, factor).apply(before)
-    expect plain.contacts(board.grid) == plain.contacts(before)
-  }
+  is_untouched = board.grid == stretch.apply(before)
+  repeats = stretch.release(edit board)
+  expect plain.contacts(board.grid) == plain.contacts(before)
+  expect repeats > 0 or plain.keeps_the_rules(before, board.grid)
+  expect board.grid == before or not is_untouched
 }

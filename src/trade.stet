@@ -7,6 +7,7 @@ import ./plump { plump }
 import ./quota
 import ./relay
 import ./specks { Specks }
+import ./stretch { Stretch }
 
 // The drifting stops after this many rounds in a row that don't gain this part on the best so far.
 const patience = 3
@@ -16,6 +17,9 @@ const min_gain = 0.002
 const sweeps_per_round = 4
 const last_sweeps = 100
 
+// A place where specks are jammed is stretched to twice its width, and if need be up to this.
+const max_stretch = 4
+
 // The current does the bulk of the work and keeps the shapes, and the relay makes the counts exact.
 // The quotas are indexed by label.
 pub fn balance(grid: Grid, quotas: [Int]) -> Grid {
@@ -23,6 +27,7 @@ pub fn balance(grid: Grid, quotas: [Int]) -> Grid {
   (goals, first_distance) = (reachable_goals(board, quotas), board.distance_from(quotas))
   specks = Specks.find(board, goals)
   spread(edit board, goals, specks)
+  free_jammed_specks(edit board, grid, goals, specks)
   relay.settle(edit board, goals)
 
   // On a very cramped map, drifting can jam the districts. The relay alone never makes things
@@ -43,6 +48,38 @@ fn spread(edit board: Board, goals: [Int], specks: Specks) {
   }
 
   plump(edit board, specks, goals, last_sweeps)
+}
+
+// A ragged coast can hold specks so tightly that no shove gets them out. Then this starts again
+// from the first grid, stretched where they were stuck.
+fn free_jammed_specks(edit board: Board, first: Grid, goals: [Int], specks: Specks) {
+  var jams = List<Int>()
+  for factor in 2..=max_stretch {
+    latest = specks.find_jams(board, goals)
+    if latest.is_empty() { return }
+    jams.extend(latest)
+    stretch = Stretch.around(first, jams, factor) else return
+    freed = spread_stretched(first, stretch, goals, specks) else continue
+    if misfit(freed, goals) >= misfit(board, goals) { return }
+    board = freed
+  }
+}
+
+// Returns none if the stretch can't be undone.
+fn spread_stretched(first: Grid, take stretch: Stretch, goals: [Int], specks: Specks) -> Board? {
+  var board = Board.new(stretch.apply(first), goals.size - 1)
+  spread(edit board, reachable_goals(board, goals), specks)
+
+  // As the place narrows, plumping draws the specks out of it, so that more repeats can go.
+  var repeats = Int.max_value()
+  while repeats > 0 {
+    previous = replace(edit repeats, stretch.release(edit board))
+    if repeats == previous { return none }
+    plump(edit board, specks, reachable_goals(board, goals), last_sweeps)
+  }
+
+  spread(edit board, goals, specks)
+  board
 }
 
 // A round of drifting is only accurate to a small part of a pixel along each border. A city's

@@ -32,6 +32,19 @@ test "a city of one pixel grows to most of the map, and stays compact" {
   expect (borders.measure(after).get(borders.Pair.of(1, 3)) else 0) < 200
 }
 
+test "wards get out of a ragged cape, even through a neck that's narrower than the city" {
+  cape = each(
+    "........A..B........ .......CDEFGH.......",
+    ".......ABCDEF....... .......GHIJKL....... ........MNOP........",
+  )
+
+  wards = cape.bytes.count(letter => letter.is_letter())
+  country = "{Char(u8(wards) + 'A')}".repeat(20)
+  before = sketch.parse(cape + " {country}".repeat(120))
+  quotas = List.filled(wards, 100) + [2400 - 99 * wards]
+  expect balanced_areas(before, quotas) == quotas
+}
+
 test "a cramped map isn't made worse" {
   before = sketch.parse(".... B... .B.. .A.. ABCD EF..")
   expect balanced_areas(before, [2, 2, 2, 1, 1, 1]) == [2, 3, 1, 1, 1, 1]
