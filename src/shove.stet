@@ -67,13 +67,36 @@ inline fn add_move(grid: Grid, pixel: Int, step: Int, edit moves: List<Move>) {
   if from != to and from != water and to != water { moves.push_unique(Move { pixel, to }) }
 }
 
-// The coast can't step aside, so a plan may cut a district off from a cape. Then that cape is
-// handed over in place of the plan, which clears the way for the next shove. Returns whether any
-// moves were made, and leaves them in `moves`.
+// The coast can't step aside, so it may spoil a plan. Then other moves are made in its place, if
+// they clear the way for the next shove. Returns whether any were made, and leaves them in `moves`.
 pub fn carry_out(edit board: Board, step: Int, edit moves: List<Move>) -> Bool {
   put_in_order(board.grid, step, edit moves)
-  refusal = board.transfer(moves) else return true
-  refusal is :splits and handover.take_dead_end(edit board, moves[board.undo.size], edit moves)
+  match board.transfer(moves) else return true {
+    :splits => handover.take_dead_end(edit board, moves[board.undo.size], edit moves)
+    :joins => widen_way_out(edit board, step, edit moves)
+    :water | :erases | :strands | :separates => false
+  }
+}
+
+// A district can't leave a headland if that would bring it beside a stranger. So the district that
+// it would push back first shoves the stranger along the coast. Here that lets A go right.
+//
+//     A B B      A B B
+//     . C B  ->  . B B
+//     . C C      . C C
+fn widen_way_out(edit board: Board, step: Int, edit moves: List<Move>) -> Bool {
+  across = sideways(board.grid, step)
+  for move in copy moves {
+    for aside in [-across, across] {
+      side = move.pixel + aside
+      if board.grid.labels[side - step] != water or board.grid.labels[side] == move.to { continue }
+      if not plan(board.grid, side, aside, edit moves) { continue }
+      put_in_order(board.grid, aside, edit moves)
+      if board.transfer(moves) is none { return true }
+    }
+  }
+
+  false
 }
 
 // The front goes first, so that each district has its new pixels before it gives up the old ones.

@@ -41,6 +41,11 @@ test "a cape that a shove would cut off is handed over first" {
     == "ABBB.... ABC..... ABC..... BBC.....{inland}"
 }
 
+test "a stranger at the foot of a headland is shoved away first" {
+  expect after("ABB .CB .CC", 1, 0, :right) == "ABB .BB .CC"
+  expect after("ABB .BB .CC", 1, 0, :right) == "AAB .BB .CC"
+}
+
 test "a district may be pinched between two others" {
   (knot, shoved) = each(
     ("AAAA ABAA AACA AAAA", "ABAA AACA AAAA AAAA"),
