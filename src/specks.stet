@@ -15,6 +15,10 @@ pub fn Specks.find(board: Board, goals: [Int]) -> Specks {
   Specks { is_speck }
 }
 
+pub fn Specks.empty(district_count: Size) -> Specks {
+  Specks { is_speck: List.filled(district_count + 1, false) }
+}
+
 fn is_stunted(board: Board, goals: [Int], label: Int) -> Bool {
   2 * board.areas[label] < goals[label]
 }

@@ -20,12 +20,28 @@ const last_sweeps = 100
 // A place where specks are jammed is stretched to twice its width, and if need be up to this.
 const max_stretch = 4
 
-// The current does the bulk of the work and keeps the shapes, and the relay makes the counts exact.
 // The quotas are indexed by label.
 pub fn balance(grid: Grid, quotas: [Int]) -> Grid {
   var board = Board.new(copy grid, quotas.size - 1)
-  (goals, first_distance) = (reachable_goals(board, quotas), board.distance_from(quotas))
+  goals = reachable_goals(board, quotas)
   specks = Specks.find(board, goals)
+  trade(edit board, grid, quotas, specks)
+
+  // Plump specks press their neighbors thin, which can cost a few pixels. An exact map comes first,
+  // so if there may be one, this also tries treating them like any other district.
+  if not specks.is_empty() and goals == quotas and board.distance_from(quotas) > 0 {
+    var plain = Board.new(copy grid, quotas.size - 1)
+    trade(edit plain, grid, quotas, Specks.empty(quotas.size - 1))
+    if plain.distance_from(quotas) == 0 { return plain.grid }
+  }
+
+  board.grid
+}
+
+// The current does the bulk of the work and keeps the shapes, and the relay makes the counts exact.
+// The board starts as a copy of the grid.
+fn trade(edit board: Board, grid: Grid, quotas: [Int], specks: Specks) {
+  (goals, first_distance) = (reachable_goals(board, quotas), board.distance_from(quotas))
   spread(edit board, goals, specks)
   free_jammed_specks(edit board, grid, goals, specks)
   relay.settle(edit board, goals)
@@ -36,8 +52,6 @@ pub fn balance(grid: Grid, quotas: [Int]) -> Grid {
     board = Board.new(copy grid, quotas.size - 1)
     relay.settle(edit board, quotas)
   }
-
-  board.grid
 }
 
 // Brings the districts near to their goals.
