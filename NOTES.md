@@ -1,21 +1,23 @@
 # Notes
 
 ## Open questions
-- **Do districts that meet only at a corner touch?** We say no. Two districts touch when they have
-  pixels that share a side, and a district is in one piece when its pixels are linked side by side.
-- **Is it the polygons' contacts that are kept, or the pixels'?** The pixels', as they are before
-  the first trade. A border or a gap that's narrower than a pixel may be lost in the filling.
-- **May the coast move?** We say no, since the quotas have to add up to the land. So an island
-  keeps its size, and the table shows what it has too much or too little.
+- **What should happen to a coastal ward whose one pixel is an island?** A ward that covers no
+  pixel's center may be given a pixel of water that shares no side with the land. It should grow like
+  any other, but can't without moving the coast, gaining a contact or changing the `--no-trade`
+  picture. We keep those three, so it stays at one pixel and the table shows its shortfall.
 
 ## Rules that must always hold
 1. The quotas add up exactly to the number of land pixels, and each is within one pixel of the
    district's share of the people.
-2. Trading never splits a district.
+2. Trading never splits a district. It's in one piece when its pixels are linked side by side.
 3. No district is erased, however small it is and however few people live there.
-4. Districts that touched before the trading still touch, and no others do.
+4. Districts that touch in the `--no-trade` picture still touch, and no others do. Two touch when
+   they have pixels that share a side, so a corner isn't a contact.
 5. The areas in the table are the numbers of pixels in the picture, outlines included.
 6. Land stays land, and water stays water.
+7. A crowded ward isn't left a speck just because it started small. In a city of up to 100 wards,
+   with quotas of 100 or more and countryside around it that has the land to give, each ward ends as
+   a visible patch, within a tenth of its quota. Rules 2 to 6 come first.
 
 ## Other rules
 - Where polygons overlap, the smaller district gets the pixel.
@@ -25,6 +27,8 @@
   earlier district in a tie.
 - Districts that are linked by borders share their land in proportion to their quotas. So all the
   districts on a crowded island fall short alike.
+- A district that starts under 25 pixels, and has to more than double to 25 or more, is rounded into
+  a patch and doesn't keep its shape. But if the map only comes out exact without that, it's left out.
 - A district with no people has a quota of 0, and keeps at least one pixel as a surplus.
 - A district that starts in several pieces may have them joined, or lose a piece to a neighbor.
 - Trading never leaves the total of the surpluses and shortfalls larger than it was.

@@ -36,6 +36,20 @@ boundaries that run through the lake. A district that needs more pixels than its
 all of its neighbors keeps a surplus. The trading is a heuristic, so it may also leave one that could
 have been avoided.
 
+The wards of a crowded city grow into rounded patches, even if they start at one pixel or cover no
+pixel's center. The districts around a large city are pressed into thin arcs. A ward may still end
+far from its quota, or as a thread, if its city is on a narrow peninsula or wraps around a bay, or if
+the countryside is too small to give the land. Many tiny wards on a maze of islands and narrows can
+make the trading take tens of times as long.
+
+**Around districts of about a pixel, the contacts can differ from the real borders.** The contacts
+that are kept are those of the `--no-trade` picture, where a corner doesn't count. A border that's
+shorter than a pixel may be missing there, and a ward that covers no pixel's center is put on the
+nearest spare pixel, beside whoever is there. On the coast that may even be an island of one pixel,
+which can't grow. So run `--no-trade` first, and look in its table for districts of only a few
+pixels. If their neighbors matter, lower `--people-per-pixel` until each is several pixels across (a
+quarter of the number makes them twice as wide), or merge the smallest wards in the input.
+
 | Invented country | Land pixels | Time | Left as surplus |
 |-|-:|-:|-:|
 | 60 million people, 400 districts | 600,000 | 1 s | none |
@@ -49,6 +63,8 @@ have been avoided.
 | board, neighborhood | Make every transfer, and refuse those that would break a rule |
 | pressure, current | Find a smooth current from the undersized districts to the oversized ones |
 | drift, handover | Move border pixels with that current, which does most of the work and keeps the shapes |
+| specks, shove, plump | Find the districts that start tiny, let them push whole rows of others aside, and round them |
+| stretch | Widen a ragged coast for a while, where it holds specks fast |
 | relay | Pass exact numbers of pixels along chains of neighbors, to finish |
 | trade, audit | Run those stages, and check the result |
 | picture, png, cartogram | Write the picture and the table |
@@ -66,6 +82,7 @@ have been avoided.
 **Checked on every run,** before anything is saved: no district is gone or in more pieces than it
 was, the same districts touch, and the coast hasn't moved. That check is itself only tested.
 
-**Only tested:** that each single transfer keeps those rules, filling the polygons, and how near the
-areas come to the quotas. The scripts in test/ and slow/ count areas, pieces and contacts again from
-the saved picture, with code of their own.
+**Only tested:** that each single transfer and each stretch keeps those rules, filling the polygons,
+how near the areas come to the quotas, and that a city's wards become patches within a tenth of
+theirs. The scripts in test/ and slow/ count areas, pieces and contacts again from the saved
+picture, with code of their own.
