@@ -91,3 +91,16 @@ test "the wards of a long, thin city aren't drawn out into stripes" {
   map.balance()
   for ward in 2..=11 { expect plain.has_square(map.grid, Label(ward), 8) }
 }
+
+test "a ward on a headland pushes back the threads that have formed in front of it" {
+  set_time_limit(120s)
+  expect_wards_to_grow(City {
+    columns: 8,
+    rows: 9,
+    ward_width: 9,
+    is_irregular: true,
+    place: :corner,
+    turn: 4,
+    seed: 8,
+  })
+}

@@ -14,6 +14,9 @@ const stiffness = 10.0
 // A smaller saving than this may be rounding noise.
 const min_saving = 0.001
 
+// The way may need clearing on both sides before a shove goes through.
+const max_tries = 3
+
 // Sums over a district's pixels: of 1, of each coordinate, and of their squares. Only the first is
 // kept true for a district that isn't a speck.
 type Moments { area: F64 = 0.0, x: F64 = 0.0, y: F64 = 0.0, squares: F64 = 0.0 }
@@ -68,8 +71,8 @@ fn Plumper.sweep(edit self, edit board: Board) -> Bool {
       if other == board.grid.labels[pixel] or other == water { continue }
 
       // Another speck will shove this way in its own turn.
-      if not @try_shove(edit board, next, next - pixel) and not @specks.has(other) {
-        _ = @try_shove(edit board, pixel, pixel - next)
+      if not @press(edit board, next, next - pixel) and not @specks.has(other) {
+        _ = @press(edit board, pixel, pixel - next)
       }
     }
   }
@@ -79,6 +82,19 @@ fn Plumper.sweep(edit self, edit board: Board) -> Bool {
   moved > count / 50
 }
 
+// A shove may only clear the way, which the neighbors would undo in their turns. So it's followed
+// up at once. Returns whether the border moved.
+fn Plumper.press(edit self, edit board: Board, pixel: Int, step: Int) -> Bool {
+  taker = board.grid.labels[pixel - step]
+  for _ in 0..max_tries {
+    if not @try_shove(edit board, pixel, step) { return false }
+    if board.grid.labels[pixel] == taker { return true }
+  }
+
+  false
+}
+
+// Returns whether any moves were made.
 fn Plumper.try_shove(edit self, edit board: Board, pixel: Int, step: Int) -> Bool {
   if not shove.plan(board.grid, pixel, step, edit @moves) { return false }
   if @saving(board.grid) < min_saving or not shove.carry_out(edit board, step, edit @moves) {
