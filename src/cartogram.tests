@@ -104,3 +104,16 @@ test "a ward on a headland pushes back the threads that have formed in front of 
     seed: 8,
   })
 }
+
+test "a ward that the relay can't reach still gets its land" {
+  set_time_limit(120s)
+  expect_wards_to_grow(City {
+    columns: 5,
+    rows: 9,
+    ward_width: 2,
+    is_irregular: false,
+    place: :corner,
+    turn: 2,
+    seed: 16,
+  })
+}

@@ -8,8 +8,11 @@ import ./grid { Grid, Label, water }
 import ./shove
 import ./specks { Specks }
 
-// How much a wrong area costs, as against sprawling.
-const stiffness = 10.0
+// The stiffness is how much a wrong area costs, as against sprawling.
+pub table Priority | stiffness: F64 {
+  shapes           | 10.0
+  areas            | 100.0
+}
 
 // A smaller saving than this may be rounding noise.
 const min_saving = 0.001
@@ -23,6 +26,7 @@ type Moments { area: F64 = 0.0, x: F64 = 0.0, y: F64 = 0.0, squares: F64 = 0.0 }
 
 type Plumper {
   specks: Specks,
+  priority: Priority,
 
   // These are indexed by label.
   targets: List<Int>,
@@ -34,15 +38,21 @@ type Plumper {
 }
 
 // Goes around the specks' borders up to `sweeps` times. The targets are indexed by label.
-pub fn plump(edit board: Board, specks: Specks, targets: [Int], sweeps: Int) {
+pub fn plump(
+  edit board: Board,
+  specks: Specks,
+  targets: [Int],
+  sweeps: Int,
+  priority: Priority = :shapes,
+) {
   if specks.is_empty() { return }
-  var plumper = Plumper.new(board, specks, targets)
+  var plumper = Plumper.new(board, specks, targets, priority)
   for _ in 0..sweeps {
     if not plumper.sweep(edit board) { return }
   }
 }
 
-fn Plumper.new(board: Board, specks: Specks, targets: [Int]) -> Plumper {
+fn Plumper.new(board: Board, specks: Specks, targets: [Int], priority: Priority) -> Plumper {
   var moments = List.filled(targets.size, Moments {}), rim = List<u32>()
   for pixel, label in board.grid.labels {
     if not specks.has(label) { continue }
@@ -51,7 +61,7 @@ fn Plumper.new(board: Board, specks: Specks, targets: [Int]) -> Plumper {
   }
 
   for label, edit sums in moments { sums.area = F64(board.areas[label]) }
-  Plumper { specks, targets, moments, rim }
+  Plumper { specks, priority, targets, moments, rim }
 }
 
 inline fn is_on_border(grid: Grid, pixel: Int) -> Bool {
@@ -132,7 +142,7 @@ fn Plumper.saving(edit self, grid: Grid) -> F64 {
 
 inline fn Plumper.cost(self, district: Label) -> F64 {
   (sums, target) = (@moments[district], F64(@targets[district]))
-  strain = stiffness * (sums.area - target) * (sums.area - target) / (target + 1.0)
+  strain = @priority.stiffness * (sums.area - target) * (sums.area - target) / (target + 1.0)
   if @specks.has(district) { strain + sums.sprawl() } else { strain }
 }
 

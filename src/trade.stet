@@ -46,6 +46,12 @@ fn trade(edit board: Board, grid: Grid, quotas: [Int], specks: Specks) {
   free_jammed_specks(edit board, grid, goals, specks)
   relay.settle(edit board, goals)
 
+  // The relay can't shove, so it may be unable to reach a speck that's behind thin neighbors.
+  if not specks.is_empty() and board.distance_from(goals) > 0 {
+    plump(edit board, specks, goals, last_sweeps, priority: :areas)
+    relay.settle(edit board, goals)
+  }
+
   // On a very cramped map, drifting can jam the districts. The relay alone never makes things
   // worse.
   if board.distance_from(quotas) > first_distance {
