@@ -117,3 +117,16 @@ test "a ward that the relay can't reach still gets its land" {
     seed: 16,
   })
 }
+
+test "a small ward isn't drawn out along a slanting coast" {
+  set_time_limit(120s)
+  expect_wards_to_grow(City {
+    columns: 8,
+    rows: 9,
+    ward_width: 6,
+    is_irregular: true,
+    place: :corner,
+    turn: 7,
+    seed: 99,
+  })
+}

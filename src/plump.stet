@@ -47,8 +47,8 @@ pub fn plump(
 ) {
   if specks.is_empty() { return }
   var plumper = Plumper.new(board, specks, targets, priority)
-  for _ in 0..sweeps {
-    if not plumper.sweep(edit board) { return }
+  for sweep in 0..sweeps {
+    if not plumper.sweep(edit board, is_mirrored: sweep % 2 == 1) { return }
   }
 }
 
@@ -68,15 +68,17 @@ inline fn is_on_border(grid: Grid, pixel: Int) -> Bool {
   grid.beside(pixel).any(next => grid.labels[next] != grid.labels[pixel])
 }
 
+// Every other sweep goes in the mirror image of the order, or their bias would twist a whole city.
 // Returns whether enough has moved to be worth another sweep.
-fn Plumper.sweep(edit self, edit board: Board) -> Bool {
+fn Plumper.sweep(edit self, edit board: Board, is_mirrored: Bool) -> Bool {
   @rim.retain(pixel => @specks.has(board.grid.labels[pixel]) and is_on_border(board.grid, pixel))
-  @rim.sort_by_int(pixel => Int(pixel))
+  (width, forward) = (Int(board.grid.width), if is_mirrored { -1 } else { 1 })
+  @rim.sort_by_int(pixel => pixel / width * width + forward * (pixel % width))
   @rim.dedup()
   count = @rim.size
   for i in 0..count {
     pixel = Int(@rim[i])
-    for next in board.grid.beside(pixel) {
+    for next in [pixel - width, pixel + forward, pixel + width, pixel - forward] {
       other = board.grid.labels[next]
       if other == board.grid.labels[pixel] or other == water { continue }
 
@@ -142,7 +144,10 @@ fn Plumper.saving(edit self, grid: Grid) -> F64 {
 
 inline fn Plumper.cost(self, district: Label) -> F64 {
   (sums, target) = (@moments[district], F64(@targets[district]))
-  strain = @priority.stiffness * (sums.area - target) * (sums.area - target) / (target + 1.0)
+
+  // An error of one pixel is free, so that a far pixel can be given up before a near one is gained.
+  error = (sums.area - target).abs()
+  strain = @priority.stiffness * error * (error - 1.0) / (target + 1.0)
   if @specks.has(district) { strain + sums.sprawl() } else { strain }
 }
 

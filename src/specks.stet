@@ -2,7 +2,6 @@
 import ./board { Board }
 import ./drift
 import ./grid { Label }
-import ./neighborhood
 
 // The list is indexed by label, as are the goals below.
 pub type Specks { is_speck: List<Bool> }
@@ -36,14 +35,20 @@ pub fn Specks.are_crowded(self, board: Board, goals: [Int]) -> Bool {
   })
 }
 
-// Returns the pixels by the water of the specks that still have far to grow.
-pub fn Specks.find_jams(self, board: Board, goals: [Int]) -> List<Int> {
-  var jams = List<Int>()
-  if @is_empty() { return jams }
-  for pixel, label in board.grid.labels {
-    if not @has(label) or not is_stunted(board, goals, label) { continue }
-    if neighborhood.is_by_water(board.grid, pixel) { jams.push(pixel) }
+// Returns the specks that still have far to grow, or are only threads.
+pub fn Specks.find_stuck(self, board: Board, goals: [Int]) -> Set<Label> {
+  var borders = List.filled(goals.size, 0), stuck = Set<Label>()
+  for pair, length in board.border_lengths {
+    for label in [pair.low, pair.high] { borders[label] += length }
   }
 
-  jams
+  for label in 1..goals.size {
+    // A small district can have a long border for its size without being a thread.
+    is_thread = borders[label] > board.areas[label] >= 3 * drift.min_area
+    if @is_speck[label] and (is_stunted(board, goals, label) or is_thread) {
+      stuck.add(Label(label))
+    }
+  }
+
+  stuck
 }

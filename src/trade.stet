@@ -3,6 +3,7 @@ import graph
 import ./board { Board }
 import ./drift { Drift }
 import ./grid { Grid, Label }
+import ./neighborhood
 import ./plump { plump }
 import ./quota
 import ./relay
@@ -70,19 +71,33 @@ fn spread(edit board: Board, goals: [Int], specks: Specks) {
   plump(edit board, specks, goals, last_sweeps)
 }
 
-// A ragged coast can hold specks so tightly that no shove gets them out. Then this starts again
+// A ragged coast can hold specks so that they stay tiny or trail threads. Then this starts again
 // from the first grid, stretched where they were stuck.
 fn free_jammed_specks(edit board: Board, first: Grid, goals: [Int], specks: Specks) {
   var jams = List<Int>()
   for factor in 2..=max_stretch {
-    latest = specks.find_jams(board, goals)
+    latest = coastal_pixels(board.grid, specks.find_stuck(board, goals))
     if latest.is_empty() { return }
     jams.extend(latest)
     stretch = Stretch.around(first, jams, factor) else return
     freed = spread_stretched(first, stretch, goals, specks) else continue
-    if misfit(freed, goals) >= misfit(board, goals) { return }
-    board = freed
+    if trouble(freed, goals, specks) < trouble(board, goals, specks) { board = freed }
   }
+}
+
+fn coastal_pixels(grid: Grid, districts: Set<Label>) -> List<Int> {
+  var pixels = List<Int>()
+  if districts.is_empty() { return pixels }
+  for pixel, label in grid.labels {
+    if districts.has(label) and neighborhood.is_by_water(grid, pixel) { pixels.push(pixel) }
+  }
+
+  pixels
+}
+
+// A stuck speck counts as much as missing its whole goal.
+fn trouble(board: Board, goals: [Int], specks: Specks) -> F64 {
+  misfit(board, goals) + specks.find_stuck(board, goals).keys().sum(label => F64(goals[label]))
 }
 
 // Returns none if the stretch can't be undone.
