@@ -37,10 +37,11 @@ all of its neighbors keeps a surplus. The trading is a heuristic, so it may also
 have been avoided.
 
 The wards of a crowded city grow into rounded patches, even if they start at one pixel or cover no
-pixel's center. The districts around a large city are pressed into thin arcs. A ward may still end
-far from its quota, or as a thread, if its city is on a narrow peninsula or wraps around a bay, or if
-the countryside is too small to give the land. Many tiny wards on a maze of islands and narrows can
-make the trading take tens of times as long.
+pixel's center. The districts around a large city are pressed into thin arcs. In about one in a
+hundred invented cities on a ragged or slanting coast, a ward still ends far from its quota or as a
+thread, most often on a narrow peninsula or in a corner. The table shows the first, and a lower
+`--people-per-pixel` gives the wards more room. A city that the coast holds fast is traded again up
+to three times, and many tiny wards on a maze of islands can take tens of times as long.
 
 **Around districts of about a pixel, the contacts can differ from the real borders.** The contacts
 that are kept are those of the `--no-trade` picture, where a corner doesn't count. A border that's
