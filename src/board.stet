@@ -13,6 +13,9 @@ pub type Board {
   pub readonly areas: List<Int>,  // This is indexed by label.
   pub readonly border_lengths: Map<Pair, Int>,
 
+  // Whether each pixel has ever been part of a transfer that was made.
+  pub readonly has_moved: List<Bool>,
+
   // Each pixel of the latest transfer, with the district that it came from. If the transfer was
   // refused at one of its moves, this stops before that one.
   pub readonly undo: List<Move> = [],
@@ -22,7 +25,16 @@ pub type Board {
 }
 
 pub fn Board.new(take grid: Grid, district_count: Size) -> Board {
-  Board { areas: grid.count_areas(district_count), border_lengths: borders.measure(grid), grid }
+  has_moved = List.filled(grid.labels.size, false)
+  Board.resume(grid, has_moved, district_count)
+}
+
+// Carries on from a grid on which some pixels have already moved.
+pub fn Board.resume(take grid: Grid, take has_moved: List<Bool>, district_count: Size) -> Board {
+  require has_moved.size == grid.labels.size
+
+  (areas, border_lengths) = (grid.count_areas(district_count), borders.measure(grid))
+  Board { grid, areas, border_lengths, has_moved }
 }
 
 // Returns the total of the districts' surpluses and shortfalls. The goals are indexed by label.
@@ -42,6 +54,8 @@ pub fn Board.transfer(edit self, moves: [Move]) -> Refusal? {
     for (pair, change) in @length_changes {
       if change != 0 { @border_lengths.get_or_insert(pair, 0) += change }
     }
+
+    for move in moves { @has_moved[move.pixel] = true }
   } else {
     for move in reverse @undo { relabel(edit @grid.labels, edit @areas, move) }
   }

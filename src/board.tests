@@ -52,12 +52,16 @@ test "no transfers break the rules, and a refused one changes nothing" (
 
   var board = Board.new(grid, 4)
   for transfer in transfers {
-    before = board.grid
+    (before, had_moved) = (board.grid, board.has_moved)
     moves = transfer.map(((place, to)) => Move { pixel: before.pixel_at(place % 4, place / 4), to })
     if board.transfer(moves) is none {
-      expect plain.keeps_the_rules(before, board.grid)
+      is_moved = List.filled_by(had_moved.size, pixel => moves.any(move => move.pixel == pixel))
+      expect plain.keeps_the_rules(before, board.grid, is_moved)
+      expect every pixel in 0..is_moved.size {
+        board.has_moved[pixel] == (had_moved[pixel] or is_moved[pixel])
+      }
     } else {
-      expect board.grid == before
+      expect board.grid == before and board.has_moved == had_moved
     }
 
     expect board.areas == board.grid.count_areas(4)

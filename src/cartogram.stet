@@ -42,11 +42,16 @@ pub fn Cartogram.new(districts: [District], people_per_pixel: PeoplePerPixel) ->
 }
 
 pub fn Cartogram.balance(edit self) {
-  claim audit.keeps_the_rules(old @grid, @grid, @quotas.size - 1)
+  claim any has_moved: List<Bool> {
+    audit.keeps_the_rules(old @grid, @grid, has_moved, @quotas.size - 1)
+  }
 
   traded = trade.balance(@grid, @quotas)
-  if not audit.keeps_the_rules(@grid, traded, @quotas.size - 1) { panic("a trade broke the rules") }
-  @grid = traded
+  if not audit.keeps_the_rules(@grid, traded.grid, traded.has_moved, @quotas.size - 1) {
+    panic("a trade broke the rules")
+  }
+
+  @grid = traded.grid
 }
 
 pub fn Cartogram.png(self) -> List<u8> { picture.draw(@grid, @paints) }

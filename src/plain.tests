@@ -7,15 +7,21 @@ pub fn pieces(grid: Grid, district: Label) -> Int {
   for start, label in grid.labels {
     if label != district or seen.has(start) { continue }
     count += 1
-    var waiting: List<Int> = [start]
-    while waiting.pop() is some(pixel) {
-      if grid.labels[pixel] != district or seen.has(pixel) { continue }
-      seen.add(pixel)
-      waiting.extend([pixel - 1, pixel + 1, pixel - grid.width, pixel + grid.width])
-    }
+    seen.add_all(piece_at(grid, start))
   }
 
   count
+}
+
+fn piece_at(grid: Grid, start: Int) -> Set<Int> {
+  var piece = Set<Int>(), waiting: List<Int> = [start]
+  while waiting.pop() is some(pixel) {
+    if grid.labels[pixel] != grid.labels[start] or piece.has(pixel) { continue }
+    piece.add(pixel)
+    waiting.extend([pixel - 1, pixel + 1, pixel - grid.width, pixel + grid.width])
+  }
+
+  piece
 }
 
 // Returns each two districts that have pixels side by side, in both orders.
@@ -32,13 +38,33 @@ pub fn contacts(grid: Grid) -> Set<(Label, Label)> {
   found
 }
 
-// Whether trading may turn one grid into the other, going by the rules in NOTES.md.
-pub fn keeps_the_rules(before: Grid, after: Grid) -> Bool {
+// Whether trading may turn one grid into the other, going by the rules in NOTES.md. Unless
+// `has_moved` says otherwise, a pixel that has the same district in both is taken to have stayed.
+pub fn keeps_the_rules(before: Grid, after: Grid, has_moved: [Bool] = []) -> Bool {
   districts = Set.of(before.labels)
   districts == Set.of(after.labels)
     and before.labels.map(label => label == water) == after.labels.map(label => label == water)
     and contacts(before) == contacts(after)
     and districts.all(label => label == water or pieces(after, label) <= pieces(before, label))
+    and not has_split(before, after, has_moved)
+}
+
+// Whether two pixels that stayed with their district were in one piece, and no longer are.
+fn has_split(before: Grid, after: Grid, has_moved: [Bool]) -> Bool {
+  stayed = Set.of(List.filled_by(before.labels.size, pixel => pixel).filter(pixel => {
+    label = before.labels[pixel]
+    label != water and label == after.labels[pixel] and has_moved.get(pixel) != true
+  }))
+
+  var seen = Set<Int>()
+  for start in stayed {
+    if seen.has(start) { continue }
+    remains = piece_at(before, start).intersection(stayed)
+    if not piece_at(after, start).has_all(remains) { return true }
+    seen.add_all(remains)
+  }
+
+  false
 }
 
 // Returns the districts that can be reached from this one over land, including itself.

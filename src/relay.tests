@@ -49,6 +49,6 @@ test "settling keeps the rules, and never moves away from the goals" (
   var board = Board.new(grid, 4)
   before = board.distance_from(wanted)
   settle(edit board, wanted)
-  expect plain.keeps_the_rules(grid, board.grid)
+  expect plain.keeps_the_rules(grid, board.grid, board.has_moved)
   expect board.distance_from(wanted) <= before
 }

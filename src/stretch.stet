@@ -4,7 +4,7 @@
 // where the coast would stop any shove. Once the districts have moved on, the repeats are taken out
 // again, which leaves the coast just as it was.
 import ./board { Board, Move }
-import ./grid { Grid, margin, max_pixels }
+import ./grid { Grid, margin, max_pixels, water }
 import ./shove
 
 // Lines this near to a chosen pixel are repeated along with its own.
@@ -37,22 +37,34 @@ pub fn Stretch.apply(self, grid: Grid) -> Grid { select(grid, @columns, @rows) }
 
 fn select(grid: Grid, columns: [Int], rows: [Int]) -> Grid {
   var selected = Grid.new(columns.size, rows.size)
+  selected.labels = pick(grid, grid.labels, columns, rows, water)
+  selected
+}
+
+fn narrow(board: Board, columns: [Int], rows: [Int]) -> Board {
+  has_moved = pick(board.grid, board.has_moved, columns, rows, false)
+  Board.resume(select(board.grid, columns, rows), has_moved, board.areas.size - 1)
+}
+
+// Takes a value for each pixel of the grid, and returns those on some of its lines, in a margin.
+fn pick<T: Plain>(grid: Grid, values: [T], columns: [Int], rows: [Int], blank: T) -> List<T> {
+  width = columns.size + 2 * margin
+  var picked = List.filled(width * (rows.size + 2 * margin), blank)
   for y, row in rows {
     for x, column in columns {
-      selected.labels[selected.pixel_at(x, y)] = grid.labels[grid.pixel_at(column, row)]
+      picked[(y + margin) * width + x + margin] = values[grid.pixel_at(column, row)]
     }
   }
 
-  selected
+  picked
 }
 
 // Takes as many repeats as it can out of a stretched board. Returns how many are left.
 pub fn Stretch.release(edit self, edit board: Board) -> Int {
-  district_count = board.areas.size - 1
   columns = squeeze(edit board, edit @columns, 1, board.grid.width, @rows.size)
-  board = Board.new(select(board.grid, columns, all_lines(@rows.size)), district_count)
+  board = narrow(board, columns, all_lines(@rows.size))
   rows = squeeze(edit board, edit @rows, board.grid.width, 1, @columns.size)
-  board = Board.new(select(board.grid, all_lines(@columns.size), rows), district_count)
+  board = narrow(board, all_lines(@columns.size), rows)
   count_repeats(@columns) + count_repeats(@rows)
 }
 

@@ -18,6 +18,16 @@ test "a border between a line and its repeat is shoved out of the way" {
   expect sketch.show(board.grid) == "ACCBBB"
 }
 
+test "the pixels that moved on a stretched grid are still known afterward" {
+  var stretch = stretch_at(sketch.parse("AAAABB"), 0, 0, 2)
+  var board = Board.new(stretch.apply(sketch.parse("AAAABB")), 2)
+  moves = [0, 1].map(row => Move { pixel: board.grid.pixel_at(6, row), to: 2 })
+  expect board.transfer(moves) is none and stretch.release(edit board) == 0
+  expect sketch.show(board.grid) == "AAABBB"
+  expect board.has_moved.count(has_moved => has_moved) == 1
+    and board.has_moved[board.grid.pixel_at(3, 0)]
+}
+
 test "a repeat stays if the districts need the room" {
   var stretch = stretch_at(sketch.parse("A"), 0, 0, 2)
   var board = Board.new(sketch.parse("AB CD"), 4)
@@ -49,6 +59,6 @@ test "whatever is traded on a stretched grid, undoing the stretch keeps the rule
   is_untouched = board.grid == stretch.apply(before)
   repeats = stretch.release(edit board)
   expect plain.contacts(board.grid) == plain.contacts(before)
-  expect repeats > 0 or plain.keeps_the_rules(before, board.grid)
+  expect repeats > 0 or plain.keeps_the_rules(before, board.grid, board.has_moved)
   expect board.grid == before or not is_untouched
 }

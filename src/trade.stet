@@ -22,7 +22,7 @@ const last_sweeps = 100
 const max_stretch = 4
 
 // The quotas are indexed by label.
-pub fn balance(grid: Grid, quotas: [Int]) -> Grid {
+pub fn balance(grid: Grid, quotas: [Int]) -> Board {
   var board = Board.new(copy grid, quotas.size - 1)
   goals = reachable_goals(board, quotas)
   specks = Specks.find(board, goals)
@@ -33,10 +33,10 @@ pub fn balance(grid: Grid, quotas: [Int]) -> Grid {
   if not specks.is_empty() and goals == quotas and board.distance_from(quotas) > 0 {
     var plain = Board.new(copy grid, quotas.size - 1)
     trade(edit plain, grid, quotas, Specks.empty(quotas.size - 1))
-    if plain.distance_from(quotas) == 0 { return plain.grid }
+    if plain.distance_from(quotas) == 0 { return plain }
   }
 
-  board.grid
+  board
 }
 
 // The current does the bulk of the work and keeps the shapes, and the relay makes the counts exact.

@@ -1,16 +1,17 @@
+import ./audit
 import ./borders
 import ./plain
 import ./sketch
 
 fn balanced_areas(before: Grid, quotas: [Int]) -> List<Int> {
-  after = balance(before, [0] + quotas)
+  after = balance(before, [0] + quotas).grid
   expect plain.keeps_the_rules(before, after)
   copy after.count_areas(quotas.size)[1..]
 }
 
 test "a map that's already right is left alone" {
   grid = sketch.parse("AABAB ABBAB AAAAB")
-  expect balance(grid, [0, 9, 6]) == grid
+  expect balance(grid, [0, 9, 6]).grid == grid
 }
 
 test "an island's districts share its surplus or its shortfall in proportion" {
@@ -24,7 +25,7 @@ test "a district with no people keeps one pixel" {
 test "a city of one pixel grows to most of the map, and stays compact" {
   var before = sketch.enlarged("BBBB BAAB BAAB BBBB", 12)
   before.labels[before.pixel_at(24, 24)] = 3
-  after = balance(before, [0, 400, 500, 1404])
+  after = balance(before, [0, 400, 500, 1404]).grid
   expect plain.keeps_the_rules(before, after)
   expect after.count_areas(3)[1..] == [400, 500, 1404]
 
@@ -72,10 +73,12 @@ test "any map and any populations keep the rules" (
   land = before.count_areas(6)[1..].sum()
   quotas = [0] + quota.apportion(land, populations.map(population => Size(population) + 1))
   after = balance(before, quotas)
-  expect plain.keeps_the_rules(before, after)
+  expect plain.keeps_the_rules(before, after.grid, after.has_moved)
+  expect audit.keeps_the_rules(before, after.grid, after.has_moved, 6)
 
   // Trading never makes a map less true than it was.
-  expect Board.new(after, 6).distance_from(quotas) <= Board.new(before, 6).distance_from(quotas)
+  expect Board.new(after.grid, 6).distance_from(quotas)
+    <= Board.new(before, 6).distance_from(quotas)
 }
 
 test "land is hauled across a map of many small districts" {

@@ -32,22 +32,27 @@ def read_runs(path):
         yield [(run.start() // 3, run.end() // 3, run[1].hex()) for run in runs]
 
 
-class Survey:
-    """The table of one run, and what its picture shows. A district is its row's index."""
+def overlaps(row, other):
+    """Yields each two runs, one from each row, that have a column in common."""
+    i = j = 0
+    while i < len(row) and j < len(other):
+        if row[i][0] < other[j][1] and other[j][0] < row[i][1]:
+            yield row[i], other[j]
+        i, j = (i + 1, j) if row[i][1] < other[j][1] else (i, j + 1)
 
-    def __init__(self, *options):
-        command = [os.environ["PROGRAM"], "in.geojson", "map.png", *options]
-        printed = subprocess.run(command, check=True, stdout=subprocess.PIPE, text=True).stdout
-        self.rows = list(csv.DictReader(printed.splitlines()))
-        owners = {row[key][1:]: i for i, row in enumerate(self.rows) for key in ("fill", "outline")}
-        assert len(owners) == 2 * len(self.rows), "a color is shared"
 
-        self.areas, self.pieces = [0] * len(self.rows), [0] * len(self.rows)
-        self.contacts, self.water, self.parents = set(), [], []
+class Picture:
+    """What some rows of runs show. `owners` gives each color's district, counted from 0."""
+
+    def __init__(self, rows, owners):
+        count = max(owners.values()) + 1
+        self.areas, self.pieces = [0] * count, [0] * count
+        self.contacts, self.water, self.land, self.parents = set(), [], [], []
         above = []
-        for runs in read_runs("map.png"):
+        for runs in rows:
             self.water.append([run for run in runs if run[2] == WATER])
             land = [self.add(start, end, owners[color]) for start, end, color in runs if color != WATER]
+            self.land.append(land)
             self.link_row(land, above)
             above = land
 
@@ -61,11 +66,8 @@ class Survey:
         for left, right in zip(row, row[1:]):
             if left[1] == right[0]:
                 self.link(left, right)
-        i = j = 0
-        while i < len(row) and j < len(above):
-            if row[i][0] < above[j][1] and above[j][0] < row[i][1]:
-                self.link(row[i], above[j])
-            i, j = (i + 1, j) if row[i][1] < above[j][1] else (i, j + 1)
+        for run, run_above in overlaps(row, above):
+            self.link(run, run_above)
 
     def link(self, a, b):
         if a[2] != b[2]:
@@ -80,12 +82,40 @@ class Survey:
             run = self.parents[run]
         return run
 
+
+class Survey(Picture):
+    """The table of one run, and what its picture shows. A district is its row's index."""
+
+    def __init__(self, *options):
+        command = [os.environ["PROGRAM"], "in.geojson", "map.png", *options]
+        printed = subprocess.run(command, check=True, stdout=subprocess.PIPE, text=True).stdout
+        self.rows = list(csv.DictReader(printed.splitlines()))
+        owners = {row[key][1:]: i for i, row in enumerate(self.rows) for key in ("fill", "outline")}
+        assert len(owners) == 2 * len(self.rows), "a color is shared"
+        super().__init__(read_runs("map.png"), owners)
+
     def column(self, name):
         return [int(row[name]) for row in self.rows]
 
 
-def trade(districts):
-    """Checks the rules, and returns the survey of the traded map."""
+def find_splits(before, after):
+    """Returns each district in which what's left of one old piece lies in several new ones."""
+    became, split = {}, set()
+    for old_row, new_row in zip(before.land, after.land):
+        for old, new in overlaps(old_row, new_row):
+            if old[2] == new[2]:
+                piece = after.root(new[3])
+                if became.setdefault(before.root(old[3]), piece) != piece:
+                    split.add(old[2])
+    return split
+
+
+def trade(districts, drifters=()):
+    """Checks the rules, and returns the survey of the traded map.
+
+    Two pictures can't tell a split from a piece that drifts onto the old ground of another. So
+    `drifters` has to list just the districts that are known to do that.
+    """
     with open("in.geojson", "w") as file:
         json.dump(districts, file)
     before, after = Survey("--no-trade"), Survey()
@@ -98,6 +128,7 @@ def trade(districts):
 
     assert before.areas == before.column("pixels") and after.areas == after.column("pixels")
     assert all(1 <= now <= then for now, then in zip(after.pieces, before.pieces))
+    assert find_splits(before, after) == set(drifters)
     assert after.contacts == before.contacts
     assert after.water == before.water
     return after
