@@ -6,12 +6,77 @@ pub data Pair { low: Label, high: Label }
 
 pub inline fn Pair.of(a: Label, b: Label) -> Pair { Pair { low: min(a, b), high: max(a, b) } }
 
+// Whether two districts have pixels that share a side.
+pub spec fn touch(grid: Grid, a: Label, b: Label) -> Bool {
+  a != b and a != water and b != water and any first in 0..grid.labels.size {
+    any second in 0..grid.labels.size {
+      grid.are_beside(first, second) and grid.at(first) == a and grid.at(second) == b
+    }
+  }
+}
+
+// Whether the map has an entry for each border of the grid and nothing else, with its length.
+pub spec fn are_lengths(grid: Grid, lengths: Map<Pair, Int>) -> Bool {
+  every pair: Pair {
+    lengths.get(pair) != 0 and (lengths.get(pair) else 0) == length(grid, pair)
+  }
+}
+
+pub spec fn length(grid: Grid, pair: Pair) -> Int { length_before(grid, pair, grid.labels.size) }
+
+// This counts the right and lower sides of the pixels before `end`.
+spec fn length_before(grid: Grid, pair: Pair, end: Int) -> Int {
+  decreases end
+  claim result >= 0
+
+  if end <= 0 { return 0 }
+  last = end - 1
+  length_before(grid, pair, last)
+    + sides(pair, grid.at(last), grid.at(last + 1))
+    + sides(pair, grid.at(last), grid.at(last + grid.width))
+}
+
+// How much the side between two pixels with these labels adds to the length of a border.
+pub spec fn sides(pair: Pair, a: Label, b: Label) -> Int {
+  if water < pair.low < pair.high and pair.low == min(a, b) and pair.high == max(a, b) {
+    1
+  } else {
+    0
+  }
+}
+
+pub proof fn touch_along_a_length(grid: Grid, a: Label, b: Label) {
+  claim touch(grid, a, b) == (length(grid, Pair.of(a, b)) > 0)
+
+  has_a_side(grid, Pair.of(a, b), grid.labels.size)
+}
+
+proof fn has_a_side(grid: Grid, pair: Pair, end: Int) {
+  decreases end
+  claim (length_before(grid, pair, end) > 0) == any pixel in 0..end {
+    sides(pair, grid.at(pixel), grid.at(pixel + 1))
+        + sides(pair, grid.at(pixel), grid.at(pixel + grid.width))
+      > 0
+  }
+
+  if end > 0 { has_a_side(grid, pair, end - 1) }
+}
+
 // Returns the length of each border. Districts that meet only at a corner don't have one.
 pub fn measure(grid: Grid) -> Map<Pair, Int> {
+  claim are_lengths(grid, result)
+
   var lengths = Map<Pair, Int>()
-  each_side(grid, (first, second) => {
-    lengths.increment(Pair.of(grid.labels[first], grid.labels[second]))
-  })
+  for pixel, label in grid.labels {
+    invariant every pair: Pair {
+      lengths.get(pair) != 0 and (lengths.get(pair) else 0) == length_before(grid, pair, pixel)
+    }
+
+    if label == water { continue }
+    for other in [grid.labels[pixel + 1], grid.labels[pixel + grid.width]] {
+      if other != label and other != water { lengths.increment(Pair.of(label, other)) }
+    }
+  }
 
   lengths
 }

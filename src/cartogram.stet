@@ -7,6 +7,7 @@ import ./picture { Paint }
 import ./png { Color }
 import ./quota
 import ./raster
+import ./rules
 import ./trade
 
 pub type PeoplePerPixel = F64 where it > 0.0 and it.is_finite(), "must be a number above 0"
@@ -42,9 +43,7 @@ pub fn Cartogram.new(districts: [District], people_per_pixel: PeoplePerPixel) ->
 }
 
 pub fn Cartogram.balance(edit self) {
-  claim any has_moved: List<Bool> {
-    audit.keeps_the_rules(old @grid, @grid, has_moved, @quotas.size - 1)
-  }
+  claim any has_moved: List<Bool> { rules.are_kept(old @grid, @grid, has_moved) }
 
   traded = trade.balance(@grid, @quotas)
   if not audit.keeps_the_rules(@grid, traded.grid, traded.has_moved, @quotas.size - 1) {

@@ -37,6 +37,15 @@ pub inline fn Grid.beside(self, pixel: Int) -> [Int; 4] {
   [pixel - @width, pixel + 1, pixel + @width, pixel - 1]
 }
 
+// For claims, everything beyond the grid is water.
+pub spec fn Grid.at(self, pixel: Int) -> Label {
+  if 0 <= pixel < @labels.size { @labels[pixel] } else { water }
+}
+
+pub spec fn Grid.are_beside(self, a: Int, b: Int) -> Bool {
+  b == a - @width or b == a + 1 or b == a + @width or b == a - 1
+}
+
 // Returns the number of pixels that have each label, starting with water.
 pub fn Grid.count_areas(self, district_count: Size) -> List<Int> {
   claim result.size == district_count + 1
