@@ -12,7 +12,7 @@ pub const max_pixels = 1 << 30
 // needs no special case for the edges.
 pub const margin = 8
 
-pub type Length = Int where 0 < it <= max_pixels
+pub type Length = Int where 2 * margin <= it <= max_pixels
 
 // A pixel is named by its position in `labels`, which runs row by row from the top left.
 pub data Grid { width: Length, height: Length, labels: List<Label> }
@@ -40,6 +40,12 @@ pub inline fn Grid.beside(self, pixel: Int) -> [Int; 4] {
 // For claims, everything beyond the grid is water.
 pub spec fn Grid.at(self, pixel: Int) -> Label {
   if 0 <= pixel < @labels.size { @labels[pixel] } else { water }
+}
+
+pub spec fn Grid.with_label(self, pixel: Int, label: Label) -> Grid {
+  require 0 <= pixel < @labels.size
+
+  Grid { ..self, labels: @labels.with_item_at(pixel, label) }
 }
 
 pub spec fn Grid.are_beside(self, a: Int, b: Int) -> Bool {

@@ -27,6 +27,17 @@ pub spec fn is_step(grid: Grid, from: Int, to: Int) -> Bool {
   grid.are_beside(from, to) and grid.at(from) != water and grid.at(to) == grid.at(from)
 }
 
+// Whether the district's pixels beside this one would still be linked without it.
+pub spec fn can_spare(grid: Grid, pixel: Int) -> Bool {
+  every a in 0..grid.labels.size {
+    every b in 0..grid.labels.size {
+      if is_step(grid, pixel, a) and is_step(grid, pixel, b) {
+        are_linked(grid.with_label(pixel, water), a, b)
+      }
+    }
+  }
+}
+
 pub proof fn to_itself(grid: Grid, pixel: Int) {
   require grid.at(pixel) != water
   claim are_linked(grid, pixel, pixel)
