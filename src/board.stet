@@ -1,8 +1,10 @@
 // A grid whose pixels can only change hands in ways that keep the map's rules. Whatever proposes
 // the transfers, it can't split a district, erase one or change which ones touch.
+import ./border_changes { BorderChanges }
 import ./borders { Pair }
 import ./grid { Grid, Label, water }
 import ./neighborhood
+import ./rules
 
 pub data Move { pixel: Int, to: Label }
 
@@ -21,7 +23,14 @@ pub type Board {
   pub readonly undo: List<Move> = [],
 
   // This describes the transfer that's being tried, and is kept only to reuse its memory.
-  length_changes: List<(Pair, Int)> = [],
+  changes: BorderChanges = BorderChanges.new(),
+}
+  claim @has_moved.size == @grid.labels.size
+  claim are_areas(@grid, @areas)
+  claim borders.are_lengths(@grid, @border_lengths)
+
+spec fn are_areas(grid: Grid, areas: [Int]) -> Bool {
+  every owner, area in areas { area == grid.labels.count(label => label == owner) }
 }
 
 pub fn Board.new(take grid: Grid, district_count: Size) -> Board {
@@ -47,78 +56,134 @@ pub fn Board.distance_from(self, goals: [Int]) -> Int {
 // Makes all of the moves in order, or none of them. Which districts touch is only judged at the
 // end, so several moves may be allowed together where the first alone would be refused.
 pub fn Board.transfer(edit self, moves: [Move]) -> Refusal? {
+  claim @grid == if result is none { played(old @grid, moves) } else { old @grid }
+  claim rules.keeps_the_coast(old @grid, @grid)
+  claim rules.erases_nobody(old @grid, @grid)
+  claim rules.keeps_the_contacts(old @grid, @grid)
+
+  spec before = @grid
   @undo.clear()
-  @length_changes.clear()
-  refusal = @attempt(moves)
-  if refusal is none {
-    for (pair, change) in @length_changes {
-      if change != 0 { @border_lengths.get_or_insert(pair, 0) += change }
-    }
-
-    for move in moves { @has_moved[move.pixel] = true }
-  } else {
-    for move in reverse @undo { relabel(edit @grid.labels, edit @areas, move) }
+  @changes.clear()
+  refusal = attempt(edit @grid, edit @areas, edit @undo, edit @changes, moves)
+    else @changes.refusal(@border_lengths)
+  if refusal is not none {
+    take_back(edit @grid, edit @areas, @undo)
+    return refusal
   }
 
-  refusal
-}
+  @changes.apply(edit @border_lengths)
+  for move in moves { @has_moved[move.pixel] = true }
 
-fn Board.attempt(edit self, moves: [Move]) -> Refusal? {
-  // While each pixel goes to a district that's already beside it, nobody gains a piece.
-  var may_strand = false
-  for move in moves {
-    from = @grid.labels[move.pixel]
-    if from == water or move.to == water { return :water }
-    if @areas[from] == 1 { return :erases }
-    if not neighborhood.has_detour(@grid, move.pixel) { return :splits }
-
-    var is_beside_taker = false
-    for neighbor in @grid.beside(move.pixel) {
-      other = @grid.labels[neighbor]
-      if other == water { continue }
-      if other != from { @note_change(Pair.of(from, other), -1) }
-      if other != move.to { @note_change(Pair.of(move.to, other), 1) }
-      if other == move.to { is_beside_taker = true }
-    }
-
-    if not is_beside_taker { may_strand = true }
-    @undo.push(Move { pixel: move.pixel, to: from })
-    relabel(edit @grid.labels, edit @areas, move)
-  }
-
-  if may_strand and not @are_attached(moves) { return :strands }
-  for (pair, change) in @length_changes {
-    if change == 0 { continue }
-    length = @border_lengths.get(pair) else return :joins
-    if length + change == 0 { return :separates }
+  prove every a: Label {
+    every b: Label { borders.touch(before, a, b) == borders.touch(@grid, a, b) }
+  } by {
+    borders.touch_along_a_length(before, a, b)
+    borders.touch_along_a_length(@grid, a, b)
   }
 
   none
 }
 
-inline fn relabel(edit labels: List<Label>, edit areas: List<Int>, move: Move) {
-  areas[labels[move.pixel]] -= 1
-  areas[move.to] += 1
-  labels[move.pixel] = move.to
+// The grid after some moves.
+pub spec fn played(grid: Grid, moves: [Move]) -> Grid {
+  claim result.width == grid.width and result.labels.size == grid.labels.size
+
+  last = moves.last() else return grid
+  earlier = played(grid, moves[..moves.size - 1])
+  if 0 <= last.pixel < grid.labels.size { earlier.with_label(last.pixel, last.to) } else { earlier }
 }
 
-inline fn Board.note_change(edit self, pair: Pair, change: Int) {
-  for edit noted in @length_changes {
-    if noted.0 == pair {
-      noted.1 += change
-      return
+// Makes the moves until one is refused, and notes how they change the borders' lengths.
+inline fn attempt(
+  edit grid: Grid,
+  edit areas: List<Int>,
+  edit undo: List<Move>,
+  edit changes: BorderChanges,
+  moves: [Move],
+) -> Refusal? {
+  proved require are_areas(grid, areas), undo.is_empty(), are_changes(grid, grid, changes)
+  claim are_areas(grid, areas)
+  claim undone(grid, undo) == old grid
+  claim if result is none { grid == played(old grid, moves) }
+  claim rules.keeps_the_coast(old grid, grid) and rules.erases_nobody(old grid, grid)
+  claim are_changes(old grid, grid, changes)
+
+  // While each pixel goes to a district that's already beside it, nobody gains a piece.
+  var may_strand = false
+  for i, move in moves {
+    invariant are_areas(grid, areas)
+    invariant undone(grid, undo) == old grid
+    invariant grid == played(old grid, moves[..i])
+    invariant rules.keeps_the_coast(old grid, grid) and rules.erases_nobody(old grid, grid)
+    invariant are_changes(old grid, grid, changes)
+
+    from = grid.labels[move.pixel]
+    if from == water or move.to == water { return :water }
+    if areas[from] == 1 { return :erases }
+    if not neighborhood.has_detour(grid, move.pixel) { return :splits }
+
+    if not changes.note_move(grid, move.pixel, move.to) { may_strand = true }
+    spec earlier = grid
+    prove every pair: Pair {
+      borders.length(grid.with_label(move.pixel, move.to), pair)
+        == borders.length(grid, pair) + borders.gain(grid, pair, move.pixel, move.to)
+    } by {
+      borders.relabeling(grid, pair, move.pixel, move.to)
     }
+
+    undo.push(Move { pixel: move.pixel, to: from })
+    relabel(edit grid, edit areas, move)
+    prove grid.with_label(move.pixel, from) == earlier
+    prove grid.labels.count(label => label == from) > 0
+    prove moves[..i + 1][..i] == moves[..i]
   }
 
-  @length_changes.push((pair, change))
+  if may_strand and not are_attached(grid, moves) { return :strands }
+  none
+}
+
+inline fn relabel(edit grid: Grid, edit areas: List<Int>, move: Move) {
+  proved require are_areas(grid, areas)
+  claim are_areas(grid, areas) and areas.size == old areas.size
+  claim 0 <= move.pixel < grid.labels.size and grid == (old grid).with_label(move.pixel, move.to)
+
+  areas[grid.labels[move.pixel]] -= 1
+  areas[move.to] += 1
+  grid.labels[move.pixel] = move.to
+}
+
+inline fn take_back(edit grid: Grid, edit areas: List<Int>, undo: [Move]) {
+  proved require are_areas(grid, areas)
+  claim are_areas(grid, areas) and grid == undone(old grid, undo)
+
+  for i, move in reverse undo {
+    invariant are_areas(grid, areas) and undone(grid, undo[..i]) == undone(old grid, undo)
+
+    relabel(edit grid, edit areas, move)
+  }
+}
+
+// The grid after some moves, made from the last to the first.
+spec fn undone(grid: Grid, undo: [Move]) -> Grid {
+  decreases undo.size
+
+  last = undo.last() else return grid
+  if not (0 <= last.pixel < grid.labels.size) { return grid }
+  undone(grid.with_label(last.pixel, last.to), undo[..undo.size - 1])
+}
+
+spec fn are_changes(before: Grid, after: Grid, changes: BorderChanges) -> Bool {
+  every pair: Pair {
+    borders.length(after, pair) == borders.length(before, pair) + changes.to(pair)
+  }
 }
 
 // Each moved pixel has to be beside one of its new district's that moved later or not at all.
 // Following those leads to the district's old land, so the district hasn't gained a piece.
-fn Board.are_attached(self, moves: [Move]) -> Bool {
+fn are_attached(grid: Grid, moves: [Move]) -> Bool {
   for i, move in moves {
-    is_attached = @grid.beside(move.pixel).any(neighbor => {
-      @grid.labels[neighbor] == move.to and not moves[..i].any(earlier => earlier.pixel == neighbor)
+    is_attached = grid.beside(move.pixel).any(neighbor => {
+      grid.labels[neighbor] == move.to and not moves[..i].any(earlier => earlier.pixel == neighbor)
     })
 
     if not is_attached { return false }

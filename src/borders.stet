@@ -45,6 +45,45 @@ pub spec fn sides(pair: Pair, a: Label, b: Label) -> Int {
   }
 }
 
+// How much longer a border becomes if one pixel gets a new label.
+pub spec fn gain(grid: Grid, pair: Pair, pixel: Int, to: Label) -> Int {
+  [pixel - grid.width, pixel + 1, pixel + grid.width, pixel - 1].sum(
+    neighbor => gain_at(grid, pair, pixel, to, neighbor)
+  )
+}
+
+pub spec fn gain_at(grid: Grid, pair: Pair, pixel: Int, to: Label, neighbor: Int) -> Int {
+  sides(pair, to, grid.at(neighbor)) - sides(pair, grid.at(pixel), grid.at(neighbor))
+}
+
+pub proof fn relabeling(grid: Grid, pair: Pair, pixel: Int, to: Label) {
+  require 0 <= pixel < grid.labels.size
+  claim length(grid.with_label(pixel, to), pair) == length(grid, pair) + gain(grid, pair, pixel, to)
+
+  relabeling_before(grid, pair, pixel, to, grid.labels.size)
+}
+
+proof fn relabeling_before(grid: Grid, pair: Pair, pixel: Int, to: Label, end: Int) {
+  require 0 <= pixel < grid.labels.size, end >= 0
+  decreases end
+  claim length_before(grid.with_label(pixel, to), pair, end)
+    == length_before(grid, pair, end)
+      + (if pixel - grid.width < end {
+        gain_at(grid, pair, pixel, to, pixel - grid.width)
+      } else {
+        0
+      })
+      + (if pixel - 1 < end { gain_at(grid, pair, pixel, to, pixel - 1) } else { 0 })
+      + (if pixel < end {
+        gain_at(grid, pair, pixel, to, pixel + 1)
+          + gain_at(grid, pair, pixel, to, pixel + grid.width)
+      } else {
+        0
+      })
+
+  if end > 0 { relabeling_before(grid, pair, pixel, to, end - 1) }
+}
+
 pub proof fn touch_along_a_length(grid: Grid, a: Label, b: Label) {
   claim touch(grid, a, b) == (length(grid, Pair.of(a, b)) > 0)
 
