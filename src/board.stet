@@ -3,6 +3,7 @@
 import ./border_changes { BorderChanges }
 import ./borders { Pair }
 import ./grid { Grid, Label, water }
+import ./heirs
 import ./neighborhood
 import ./rules
 
@@ -57,9 +58,13 @@ pub fn Board.distance_from(self, goals: [Int]) -> Int {
 // end, so several moves may be allowed together where the first alone would be refused.
 pub fn Board.transfer(edit self, moves: [Move]) -> Refusal? {
   claim @grid == if result is none { played(old @grid, moves) } else { old @grid }
-  claim rules.keeps_the_coast(old @grid, @grid)
-  claim rules.erases_nobody(old @grid, @grid)
-  claim rules.keeps_the_contacts(old @grid, @grid)
+  claim if result is none {
+    rules.are_kept(old @grid, @grid, moved_by(moves, @grid.labels.size))
+  }
+
+  claim every pixel, has_moved in @has_moved {
+    has_moved == ((old @has_moved)[pixel] or (result is none and heirs.is_moved(moves, pixel)))
+  }
 
   spec before = @grid
   @undo.clear()
@@ -72,8 +77,15 @@ pub fn Board.transfer(edit self, moves: [Move]) -> Refusal? {
   }
 
   @changes.apply(edit @border_lengths)
-  for move in moves { @has_moved[move.pixel] = true }
+  for i, move in moves {
+    invariant every pixel, has_moved in @has_moved {
+      has_moved == ((old @has_moved)[pixel] or heirs.is_moved(moves[..i], pixel))
+    }
 
+    @has_moved[move.pixel] = true
+  }
+
+  proof heirs.keep_districts_whole(before, moves)
   prove every a: Label {
     every b: Label { borders.touch(before, a, b) == borders.touch(@grid, a, b) }
   } by {
@@ -82,6 +94,10 @@ pub fn Board.transfer(edit self, moves: [Move]) -> Refusal? {
   }
 
   none
+}
+
+spec fn moved_by(moves: [Move], size: Int) -> [Bool] {
+  range_list(0, size).map(pixel => heirs.is_moved(moves, pixel))
 }
 
 // The grid after some moves.
@@ -107,6 +123,10 @@ inline fn attempt(
   claim if result is none { grid == played(old grid, moves) }
   claim rules.keeps_the_coast(old grid, grid) and rules.erases_nobody(old grid, grid)
   claim are_changes(old grid, grid, changes)
+  claim if result is none {
+    heirs.are_spared(old grid, moves)
+      and (heirs.go_to_neighbors(old grid, moves) or heirs.end_attached(grid, moves))
+  }
 
   // While each pixel goes to a district that's already beside it, nobody gains a piece.
   var may_strand = false
@@ -116,6 +136,8 @@ inline fn attempt(
     invariant grid == played(old grid, moves[..i])
     invariant rules.keeps_the_coast(old grid, grid) and rules.erases_nobody(old grid, grid)
     invariant are_changes(old grid, grid, changes)
+    invariant heirs.are_spared(old grid, moves[..i])
+    invariant may_strand or heirs.go_to_neighbors(old grid, moves[..i])
 
     from = grid.labels[move.pixel]
     if from == water or move.to == water { return :water }
@@ -181,6 +203,8 @@ spec fn are_changes(before: Grid, after: Grid, changes: BorderChanges) -> Bool {
 // Each moved pixel has to be beside one of its new district's that moved later or not at all.
 // Following those leads to the district's old land, so the district hasn't gained a piece.
 fn are_attached(grid: Grid, moves: [Move]) -> Bool {
+  claim if result { heirs.end_attached(grid, moves) }
+
   for i, move in moves {
     is_attached = grid.beside(move.pixel).any(neighbor => {
       grid.labels[neighbor] == move.to and not moves[..i].any(earlier => earlier.pixel == neighbor)

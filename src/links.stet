@@ -147,3 +147,29 @@ pub proof fn same_piece(grid: Grid, a: Int, b: Int, other: Int) {
   if are_linked(grid, a, other) { by_way_of(grid, b, a, other) }
   if are_linked(grid, b, other) { by_way_of(grid, a, b, other) }
 }
+
+pub spec fn are_together(grid: Grid, a: Int, b: Int) -> Bool { a == b or are_linked(grid, a, b) }
+
+// A mapping from one grid to another that tears no step apart tears no piece apart.
+pub proof fn carry_across(before: Grid, after: Grid, from: Int, to: Int, image: fn(Int) -> Int) {
+  require are_linked(before, from, to)
+  require every a in 0..before.labels.size {
+    every b in 0..before.labels.size {
+      if is_step(before, a, b) { are_together(after, image(a), image(b)) }
+    }
+  }
+
+  claim are_together(after, image(from), image(to))
+
+  prove every a in 0..before.labels.size {
+    every b in 0..before.labels.size {
+      if are_linked(after, image(from), image(a)) and are_linked(after, image(a), image(b)) {
+        are_linked(after, image(from), image(b))
+      }
+    }
+  } by {
+    by_way_of(after, image(from), image(a), image(b))
+  }
+
+  spreads(before, from, to, pixel => are_together(after, image(from), image(pixel)))
+}

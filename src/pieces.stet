@@ -41,6 +41,61 @@ pub proof fn are_somewhere(grid: Grid, district: Label) {
   }
 }
 
+// A district gains no piece if each old one maps into one place, and each new one is mapped to.
+pub proof fn get_no_more(before: Grid, after: Grid, district: Label, image: fn(Int) -> Int) {
+  require every a in 0..before.labels.size {
+    every b in 0..before.labels.size {
+      if are_linked(before, a, b) { links.are_together(after, image(a), image(b)) }
+    }
+  }
+
+  require every pixel in 0..after.labels.size {
+    if after.at(pixel) != water {
+      any source in 0..before.labels.size {
+        before.at(source) == after.at(pixel) and are_linked(after, image(source), pixel)
+      }
+    }
+  }
+
+  claim count(after, district) <= count(before, district)
+
+  reached = firsts(before, district)
+    .map(first => if after.at(image(first)) == water { -1 } else { first_of(after, image(first)) })
+  prove every pixel in firsts(after, district) { reached.has(pixel) } by {
+    prove every source in 0..before.labels.size {
+      if before.at(source) == district and are_linked(after, image(source), pixel) {
+        reached.has(pixel)
+      }
+    } by {
+      first = first_of(before, source)
+      if image(first) != image(source) {
+        links.by_way_of(after, image(first), image(source), pixel)
+      }
+
+      has_one_first(after, image(first), pixel)
+      prove range_list(0, before.labels.size)[first] == first
+      prove firsts(before, district).has(first)
+    }
+  }
+
+  pigeonhole(firsts(after, district), pixel => pixel, reached)
+}
+
+spec fn firsts(grid: Grid, district: Label) -> [Int] {
+  claim result.size == count(grid, district)
+
+  range_list(0, grid.labels.size)
+    .filter(pixel => grid.at(pixel) == district and is_first(grid, pixel))
+}
+
+proof fn has_one_first(grid: Grid, pixel: Int, first: Int) {
+  require are_linked(grid, pixel, first), is_first(grid, first)
+  claim first_of(grid, pixel) == first
+
+  links.by_way_of(grid, first_of(grid, pixel), pixel, first)
+  links.backward(grid, first_of(grid, pixel), first)
+}
+
 // Returns the name of each land pixel's piece.
 pub fn name_all(grid: Grid) -> List<u32> {
   require grid.labels.size <= max_pixels
