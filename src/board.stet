@@ -27,12 +27,8 @@ pub type Board {
   changes: BorderChanges = BorderChanges.new(),
 }
   claim @has_moved.size == @grid.labels.size
-  claim are_areas(@grid, @areas)
+  claim @grid.are_areas(@areas)
   claim borders.are_lengths(@grid, @border_lengths)
-
-spec fn are_areas(grid: Grid, areas: [Int]) -> Bool {
-  every owner, area in areas { area == grid.labels.count(label => label == owner) }
-}
 
 pub fn Board.new(take grid: Grid, district_count: Size) -> Board {
   has_moved = List.filled(grid.labels.size, false)
@@ -117,8 +113,8 @@ inline fn attempt(
   edit changes: BorderChanges,
   moves: [Move],
 ) -> Refusal? {
-  proved require are_areas(grid, areas), undo.is_empty(), are_changes(grid, grid, changes)
-  claim are_areas(grid, areas)
+  proved require grid.are_areas(areas), undo.is_empty(), are_changes(grid, grid, changes)
+  claim grid.are_areas(areas)
   claim undone(grid, undo) == old grid
   claim if result is none { grid == played(old grid, moves) }
   claim rules.keeps_the_coast(old grid, grid) and rules.erases_nobody(old grid, grid)
@@ -131,7 +127,7 @@ inline fn attempt(
   // While each pixel goes to a district that's already beside it, nobody gains a piece.
   var may_strand = false
   for i, move in moves {
-    invariant are_areas(grid, areas)
+    invariant grid.are_areas(areas)
     invariant undone(grid, undo) == old grid
     invariant grid == played(old grid, moves[..i])
     invariant rules.keeps_the_coast(old grid, grid) and rules.erases_nobody(old grid, grid)
@@ -165,8 +161,8 @@ inline fn attempt(
 }
 
 inline fn relabel(edit grid: Grid, edit areas: List<Int>, move: Move) {
-  proved require are_areas(grid, areas)
-  claim are_areas(grid, areas) and areas.size == old areas.size
+  proved require grid.are_areas(areas)
+  claim grid.are_areas(areas) and areas.size == old areas.size
   claim 0 <= move.pixel < grid.labels.size and grid == (old grid).with_label(move.pixel, move.to)
 
   areas[grid.labels[move.pixel]] -= 1
@@ -175,11 +171,11 @@ inline fn relabel(edit grid: Grid, edit areas: List<Int>, move: Move) {
 }
 
 inline fn take_back(edit grid: Grid, edit areas: List<Int>, undo: [Move]) {
-  proved require are_areas(grid, areas)
-  claim are_areas(grid, areas) and grid == undone(old grid, undo)
+  proved require grid.are_areas(areas)
+  claim grid.are_areas(areas) and grid == undone(old grid, undo)
 
   for i, move in reverse undo {
-    invariant are_areas(grid, areas) and undone(grid, undo[..i]) == undone(old grid, undo)
+    invariant grid.are_areas(areas) and undone(grid, undo[..i]) == undone(old grid, undo)
 
     relabel(edit grid, edit areas, move)
   }

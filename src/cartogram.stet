@@ -21,9 +21,23 @@ pub table Problem    | message: LogLine {
 
 // The lists are indexed by label, so each starts with an entry for the water.
 pub type Cartogram { grid: Grid, quotas: List<Int>, paints: List<Paint> }
+  claim @quotas.size > 0 and @quotas[1..].sum() == @grid.land()
+  claim @grid.has_districts(@quotas.size - 1)
+  claim every method { @quotas == old @quotas and @paints == old @paints }
 
 // Draws the districts in their real shapes, and works out their quotas.
 pub fn Cartogram.new(districts: [District], people_per_pixel: PeoplePerPixel) -> Cartogram {
+  claim if succeeds { result.quotas.size == districts.size + 1 }
+  claim if succeeds {
+    every i, district in districts {
+      quota.is_within_a_pixel(
+        result.quotas[i + 1],
+        result.grid.land() * district.population,
+        districts.sum(each => each.population),
+      )
+    }
+  }
+
   if districts.size > max_districts { fail Problem.too_many_districts }
   populations = districts.map(district => district.population)
   if not populations.any(population => population > 0) { fail Problem.no_people }
@@ -50,6 +64,7 @@ pub fn Cartogram.balance(edit self) {
     panic("a trade broke the rules")
   }
 
+  proof rules.keep_the_land(@grid, traded.grid, @quotas.size - 1)
   @grid = traded.grid
 }
 

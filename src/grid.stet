@@ -52,13 +52,29 @@ pub spec fn Grid.are_beside(self, a: Int, b: Int) -> Bool {
   b == a - @width or b == a + 1 or b == a + @width or b == a - 1
 }
 
+pub spec fn Grid.land(self) -> Int { @labels.count(label => label != water) }
+
+pub spec fn Grid.has_districts(self, count: Int) -> Bool {
+  every district in 1..count + 1 { @labels.count(label => label == district) > 0 }
+}
+
+pub spec fn Grid.are_areas(self, areas: [Int]) -> Bool {
+  every owner, area in areas { area == @labels.count(label => label == owner) }
+}
+
 // Returns the number of pixels that have each label, starting with water.
 pub fn Grid.count_areas(self, district_count: Size) -> List<Int> {
   claim result.size == district_count + 1
   claim every owner in 0..result.size { result[owner] == @labels.count(label => label == owner) }
+  claim result[1..].sum() == @land()
 
   var areas = List.filled(district_count + 1, 0)
-  for pixel_label in @labels { areas[pixel_label] += 1 }
+  for pixel, pixel_label in @labels {
+    invariant areas.size == district_count + 1
+    invariant areas[1..].sum() == @labels[..pixel].count(label => label != water)
+
+    areas[pixel_label] += 1
+  }
 
   areas
 }

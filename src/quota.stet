@@ -37,6 +37,6 @@ pub fn apportion(land: Size, populations: [Size]) -> List<Int> {
 }
 
 // Whether the quota is less than one away from the fraction share / total.
-spec fn is_within_a_pixel(quota: Int, share: Int, total: Int) -> Bool {
+pub spec fn is_within_a_pixel(quota: Int, share: Int, total: Int) -> Bool {
   (quota - 1) * total < share < (quota + 1) * total
 }

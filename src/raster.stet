@@ -13,6 +13,7 @@ type Frame { west: F64, north: F64, scale: F64, columns: Size, rows: Size }
 // gets at least one pixel.
 pub fn rasterize(districts: [District], land: F64) -> Grid {
   require 1 <= districts.size <= max_districts, land > 0.0
+  claim if succeeds { result.has_districts(districts.size) }
 
   frame = Frame.around(districts, land)
   var grid = Grid.new(frame.columns, frame.rows)
@@ -28,8 +29,13 @@ pub fn rasterize(districts: [District], land: F64) -> Grid {
 
 // A small, crowded district may cover no pixel's center. It gets one pixel to grow from.
 fn place_missed_districts(edit grid: Grid, frame: Frame, districts: [District]) {
+  claim if succeeds { grid.has_districts(districts.size) }
+
   var areas = grid.count_areas(districts.size)
   for i, district in districts {
+    invariant areas.size == districts.size + 1 and grid.are_areas(areas)
+    invariant every label in 1..i + 1 { areas[label] > 0 }
+
     if areas[i + 1] > 0 { continue }
     pixel =
       nearest_spare_pixel(grid, areas, frame.place(district.middle())) else fail Error.too_small
@@ -41,6 +47,10 @@ fn place_missed_districts(edit grid: Grid, frame: Frame, districts: [District]) 
 
 // Searches in growing squares for water, or for a pixel that its district can do without.
 fn nearest_spare_pixel(grid: Grid, areas: [Int], point: Point) -> Int? {
+  claim if result is some(pixel) {
+    grid.at(pixel) == water or (areas.get(grid.at(pixel)) else 0) > 1
+  }
+
   (x, y) = (first_center_from(point.x - 0.5), first_center_from(point.y - 0.5))
   for reach in 0..=max(grid.columns(), grid.rows()) {
     for row in max(y - reach, 0)..min(y + reach + 1, grid.rows()) {

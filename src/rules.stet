@@ -46,3 +46,15 @@ pub spec fn splits_no_piece(before: Grid, after: Grid, has_moved: [Bool]) -> Boo
     }
   }
 }
+
+pub proof fn keep_the_land(before: Grid, after: Grid, district_count: Int) {
+  require keeps_the_coast(before, after),
+    erases_nobody(before, after),
+    before.has_districts(district_count)
+  claim after.land() == before.land() and after.has_districts(district_count)
+
+  prove every end in 0..before.labels.size + 1 {
+    after.labels[..end].count(label => label != water)
+      == before.labels[..end].count(label => label != water)
+  }
+}
