@@ -17,7 +17,8 @@ pub fn keeps_the_rules(before: Grid, after: Grid, has_moved: [Bool], district_co
 fn has_same_land(before: Grid, after: Grid) -> Bool {
   claim result == rules.keeps_the_coast(before, after)
 
-  if before.width != after.width or before.labels.size != after.labels.size { return false }
+  if before.width != after.width or before.height != after.height { return false }
+  if before.labels.size != after.labels.size { return false }
   for pixel, label in before.labels {
     if (label == water) != (after.labels[pixel] == water) { return false }
   }

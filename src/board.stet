@@ -98,7 +98,8 @@ spec fn moved_by(moves: [Move], size: Int) -> [Bool] {
 
 // The grid after some moves.
 pub spec fn played(grid: Grid, moves: [Move]) -> Grid {
-  claim result.width == grid.width and result.labels.size == grid.labels.size
+  claim result.width == grid.width and result.height == grid.height
+  claim result.labels.size == grid.labels.size
 
   last = moves.last() else return grid
   earlier = played(grid, moves[..moves.size - 1])

@@ -23,6 +23,8 @@ pub table Problem    | message: LogLine {
 pub type Cartogram { grid: Grid, quotas: List<Int>, paints: List<Paint> }
   claim @quotas.size > 0 and @quotas[1..].sum() == @grid.land()
   claim @grid.has_districts(@quotas.size - 1)
+  claim @paints.size == @quotas.size and picture.tell_apart(@paints)
+  claim @grid.labels.size == @grid.width * @grid.height
   claim every method { @quotas == old @quotas and @paints == old @paints }
 
 // Draws the districts in their real shapes, and works out their quotas.
@@ -64,32 +66,82 @@ pub fn Cartogram.balance(edit self) {
     panic("a trade broke the rules")
   }
 
-  proof rules.keep_the_land(@grid, traded.grid, @quotas.size - 1)
+  proof rules.keep_the_land(@grid, traded.grid)
+  proof rules.keep_the_districts(@grid, traded.grid, @quotas.size - 1)
   @grid = traded.grid
 }
 
-pub fn Cartogram.png(self) -> List<u8> { picture.draw(@grid, @paints) }
+pub fn Cartogram.png(self) -> List<u8> {
+  claim result == picture.draw(@grid, @paints)
+
+  picture.draw(@grid, @paints)
+}
+
+// The quotas add up to the number of pixels in the picture that aren't white.
+pub proof fn quotas_fill_the_picture(map: Cartogram) {
+  claim map.quotas[1..].sum()
+    == picture.colors(map.grid, map.paints).count(color => color != picture.water_color)
+
+  picture.shows_the_land(map.grid, map.paints)
+}
 
 // The areas are counted afresh from the grid that the picture is drawn from.
 pub fn Cartogram.csv(self, districts: [District]) -> Text {
+  require districts.size == @quotas.size - 1
+
+  // After the header, each district has one line, in order.
+  claim write_line.calls.size == districts.size + 1
+  claim before write_line(_, cells) {
+    label = write_line.calls.size
+    label == 0 or (label <= districts.size and @is_row(cells, districts[label - 1], label))
+  }
+
   areas = @grid.count_areas(districts.size)
   var writer = csv.Writer.for_people(',', line_ending: :lf)
-  writer.write_row([
+  write_line(edit writer, [
     "district", "population", "quota", "pixels", "surplus", "shortfall", "fill", "outline",
   ])
 
   for i, district in districts {
-    (area, quota, paint) = (areas[i + 1], @quotas[i + 1], @paints[i + 1])
-    writer.write_cell(district.name)
-    for count in [district.population, quota, area, max(area - quota, 0), max(quota - area, 0)] {
-      writer.write_cell("{count}")
-    }
+    invariant write_line.calls.size == i + 1
 
-    for color in [paint.fill, paint.outline] { writer.write_cell(css(color)) }
-    writer.end_row()
+    (area, quota, paint) = (areas[i + 1], @quotas[i + 1], @paints[i + 1])
+    proof picture.shows_the_area(@grid, @paints, i + 1)
+    write_line(edit writer, [
+      district.name,
+      "{district.population}",
+      "{quota}",
+      "{area}",
+      "{max(area - quota, 0)}",
+      "{max(quota - area, 0)}",
+      css(paint.fill),
+      css(paint.outline),
+    ])
   }
 
   writer.take_text()
+}
+
+// Whether the cells are true of a district, going by the colors of the picture.
+spec fn Cartogram.is_row(self, cells: [Text], district: District, label: Int) -> Bool {
+  require 0 < label < @quotas.size
+
+  (quota, Paint { fill, outline }) = (@quotas[label], @paints[label])
+  pixels = picture.colors(@grid, @paints).count(color => color == fill or color == outline)
+  cells.size == 8
+    and cells[0] == district.name
+    and cells[1] == signed_decimal(district.population)
+    and cells[2] == signed_decimal(quota)
+    and cells[3] == signed_decimal(pixels)
+    and cells[4] == signed_decimal(if pixels > quota { pixels - quota } else { 0 })
+    and cells[5] == signed_decimal(if pixels < quota { quota - pixels } else { 0 })
+    and cells[6] == css(fill)
+    and cells[7] == css(outline)
+}
+
+fn write_line(edit writer: csv.Writer, cells: [Text]) {
+  for cell in cells { writer.write_cell(cell) }
+  writer.end_row()
 }
 
 fn css(color: Color) -> Text { "#{Int(color).hex(6)}" }

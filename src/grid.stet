@@ -54,8 +54,11 @@ pub spec fn Grid.are_beside(self, a: Int, b: Int) -> Bool {
 
 pub spec fn Grid.land(self) -> Int { @labels.count(label => label != water) }
 
+// Whether each of this many districts has a pixel, and no other does.
 pub spec fn Grid.has_districts(self, count: Int) -> Bool {
-  every district in 1..count + 1 { @labels.count(label => label == district) > 0 }
+  0 <= count <= max_districts
+    and (every label in @labels { label <= count })
+    and every district in 1..count + 1 { @labels.has(Label(district)) }
 }
 
 pub spec fn Grid.are_areas(self, areas: [Int]) -> Bool {
@@ -66,6 +69,7 @@ pub spec fn Grid.are_areas(self, areas: [Int]) -> Bool {
 pub fn Grid.count_areas(self, district_count: Size) -> List<Int> {
   claim result.size == district_count + 1
   claim every owner in 0..result.size { result[owner] == @labels.count(label => label == owner) }
+  claim every label in @labels { label <= district_count }
   claim result[1..].sum() == @land()
 
   var areas = List.filled(district_count + 1, 0)

@@ -32,6 +32,16 @@ Options is cli.Cli {
 type WouldOverwriteInput {}
 
 fn run(options: Options) {
+  // The table that's printed is of the same map as the picture that has been saved.
+  claim before io.write_stdout(printed) {
+    last Cartogram.png(drawn) returned file
+      and last Cartogram.csv(counted, _) returned table
+      and last io.save(_, saved, _) returned _
+      and identical(drawn, counted)
+      and saved == file
+      and printed == table.bytes
+  }
+
   (input, output) = (options.districts.path(), options.picture.path())
   source = io.read(input)
   if io.is_same_file(input, output) { fail WouldOverwriteInput {} }

@@ -6,7 +6,7 @@ import ./borders
 import ./grid { Grid, Label, water }
 import ./png { Color }
 
-const water_color: Color = 0xffffff
+pub const water_color: Color = 0xffffff
 
 // The hues and the shade leave the bits 0x1f1f3f clear, which a district tints with its label.
 const hues: [Color; 8] = [
@@ -21,13 +21,41 @@ pub data Paint { fill: Color, outline: Color }
 
 // Returns the paint for each label, starting with water.
 pub fn choose_paints(grid: Grid, district_count: Label) -> List<Paint> {
+  claim result.size == district_count + 1 and tell_apart(result)
+
   var paints: List<Paint> = [Paint { fill: water_color, outline: water_color }]
-  for i, hue in choose_hues(grid, district_count) { paints.push(paint_for(Label(i + 1), hue)) }
+  hues_chosen = choose_hues(grid, district_count)
+  for i, hue in hues_chosen {
+    invariant paints.size == i + 1
+      and paints[0] == Paint { fill: water_color, outline: water_color }
+    invariant every label in 1..paints.size {
+      paints[label] == paint_for(Label(label), hues_chosen[label - 1])
+    }
+
+    paints.push(paint_for(Label(i + 1), hue))
+  }
+
+  prove every a in 1..paints.size {
+    every b in 0..paints.size { a == b or are_distinct(paints[a], paints[b]) }
+  } by {
+    colors_are_unique(Label(a), Label(b), hues_chosen[a - 1], hues_chosen[max(b - 1, 0)])
+  }
+
   paints
+}
+
+// Whether the water is white, and each district has two colors that nothing else has.
+pub spec fn tell_apart(paints: [Paint]) -> Bool {
+  paints.first() == Paint { fill: water_color, outline: water_color }
+    and every a in 1..paints.size {
+      every b in 0..paints.size { a == b or are_distinct(paints[a], paints[b]) }
+    }
 }
 
 // Gives each district in turn the hue that's rarest among the neighbors that already have one.
 fn choose_hues(grid: Grid, district_count: Label) -> List<Hue> {
+  claim result.size == district_count
+
   var earlier_neighbors = List.filled(district_count, List<Int>())
   for pair, _ in borders.measure(grid) { earlier_neighbors[pair.high - 1].push(pair.low - 1) }
 
@@ -63,11 +91,22 @@ spec fn are_distinct(a: Paint, b: Paint) -> Bool {
     and a.outline != water_color
     and a.fill != b.fill
     and a.fill != b.outline
+    and a.outline != b.fill
     and a.outline != b.outline
 }
 
 // Returns a PNG file with one pixel for each of the grid's.
 pub fn draw(grid: Grid, paints: [Paint]) -> List<u8> {
+  // The encoder is given every row of the grid, in order. What it writes is only tested.
+  claim before png.encode(width, height, _) { width == grid.width and height == grid.height }
+  claim before png.Stream.add_row(_, colors) {
+    start = png.Stream.add_row.calls.size * grid.width
+    colors.size == grid.width
+      and every column, color in colors { color == color_of(grid, paints, start + column) }
+  }
+
+  claim png.Stream.add_row.calls.size == grid.height
+
   png.encode(u32(grid.width), u32(grid.height), (row, edit colors) => {
     for column, edit color in colors {
       pixel = row * grid.width + column
@@ -75,6 +114,47 @@ pub fn draw(grid: Grid, paints: [Paint]) -> List<u8> {
       color = if is_outline(grid, pixel) { paint.outline } else { paint.fill }
     }
   })
+}
+
+// The color that a pixel is drawn in.
+pub spec fn color_of(grid: Grid, paints: [Paint], pixel: Int) -> Color {
+  label = grid.at(pixel)
+  paint = paints.get(label) else Paint { fill: water_color, outline: water_color }
+  is_edge = grid.at(pixel + 1) != label
+    or grid.at(pixel + grid.width) != label
+    or grid.at(pixel - grid.width) == water
+    or grid.at(pixel - 1) == water
+  if label != water and is_edge { paint.outline } else { paint.fill }
+}
+
+// The colors of the whole picture, row by row.
+pub spec fn colors(grid: Grid, paints: [Paint]) -> [Color] {
+  range_list(0, grid.labels.size).map(pixel => color_of(grid, paints, pixel))
+}
+
+// Counting a district's two colors gives its area.
+pub proof fn shows_the_area(grid: Grid, paints: [Paint], district: Int) {
+  require tell_apart(paints), 0 < district < paints.size
+  claim colors(grid, paints)
+      .count(color => color == paints[district].fill or color == paints[district].outline)
+    == grid.labels.count(label => label == district)
+
+  prove every end in 0..grid.labels.size + 1 {
+    colors(grid, paints)[..end]
+        .count(color => color == paints[district].fill or color == paints[district].outline)
+      == grid.labels[..end].count(label => label == district)
+  }
+}
+
+// Counting what isn't white gives the land.
+pub proof fn shows_the_land(grid: Grid, paints: [Paint]) {
+  require tell_apart(paints), every label in grid.labels { label < paints.size }
+  claim colors(grid, paints).count(color => color != water_color) == grid.land()
+
+  prove every end in 0..grid.labels.size + 1 {
+    colors(grid, paints)[..end].count(color => color != water_color)
+      == grid.labels[..end].count(label => label != water)
+  }
 }
 
 // Only the district above a border or to its left draws it, so the line is one pixel wide.

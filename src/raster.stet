@@ -14,6 +14,7 @@ type Frame { west: F64, north: F64, scale: F64, columns: Size, rows: Size }
 pub fn rasterize(districts: [District], land: F64) -> Grid {
   require 1 <= districts.size <= max_districts, land > 0.0
   claim if succeeds { result.has_districts(districts.size) }
+  claim if succeeds { result.labels.size == result.width * result.height }
 
   frame = Frame.around(districts, land)
   var grid = Grid.new(frame.columns, frame.rows)
@@ -29,11 +30,13 @@ pub fn rasterize(districts: [District], land: F64) -> Grid {
 
 // A small, crowded district may cover no pixel's center. It gets one pixel to grow from.
 fn place_missed_districts(edit grid: Grid, frame: Frame, districts: [District]) {
+  require districts.size <= max_districts
   claim if succeeds { grid.has_districts(districts.size) }
 
   var areas = grid.count_areas(districts.size)
   for i, district in districts {
     invariant areas.size == districts.size + 1 and grid.are_areas(areas)
+    invariant every label in grid.labels { label <= districts.size }
     invariant every label in 1..i + 1 { areas[label] > 0 }
 
     if areas[i + 1] > 0 { continue }

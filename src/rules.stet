@@ -16,6 +16,7 @@ pub spec fn are_kept(before: Grid, after: Grid, has_moved: [Bool]) -> Bool {
 
 pub spec fn keeps_the_coast(before: Grid, after: Grid) -> Bool {
   before.width == after.width
+    and before.height == after.height
     and before.labels.size == after.labels.size
     and every pixel, label in before.labels { (label == water) == (after.labels[pixel] == water) }
 }
@@ -47,14 +48,22 @@ pub spec fn splits_no_piece(before: Grid, after: Grid, has_moved: [Bool]) -> Boo
   }
 }
 
-pub proof fn keep_the_land(before: Grid, after: Grid, district_count: Int) {
-  require keeps_the_coast(before, after),
-    erases_nobody(before, after),
-    before.has_districts(district_count)
-  claim after.land() == before.land() and after.has_districts(district_count)
+pub proof fn keep_the_land(before: Grid, after: Grid) {
+  require keeps_the_coast(before, after)
+  claim after.land() == before.land()
 
   prove every end in 0..before.labels.size + 1 {
     after.labels[..end].count(label => label != water)
       == before.labels[..end].count(label => label != water)
+  }
+}
+
+pub proof fn keep_the_districts(before: Grid, after: Grid, count: Int) {
+  require erases_nobody(before, after), adds_no_piece(before, after), before.has_districts(count)
+  claim after.has_districts(count)
+
+  prove every label in after.labels { label == water or before.labels.has(label) } by {
+    pieces.are_somewhere(before, label)
+    pieces.are_somewhere(after, label)
   }
 }
