@@ -5,6 +5,12 @@
   pixel's center may be given a pixel of water that shares no side with the land. It should grow like
   any other, but can't without moving the coast, gaining a contact or changing the `--no-trade`
   picture. We keep those three, so it stays at one pixel and the table shows its shortfall.
+- **Should the other wards share the land that an island can't take?** Linked districts share their
+  land in proportion, so a crowded island can put every ward on the mainland more than a tenth
+  *over* its quota, against the letter of rule 7. We keep the proportions, since they make the areas
+  comparable, and take the tenth from that larger share.
+- **Does rule 7 cover a city on a spit,** which has the sea around it and the countryside only beyond
+  a neck of a few pixels? We aim for it there too, but don't always meet it.
 
 ## Rules that must always hold
 1. The quotas add up exactly to the number of land pixels, and each is within one pixel of the

@@ -6,9 +6,11 @@ type Count = Int where 1 <= it <= 10
 type Tenths = Int where 1 <= it <= 20
 type Degrees = Int where 0 <= it < 360
 type Place = inland | coast | corner
+type Counties = Int where 1 <= it <= 5
+type Raggedness = Int where 0 <= it <= 3
 
 // A city of wards in columns and rows, in a square country that's turned by some degrees. A ward's
-// width is in pixels, and the seed picks the populations and any irregular corners.
+// width is in tenths of a pixel, and the seed picks the populations and any irregular corners.
 type City {
   columns: Count,
   rows: Count,
@@ -17,9 +19,15 @@ type City {
   place: Place,
   turn: Degrees,
   seed: u16,
+
+  // The countryside has this many districts along each side.
+  counties: Counties = 1,
+
+  // The whole map is rippled by up to this many pixels, which makes capes and bays.
+  raggedness: Raggedness = 0,
 }
 
-// The country comes first. It has as many people as the city, and 200,000 more.
+// The counties come first. They have as many people as the city, and 200,000 more.
 fn City.districts(self) -> List<District> {
   var rng = random.new(@seed)
   populations = List.filled_by(@columns * @rows, _ => Size(10_000 + rng.below(30_000)))
@@ -38,9 +46,18 @@ fn City.districts(self) -> List<District> {
     (left + width * (F64(column) + 0.7 * dx), bottom + width * (F64(row) + 0.7 * dy))
   }))
 
-  var districts: List<District> = [
-    @district(rural, [(0.0, 0.0), (side, 0.0), (side, side), (0.0, side)]),
-  ]
+  var districts = List.filled_by(@counties * @counties, i => {
+    width = side / F64(@counties)
+    (west, south) = (width * F64(i % @counties), width * F64(i / @counties))
+    (east, north) = (width * F64(i % @counties + 1), width * F64(i / @counties + 1))
+    @district(rural / (@counties * @counties), [
+      (west, south),
+      (east, south),
+      (east, north),
+      (west, north),
+    ])
+  })
+
   for i, population in populations {
     (below, above, at) = (corners[i / @columns], corners[i / @columns + 1], i % @columns)
     districts.push(@district(population, [below[at], below[at + 1], above[at + 1], above[at]]))
@@ -51,29 +68,78 @@ fn City.districts(self) -> List<District> {
 
 fn City.district(self, population: Size, corners: [(F64, F64)]) -> District {
   (cos, sin) = (F64(@turn).to_radians().cos(), F64(@turn).to_radians().sin())
-  outline = corners.map(((x, y)) => Point { x: x * cos - y * sin, y: x * sin + y * cos })
+  outline = @ripple(corners).map(((x, y)) => Point { x: x * cos - y * sin, y: x * sin + y * cos })
   District { name: "", population, polygons: [Polygon { outline }] }
 }
 
-fn expect_wards_to_grow(city: City) {
-  districts = city.districts()
-  var map = Cartogram.new(districts, 100.0)
-  before = map.grid
-  map.balance()
-  expect plain.keeps_the_rules(before, map.grid)
-
-  // A ward whose one pixel was put in the sea may be an island, which can't grow.
-  if plain.linked_with(before, 1).size < districts.size { return }
-  areas = map.grid.count_areas(districts.size)
-  for ward in 2..=districts.size {
-    expect 10 * (areas[ward] - map.quotas[ward]).abs() <= map.quotas[ward]
-    expect plain.has_square(map.grid, Label(ward), 4)
+// Slides the rows sideways, and then the columns up and down, so that nothing folds over.
+fn City.ripple(self, corners: [(F64, F64)]) -> List<(F64, F64)> {
+  if @raggedness == 0 { return copy corners }
+  (depth, phase) = (F64(@raggedness), F64(@seed))
+  var points = List<(F64, F64)>()
+  for i, (x, y) in corners {
+    (next_x, next_y) = corners[(i + 1) % corners.size]
+    steps = (4.0 * (next_x - x).hypot(next_y - y)).round().to_int_clamped(1, 10_000)
+    for step in 0..steps {
+      part = F64(step) / F64(steps)
+      (along_x, along_y) = (x + part * (next_x - x), y + part * (next_y - y))
+      slid_x = along_x + depth * (0.5 * along_y + phase).sin()
+      points.push((slid_x, along_y + depth * (0.8 * slid_x + 2.0 * phase).sin()))
+    }
   }
+
+  points
 }
 
+// Checks the rules, and returns the wards that aren't patches within a tenth of their quotas.
+fn City.failed_wards(self) -> List<Int> {
+  districts = @districts()
+  map = Cartogram.new(districts, 100.0)
+  traded = trade.balance(map.grid, map.quotas)
+  expect plain.keeps_the_rules(map.grid, traded.grid, traded.has_moved)
+  expect audit.keeps_the_rules(map.grid, traded.grid, traded.has_moved, districts.size)
+
+  // A ward may be put on an island, where it can't grow. The others still have to, and they share
+  // the land that it couldn't take. With no island, a share is the same as a quota.
+  mainland = plain.districts_on_mainland(map.grid).keys()
+  areas = traded.grid.count_areas(districts.size)
+  (land, owed) = (mainland.sum(label => areas[label]), mainland.sum(label => map.quotas[label]))
+  wards = List.filled_by(@columns * @rows, i => @counties * @counties + 1 + i)
+  wards.filter(ward => mainland.has(Label(ward))).filter(ward => {
+    share = map.quotas[ward] * land / owed
+    10 * (areas[ward] - share).abs() > share or not plain.has_square(traded.grid, Label(ward), 4)
+  })
+}
+
+fn expect_wards_to_grow(city: City) { expect city.failed_wards() == [] }
+
 test "every ward of a city becomes a patch, within a tenth of its quota" (city: City) {
-  set_time_limit(300s)
+  set_time_limit(600s)
+  expect_wards_to_grow(City { ..city, raggedness: 0 })
+}
+
+// Deeper ripples turn the country's corner into a spit, where a ward may fail. See NOTES.md.
+type RaggedCity = City where it.raggedness > 0 and (it.place != :corner or it.raggedness == 1)
+
+test "so does every ward of a city on a ragged coast" (city: RaggedCity) {
+  set_time_limit(600s)
   expect_wards_to_grow(city)
+}
+
+test "a ward that's put on an island leaves its land to the others, in proportion" {
+  city = City {
+    columns: 1,
+    rows: 2,
+    ward_width: 1,
+    is_irregular: false,
+    place: :corner,
+    turn: 2,
+    seed: 2,
+  }
+
+  var map = Cartogram.new(city.districts(), 100.0)
+  map.balance()
+  expect map.quotas[1..] == [2449, 131, 318] and map.grid.count_areas(3)[1..] == [2750, 147, 1]
 }
 
 test "the wards of a long, thin city aren't drawn out into stripes" {

@@ -67,19 +67,18 @@ fn has_split(before: Grid, after: Grid, has_moved: [Bool]) -> Bool {
   false
 }
 
-// Returns the districts that can be reached from this one over land, including itself.
-pub fn linked_with(grid: Grid, district: Label) -> Set<Label> {
-  pairs = contacts(grid)
-  var linked = Set<Label>(), waiting: List<Label> = [district]
-  while waiting.pop() is some(next) {
-    if linked.has(next) { continue }
-    linked.add(next)
-    for (from, to) in pairs {
-      if from == next { waiting.push(to) }
-    }
+// Returns the districts that have a pixel on the largest body of land.
+pub fn districts_on_mainland(grid: Grid) -> Set<Label> {
+  land = Grid { ..grid, labels: grid.labels.map(label => min(label, 1)) }
+  var seen = Set<Int>(), mainland = Set<Int>()
+  for start, label in land.labels {
+    if label == water or seen.has(start) { continue }
+    body = piece_at(land, start)
+    seen.add_all(body)
+    if body.size > mainland.size { mainland = body }
   }
 
-  linked
+  Set.of(mainland.map(pixel => grid.labels[pixel]))
 }
 
 // Whether a district has all of some square of pixels, which a speck or a thread doesn't.
