@@ -196,3 +196,40 @@ test "a small ward isn't drawn out along a slanting coast" {
     seed: 99,
   })
 }
+
+fn on_a_spit(columns: Count, rows: Count, ward_width: Tenths, turn: Degrees, seed: u16) -> City {
+  City { columns, rows, ward_width, is_irregular: false, place: :corner, turn, seed, raggedness: 3 }
+}
+
+test "a city at the end of a spit gets out through its neck" {
+  set_time_limit(120s)
+  expect_wards_to_grow(
+    each(
+      on_a_spit(2, 2, 1, 0, 5000),
+      City { ..on_a_spit(3, 3, 2, 251, 539), counties: 2 },
+      City { ..on_a_spit(1, 3, 4, 92, 494), counties: 2 },
+      City { ..on_a_spit(2, 3, 2, 24, 319), counties: 2 },
+    )
+  )
+}
+
+// The next two show where rule 7 isn't met yet. They keep the other rules, and mustn't get worse.
+test "known fault: a ward on a rough coast may end as a thread" {
+  set_time_limit(300s)
+  expect on_a_spit(6, 5, 14, 0, 99).failed_wards() == [9, 14]
+  coastal = City {
+    ..on_a_spit(9, 8, 4, 279, 839),
+    is_irregular: true,
+    place: :coast,
+    counties: 4,
+    raggedness: 2,
+  }
+
+  expect coastal.failed_wards() == [62]
+}
+
+test "known fault: a city may still be left on its spit" {
+  set_time_limit(300s)
+  city = City { ..on_a_spit(5, 5, 1, 101, 904), is_irregular: true, raggedness: 2 }
+  expect city.failed_wards().size == 25
+}

@@ -35,6 +35,11 @@ pub fn Specks.are_crowded(self, board: Board, goals: [Int]) -> Bool {
   })
 }
 
+// Returns the specks that still have far to grow.
+pub fn Specks.find_stunted(self, board: Board, goals: [Int]) -> Set<Label> {
+  Set.of(@find_stuck(board, goals).keys().filter(label => is_stunted(board, goals, label)))
+}
+
 // Returns the specks that still have far to grow, or are only threads.
 pub fn Specks.find_stuck(self, board: Board, goals: [Int]) -> Set<Label> {
   var borders = List.filled(goals.size, 0), stuck = Set<Label>()

@@ -7,9 +7,6 @@ import ./board { Board, Move }
 import ./grid { Grid, margin, max_pixels, water }
 import ./shove
 
-// Lines this near to a chosen pixel are repeated along with its own.
-const reach = 2
-
 // A shove may only clear a cape out of the way, so each place gets several.
 const max_shoves = 8
 
@@ -17,21 +14,48 @@ const max_shoves = 8
 pub type Stretch { columns: List<Int>, rows: List<Int> }
 
 // Returns the stretch that makes these pixels `factor` times as wide and as high, or none if the
-// grid would be too large.
-pub fn Stretch.around(grid: Grid, pixels: [Int], factor: Size) -> Stretch? {
-  columns = repeat_near(pixels.map(pixel => pixel % grid.width - margin), grid.columns(), factor)
-  rows = repeat_near(pixels.map(pixel => pixel / grid.width - margin), grid.rows(), factor)
+// grid would be too large. Lines within `reach` of a pixel are repeated along with its own.
+pub fn Stretch.around(grid: Grid, pixels: [Int], factor: Size, reach: Size = 2) -> Stretch? {
+  columns =
+    repeat_near(pixels.map(pixel => pixel % grid.width - margin), grid.columns(), factor, reach)
+  rows = repeat_near(pixels.map(pixel => pixel / grid.width - margin), grid.rows(), factor, reach)
   if (columns.size + 2 * margin) * (rows.size + 2 * margin) > max_pixels { return none }
   Stretch { columns, rows }
 }
 
-fn repeat_near(chosen: [Int], line_count: Size, factor: Size) -> List<Int> {
+fn repeat_near(chosen: [Int], line_count: Size, factor: Size, reach: Size) -> List<Int> {
   repeated = Set.of(chosen.flat_map(line => List.filled_by(2 * reach + 1, i => line - reach + i)))
   all_lines(line_count)
     .flat_map(line => List.filled(if repeated.has(line) { factor } else { 1 }, line))
 }
 
 fn all_lines(count: Size) -> List<Int> { List.filled_by(count, line => line) }
+
+// Returns the number of pixels inside the stretched grid's margin.
+pub fn Stretch.size(self) -> Int { @columns.size * @rows.size }
+
+// Returns goals for a stretched board that allow for how much each district is stretched now. So
+// a few districts are enough to fill a stretched place, as they will be when it's narrow again.
+pub fn Stretch.inflate(self, board: Board, goals: [Int]) -> List<Int> {
+  var real_areas = List.filled(goals.size, 0.0)
+  widths = real_widths(@columns)
+  for y, height in real_widths(@rows) {
+    for x, width in widths {
+      real_areas[board.grid.labels[board.grid.pixel_at(x, y)]] += width * height
+    }
+  }
+
+  List.filled_by(goals.size, label => {
+    if label == water { return 0 }
+    (F64(goals[label] + board.areas[label]) - real_areas[label]).round()
+      .to_int_clamped(0, max_pixels)
+  })
+}
+
+// The repeats of a line share its width.
+fn real_widths(lines: [Int]) -> List<F64> {
+  lines.chunks_by(line => line).flat_map(run => List.filled(run.size, 1.0 / F64(run.size)))
+}
 
 pub fn Stretch.apply(self, grid: Grid) -> Grid { select(grid, @columns, @rows) }
 

@@ -28,6 +28,13 @@ test "the pixels that moved on a stretched grid are still known afterward" {
     and board.has_moved[board.grid.pixel_at(3, 0)]
 }
 
+test "a goal is inflated by the pixels that its district has only because of the stretch" {
+  grid = sketch.parse("AABBBC")
+  stretch = stretch_at(grid, 0, 0, 2)
+  expect sketch.show(stretch.apply(grid)) == "AAAABBBBC AAAABBBBC"
+  expect stretch.inflate(Board.new(stretch.apply(grid), 3), [0, 1, 1, 4]) == [0, 7, 6, 5]
+}
+
 test "a repeat stays if the districts need the room" {
   var stretch = stretch_at(sketch.parse("A"), 0, 0, 2)
   var board = Board.new(sketch.parse("AB CD"), 4)

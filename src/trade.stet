@@ -21,6 +21,14 @@ const last_sweeps = 100
 // A place where specks are jammed is stretched to twice its width, and if need be up to this.
 const max_stretch = 4
 
+// A spit is stretched this much and this far, if that adds no more than the grid's size and this.
+const spit_stretch = 8
+const spit_reach = 10
+const spit_allowance = 250_000
+
+// How often the districts are spread again when no more of a spit's stretch can be taken out.
+const max_stalls = 6
+
 // The quotas are indexed by label.
 pub fn balance(grid: Grid, quotas: [Int]) -> Board {
   var board = Board.new(copy grid, quotas.size - 1)
@@ -45,12 +53,10 @@ fn trade(edit board: Board, grid: Grid, quotas: [Int], specks: Specks) {
   (goals, first_distance) = (reachable_goals(board, quotas), board.distance_from(quotas))
   spread(edit board, goals, specks)
   free_jammed_specks(edit board, grid, goals, specks)
-  relay.settle(edit board, goals)
-
-  // The relay can't shove, so it may be unable to reach a speck that's behind thin neighbors.
-  if not specks.is_empty() and board.distance_from(goals) > 0 {
-    plump(edit board, specks, goals, last_sweeps, priority: :areas)
-    relay.settle(edit board, goals)
+  finish(edit board, goals, specks)
+  if clear_spits(board, grid, goals, specks) is some(cleared)
+      and trouble(cleared, goals, specks) < trouble(board, goals, specks) {
+    board = cleared
   }
 
   // On a very cramped map, drifting can jam the districts. The relay alone never makes things
@@ -71,6 +77,17 @@ fn spread(edit board: Board, goals: [Int], specks: Specks) {
   plump(edit board, specks, goals, last_sweeps)
 }
 
+// Makes the counts exact, as far as it can.
+fn finish(edit board: Board, goals: [Int], specks: Specks) {
+  relay.settle(edit board, goals)
+
+  // The relay can't shove, so it may be unable to reach a speck that's behind thin neighbors.
+  if not specks.is_empty() and board.distance_from(goals) > 0 {
+    plump(edit board, specks, goals, last_sweeps, priority: :areas)
+    relay.settle(edit board, goals)
+  }
+}
+
 // A ragged coast can hold specks so that they stay tiny or trail threads. Then this starts again
 // from the first grid, stretched where they were stuck.
 fn free_jammed_specks(edit board: Board, first: Grid, goals: [Int], specks: Specks) {
@@ -83,6 +100,36 @@ fn free_jammed_specks(edit board: Board, first: Grid, goals: [Int], specks: Spec
     freed = spread_stretched(first, stretch, goals, specks) else continue
     if trouble(freed, goals, specks) < trouble(board, goals, specks) { board = freed }
   }
+}
+
+// A city at the end of a spit has to pass through its neck, which may be well away from the wards
+// and far too narrow. This is the slowest way to free specks, so it's only for those left tiny.
+// Returns a finished board, or none if there's no need or the stretch can't be undone.
+fn clear_spits(board: Board, first: Grid, goals: [Int], specks: Specks) -> Board? {
+  jams = coastal_pixels(board.grid, specks.find_stunted(board, goals))
+  if jams.is_empty() { return none }
+  var stretch = try Stretch.around(first, jams, spit_stretch, spit_reach)
+  if stretch.size() > 2 * first.labels.size + spit_allowance { return none }
+
+  var freed = Board.new(stretch.apply(first), goals.size - 1)
+  spread(edit freed, reachable_goals(freed, goals), specks)
+  var repeats = Int.max_value(), stalls = 0
+  while repeats > 0 {
+    previous = replace(edit repeats, stretch.release(edit freed))
+    targets = reachable_goals(freed, stretch.inflate(freed, goals))
+    if repeats < previous {
+      plump(edit freed, specks, targets, last_sweeps)
+    } else if stalls < max_stalls {
+      stalls += 1
+      spread(edit freed, targets, specks)
+    } else {
+      return none
+    }
+  }
+
+  spread(edit freed, goals, specks)
+  finish(edit freed, goals, specks)
+  freed
 }
 
 fn coastal_pixels(grid: Grid, districts: Set<Label>) -> List<Int> {
