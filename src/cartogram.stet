@@ -27,6 +27,11 @@ pub type Cartogram { grid: Grid, quotas: List<Int>, paints: List<Paint> }
   claim @grid.labels.size == @grid.width * @grid.height
   claim every method { @quotas == old @quotas and @paints == old @paints }
 
+  // This holds because the audit checks it, and the program stops if that fails.
+  claim every method {
+    any has_moved: List<Bool> { rules.are_kept(old @grid, @grid, has_moved) }
+  }
+
 // Draws the districts in their real shapes, and works out their quotas.
 pub fn Cartogram.new(districts: [District], people_per_pixel: PeoplePerPixel) -> Cartogram {
   claim if succeeds { result.quotas.size == districts.size + 1 }
@@ -59,8 +64,6 @@ pub fn Cartogram.new(districts: [District], people_per_pixel: PeoplePerPixel) ->
 }
 
 pub fn Cartogram.balance(edit self) {
-  claim any has_moved: List<Bool> { rules.are_kept(old @grid, @grid, has_moved) }
-
   traded = trade.balance(@grid, @quotas)
   if not audit.keeps_the_rules(@grid, traded.grid, traded.has_moved, @quotas.size - 1) {
     panic("a trade broke the rules")

@@ -98,3 +98,13 @@ test "any polygon covers the pixels whose centers are inside it" (corners: List<
     }
   }
 }
+
+// The claims take the last pixel of a row to be beside the first of the next. That's only harmless
+// while both are water.
+test "no land is drawn in the margin" (triangles: List<[(Halves, Halves); 3]>, land: u8) {
+  districts = [shaped(box(2.0, 2.0, 3.0, 3.0))]
+    + triangles.map(corners => shaped(ring(corners.map(((x, y)) => (F64(x) / 3.0, F64(y) / 7.0)))))
+  grid = rasterize(districts.first_items(26), F64(land) + 1.0) catch :too_small { return }
+  expect sketch.parse(sketch.show(grid)).labels.map(label => label == water)
+    == grid.labels.map(label => label == water)
+}

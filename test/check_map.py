@@ -93,6 +93,9 @@ class Survey(Picture):
         owners = {row[key][1:]: i for i, row in enumerate(self.rows) for key in ("fill", "outline")}
         assert len(owners) == 2 * len(self.rows), "a color is shared"
         super().__init__(read_runs("map.png"), owners)
+        assert not any(self.land[:8] + self.land[-8:]), "there's land in the margin"
+        for row, water in zip(self.land, self.water):
+            assert not row or 8 <= row[0][0] and row[-1][1] <= water[-1][1] - 8, "there's land in the margin"
 
     def column(self, name):
         return [int(row[name]) for row in self.rows]
