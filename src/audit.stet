@@ -36,6 +36,7 @@ fn has_same_contacts(before: Grid, after: Grid) -> Bool {
         and borders.touch(after, a, b) == has.has(borders.Pair.of(a, b))
     }
   } by {
+    // In each grid, two districts touch just when their border has a length.
     borders.touch_along_a_length(before, a, b)
     borders.touch_along_a_length(after, a, b)
   }
@@ -65,10 +66,6 @@ fn keeps_districts_whole(
     pieces.are_somewhere(before, label)
     pieces.are_somewhere(after, label)
   }
-
-  proof pieces.are_somewhere(after, water)
-  proof pieces.are_somewhere(before, water)
-  prove rules.adds_no_piece(before, after)
 
   // The counts miss a split if the district also loses or joins a piece. So what's left of each old
   // piece has to be in one new piece. A pixel that left and came back doesn't count, since another

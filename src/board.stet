@@ -129,11 +129,10 @@ inline fn attempt(
   var may_strand = false
   for i, move in moves {
     invariant grid.are_areas(areas)
-    invariant undone(grid, undo) == old grid
     invariant grid == played(old grid, moves[..i])
-    invariant rules.keeps_the_coast(old grid, grid) and rules.erases_nobody(old grid, grid)
-    invariant are_changes(old grid, grid, changes)
-    invariant heirs.are_spared(old grid, moves[..i])
+
+    // Whichever move is refused, the ones before it can be taken back.
+    invariant undone(grid, undo) == old grid
     invariant may_strand or heirs.go_to_neighbors(old grid, moves[..i])
 
     from = grid.labels[move.pixel]
@@ -153,8 +152,6 @@ inline fn attempt(
     undo.push(Move { pixel: move.pixel, to: from })
     relabel(edit grid, edit areas, move)
     prove grid.with_label(move.pixel, from) == earlier
-    prove grid.labels.count(label => label == from) > 0
-    prove moves[..i + 1][..i] == moves[..i]
   }
 
   if may_strand and not are_attached(grid, moves) { return :strands }

@@ -66,10 +66,7 @@ inline fn BorderChanges.note(edit self, pair: Pair, change: Int) {
 pub inline fn BorderChanges.refusal(self, lengths: Map<Pair, Int>) -> Refusal? {
   claim if result is none { only_resizes(@changes, lengths) }
 
-  for i, (pair, change) in @changes {
-    invariant only_resizes(@changes[..i], lengths)
-    invariant every later in i..@changes.size { change_in(@changes[..i], @changes[later].0) == 0 }
-
+  for (pair, change) in @changes {
     if change == 0 { continue }
     length = lengths.get(pair) else return :joins
     if length + change == 0 { return :separates }
@@ -90,7 +87,6 @@ pub inline fn BorderChanges.apply(self, edit lengths: Map<Pair, Int>) {
 
   for i, (pair, change) in @changes {
     invariant are_applied(@changes[..i], old lengths, lengths)
-    invariant every later in i..@changes.size { change_in(@changes[..i], @changes[later].0) == 0 }
 
     if change != 0 { lengths.get_or_insert(pair, 0) += change }
   }

@@ -86,19 +86,6 @@ proof fn relabeling_before(grid: Grid, pair: Pair, pixel: Int, to: Label, end: I
 
 pub proof fn touch_along_a_length(grid: Grid, a: Label, b: Label) {
   claim touch(grid, a, b) == (length(grid, Pair.of(a, b)) > 0)
-
-  has_a_side(grid, Pair.of(a, b), grid.labels.size)
-}
-
-proof fn has_a_side(grid: Grid, pair: Pair, end: Int) {
-  decreases end
-  claim (length_before(grid, pair, end) > 0) == any pixel in 0..end {
-    sides(pair, grid.at(pixel), grid.at(pixel + 1))
-        + sides(pair, grid.at(pixel), grid.at(pixel + grid.width))
-      > 0
-  }
-
-  if end > 0 { has_a_side(grid, pair, end - 1) }
 }
 
 // Returns the length of each border. Districts that meet only at a corner don't have one.

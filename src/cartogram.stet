@@ -69,7 +69,6 @@ pub fn Cartogram.balance(edit self) {
     panic("a trade broke the rules")
   }
 
-  proof rules.keep_the_land(@grid, traded.grid)
   proof rules.keep_the_districts(@grid, traded.grid, @quotas.size - 1)
   @grid = traded.grid
 }

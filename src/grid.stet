@@ -74,7 +74,6 @@ pub fn Grid.count_areas(self, district_count: Size) -> List<Int> {
 
   var areas = List.filled(district_count + 1, 0)
   for pixel, pixel_label in @labels {
-    invariant areas.size == district_count + 1
     invariant areas[1..].sum() == @labels[..pixel].count(label => label != water)
 
     areas[pixel_label] += 1

@@ -89,12 +89,6 @@ pub proof fn keep_districts_whole(grid: Grid, moves: [Move]) {
   } by {
     pieces.get_no_more(grid, after, district, pixel => heir(grid, moves, pixel))
   }
-
-  prove every pixel in 0..grid.labels.size {
-    if grid.at(pixel) != water and not is_moved(moves, pixel) { are_linked(after, pixel, pixel) }
-  } by {
-    links.to_itself(after, pixel)
-  }
 }
 
 // A pixel that's given away with none of its district beside it has this for an heir.
@@ -197,12 +191,7 @@ proof fn neighbors_bring_heirs(grid: Grid, moves: [Move], pixel: Int) {
       if is_step(after, neighbor, pixel) and is_with_an_heir(grid, moves, neighbor) {
         is_with_an_heir(grid, moves, pixel)
       }
-    } by {
-      share_an_heir(grid, moves, neighbor, pixel)
     }
-  } else {
-    links.to_itself(grid, pixel)
-    prove heir(grid, moves, pixel) == pixel
   }
 }
 
@@ -229,7 +218,6 @@ proof fn attached_have_heirs(grid: Grid, moves: [Move], pixel: Int, start: Int) 
   after = played(grid, moves)
   if moves.find_last_where(move => move.pixel == pixel) is some(i) {
     last_move_stands(grid, moves, i)
-    prove i >= start
     prove every neighbor in 0..grid.labels.size {
       if is_step(after, neighbor, pixel) and not is_moved(moves[..i], neighbor) {
         is_with_an_heir(grid, moves, pixel)
@@ -240,7 +228,6 @@ proof fn attached_have_heirs(grid: Grid, moves: [Move], pixel: Int, start: Int) 
     }
   } else {
     unmoved_stay(grid, moves, pixel)
-    links.to_itself(after, pixel)
   }
 }
 

@@ -41,8 +41,6 @@ pub spec fn can_spare(grid: Grid, pixel: Int) -> Bool {
 pub proof fn to_itself(grid: Grid, pixel: Int) {
   require grid.at(pixel) != water
   claim are_linked(grid, pixel, pixel)
-
-  by_walking(grid, pixel, pixel, Steps { count: 0 })
 }
 
 proof fn by_walking(grid: Grid, from: Int, to: Int, steps: Steps) {
@@ -114,7 +112,6 @@ pub proof fn by_a_step(grid: Grid, from: Int, to: Int) {
   require is_step(grid, from, to)
   claim are_linked(grid, from, to)
 
-  to_itself(grid, from)
   one_more_step(grid, from, from, to)
 }
 
@@ -143,9 +140,6 @@ pub proof fn same_piece(grid: Grid, a: Int, b: Int, other: Int) {
 
   backward(grid, a, b)
   if are_linked(grid, other, a) { by_way_of(grid, other, a, b) }
-  if are_linked(grid, other, b) { by_way_of(grid, other, b, a) }
-  if are_linked(grid, a, other) { by_way_of(grid, b, a, other) }
-  if are_linked(grid, b, other) { by_way_of(grid, a, b, other) }
 }
 
 pub spec fn are_together(grid: Grid, a: Int, b: Int) -> Bool { a == b or are_linked(grid, a, b) }

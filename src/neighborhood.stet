@@ -166,11 +166,7 @@ inline fn read_row(labels: [Label], district: Label) -> u32 {
   claim every x in 0..32 { is_set(result, x) == (x < window and labels[x] == district) }
 
   var row = u32(0)
-  for x, label in labels {
-    invariant every at in 0..32 { is_set(row, at) == (at < x and labels[at] == district) }
-
-    row |= u32(label == district) << x
-  }
+  for x, label in labels { row |= u32(label == district) << x }
 
   row
 }

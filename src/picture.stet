@@ -138,12 +138,6 @@ pub proof fn shows_the_area(grid: Grid, paints: [Paint], district: Int) {
   claim colors(grid, paints)
       .count(color => color == paints[district].fill or color == paints[district].outline)
     == grid.labels.count(label => label == district)
-
-  prove every end in 0..grid.labels.size + 1 {
-    colors(grid, paints)[..end]
-        .count(color => color == paints[district].fill or color == paints[district].outline)
-      == grid.labels[..end].count(label => label == district)
-  }
 }
 
 // Counting what isn't white gives the land.

@@ -36,9 +36,6 @@ pub proof fn are_somewhere(grid: Grid, district: Label) {
     range_list(0, grid.labels.size),
     pixel => grid.at(pixel) == district and is_first(grid, pixel),
   )
-  if district != water and grid.labels.find(district) is some(pixel) {
-    prove range_list(0, grid.labels.size)[first_of(grid, pixel)] == first_of(grid, pixel)
-  }
 }
 
 // A district gains no piece if each old one maps into one place, and each new one is mapped to.
@@ -109,7 +106,6 @@ pub fn name_all(grid: Grid) -> List<u32> {
 
   var names = List.filled(grid.labels.size, unreached)
   for first, label in grid.labels {
-    invariant names.size == grid.labels.size
     invariant every pixel in 0..first { grid.at(pixel) == water or names[pixel] != unreached }
     invariant every pixel, name in names {
       name == unreached or (name < first and is_first(grid, name) and are_linked(grid, name, pixel))
@@ -122,7 +118,6 @@ pub fn name_all(grid: Grid) -> List<u32> {
     }
 
     if label == water or names[first] != unreached { continue }
-    prove is_first(grid, first)
     prove every a in 0..names.size {
       every b in 0..names.size {
         if are_linked(grid, a, b) { are_linked(grid, first, a) == are_linked(grid, first, b) }
@@ -131,16 +126,7 @@ pub fn name_all(grid: Grid) -> List<u32> {
       links.same_piece(grid, a, b, first)
     }
 
-    proof links.to_itself(grid, first)
     flood(grid, u32(first), edit names)
-  }
-
-  prove every a in 0..names.size {
-    every b in 0..names.size {
-      if grid.at(a) != water and names[a] == names[b] { are_linked(grid, a, b) }
-    }
-  } by {
-    links.same_piece(grid, names[a], a, b)
   }
 
   names
@@ -157,26 +143,17 @@ fn flood(grid: Grid, first: u32, edit names: [u32]) {
     name == if are_linked(grid, first, pixel) { first } else { (old names)[pixel] }
   }
 
-  proof links.to_itself(grid, first)
   var waiting: List<u32> = [first]
   names[first] = first
   while waiting.pop() is some(pixel) {
-    invariant names[first] == first
     invariant every pixel, name in names {
       if name == first { are_linked(grid, first, pixel) } else { name == (old names)[pixel] }
     }
 
-    invariant every pixel in waiting { are_linked(grid, first, pixel) }
     invariant every a in 0..names.size {
       every b in 0..names.size {
         if links.is_step(grid, a, b) and names[a] == first { names[b] == first or waiting.has(a) }
       }
-    }
-
-    prove every next in 0..names.size {
-      if links.is_step(grid, pixel, next) { are_linked(grid, first, next) }
-    } by {
-      links.one_more_step(grid, first, pixel, next)
     }
 
     for next in grid.beside(pixel) {
@@ -203,12 +180,6 @@ pub fn count_all(grid: Grid, names: [u32], district_count: Size) -> List<Int> {
 
   var counts = List.filled(district_count + 1, 0)
   for pixel, label in grid.labels {
-    invariant counts.size == district_count + 1
-    invariant every district: Label {
-      (counts.get(district) else 0)
-        == range_list(0, pixel).count(at => grid.at(at) == district and is_first(grid, at))
-    }
-
     if names[pixel] == pixel { counts[label] += 1 }
   }
 

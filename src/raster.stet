@@ -36,8 +36,6 @@ fn place_missed_districts(edit grid: Grid, frame: Frame, districts: [District]) 
   var areas = grid.count_areas(districts.size)
   for i, district in districts {
     invariant areas.size == districts.size + 1 and grid.are_areas(areas)
-    invariant every label in grid.labels { label <= districts.size }
-    invariant every label in 1..i + 1 { areas[label] > 0 }
 
     if areas[i + 1] > 0 { continue }
     pixel =

@@ -48,16 +48,6 @@ pub spec fn splits_no_piece(before: Grid, after: Grid, has_moved: [Bool]) -> Boo
   }
 }
 
-pub proof fn keep_the_land(before: Grid, after: Grid) {
-  require keeps_the_coast(before, after)
-  claim after.land() == before.land()
-
-  prove every end in 0..before.labels.size + 1 {
-    after.labels[..end].count(label => label != water)
-      == before.labels[..end].count(label => label != water)
-  }
-}
-
 pub proof fn keep_the_districts(before: Grid, after: Grid, count: Int) {
   require erases_nobody(before, after), adds_no_piece(before, after), before.has_districts(count)
   claim after.has_districts(count)
