@@ -10,12 +10,14 @@
   *over* its quota, against the letter of rule 7. We keep the proportions, since they make the areas
   comparable, and take the tenth from that larger share.
 - **Does rule 7 cover a city on a spit,** which has the sea around it and the countryside only beyond
-  a neck of a few pixels? We aim for it there too, but don't always meet it.
+  a neck of a few pixels? We aim for it there too, but don't always meet it, nor on every ragged
+  coast. README.md says how often.
 
 ## Rules that must always hold
 1. The quotas add up exactly to the number of land pixels, and each is within one pixel of the
    district's share of the people.
 2. Trading never splits a district. It's in one piece when its pixels are linked side by side.
+   Losing or joining another of its pieces doesn't make up for a split.
 3. No district is erased, however small it is and however few people live there.
 4. Districts that touch in the `--no-trade` picture still touch, and no others do. Two touch when
    they have pixels that share a side, so a corner isn't a contact.
@@ -36,7 +38,8 @@
 - A district that starts under 25 pixels, and has to more than double to 25 or more, is rounded into
   a patch and doesn't keep its shape. But if the map only comes out exact without that, it's left out.
 - A district with no people has a quota of 0, and keeps at least one pixel as a surplus.
-- A district that starts in several pieces may have them joined, or lose a piece to a neighbor.
+- A district that starts in several pieces may have them joined, or lose a piece to a neighbor. One
+  piece may also drift onto the ground that another has left.
 - Trading never leaves the total of the surpluses and shortfalls larger than it was.
 - The picture has 8 pixels of water on each side. The table's rows are in the input's order.
 - A population is a whole number from 0 to 10^15, and may be written as 1200.0. A name may be a

@@ -39,9 +39,10 @@ have been avoided.
 The wards of a crowded city grow into rounded patches, even if they start at one pixel or cover no
 pixel's center. The districts around a large city are pressed into thin arcs. In about one in a
 hundred invented cities on a ragged or slanting coast, a ward still ends far from its quota or as a
-thread, most often on a narrow peninsula or in a corner. The table shows the first, and a lower
-`--people-per-pixel` gives the wards more room. A city that the coast holds fast is traded again up
-to three times, and many tiny wards on a maze of islands can take tens of times as long.
+thread. At the end of a spit, behind a neck of a few pixels, it's one in seven or more, and now and
+then the whole city stays tiny. The table shows a missed quota, and a lower `--people-per-pixel`
+gives the wards more room. A city that the coast holds fast is traded again up to four times, and
+many tiny wards on a maze of islands can take tens of times as long.
 
 **Around districts of about a pixel, the contacts can differ from the real borders.** The contacts
 that are kept are those of the `--no-trade` picture, where a corner doesn't count. A border that's
@@ -61,29 +62,44 @@ quarter of the number makes them twice as wide), or merge the smallest wards in 
 | In src/ | |
 |-|-|
 | geojson, raster, quota | Read the districts, fill them into a grid of labels, and share out the land |
-| board, neighborhood | Make every transfer, and refuse those that would break a rule |
+| board, neighborhood, border_changes | Make every transfer, and refuse those that would break a rule |
 | pressure, current | Find a smooth current from the undersized districts to the oversized ones |
 | drift, handover | Move border pixels with that current, which does most of the work and keeps the shapes |
 | specks, shove, plump | Find the districts that start tiny, let them push whole rows of others aside, and round them |
 | stretch | Widen a ragged coast for a while, where it holds specks fast |
 | relay | Pass exact numbers of pixels along chains of neighbors, to finish |
-| trade, audit | Run those stages, and check the result |
+| trade, audit, pieces | Run those stages, and check the result |
 | picture, png, cartogram | Write the picture and the table |
+| rules, links, heirs | State the rules for the claims, and prove that no transfer splits a district |
 
 ## How sure it is
-**Proved:**
-- Given the number of land pixels, the quotas add up to exactly that, and each is less than a pixel
-  from the district's share of the people.
-- The count behind the `pixels` column is the number of the grid's pixels that have the district's
-  label, and the formula for colors never gives two labels the same one. Drawing the grid, encoding
-  the PNG and printing the table are only tested.
-- The bit trick that judges a 3 by 3 neighborhood says yes exactly when the district's pixels
-  beside the middle one are linked around it. Reading the neighborhood is only tested.
+**Proved,** for every run that doesn't stop with an error:
+- A transfer never splits a district, erases one, changes which ones touch or moves the coast. The
+  pixels that a piece keeps stay in one piece, even if its district loses or joins another, and no
+  district gains a piece. A refused transfer leaves the map as it was. That a fair transfer is
+  accepted is only tested.
+- Every district has at least one pixel, with or without `--no-trade`.
+- The quotas add up to exactly the number of pixels that aren't white, and each is less than a pixel
+  from the district's share of them.
+- No two districts share a color, and none is white. Each district has a row, in order, in which
+  `pixels` is the number of pixels that have its two colors, and `surplus` and `shortfall` are how
+  far that is from its quota. The table is printed only after the picture of that same map is saved.
 
-**Checked on every run,** before anything is saved: no district is gone or in more pieces than it
-was, the same districts touch, and the coast hasn't moved. That check is itself only tested.
+The last two stop at the colors that are given to the PNG encoder, and the cells that are given to
+the CSV writer. Encoding those, the header row and spelling a color as `#rrggbb` are only tested.
+The proofs take the end of one row of pixels to be beside the start of the next. That those are
+always water is only tested.
 
-**Only tested:** that each single transfer and each stretch keeps those rules, filling the polygons,
-how near the areas come to the quotas, and that a city's wards become patches within a tenth of
-theirs. The scripts in test/ and slow/ count areas, pieces and contacts again from the saved
-picture, with code of their own.
+**Checked on every run,** before a traded map is saved: the whole map keeps those same rules,
+compared with the `--no-trade` one. It's proved that the check passes no map that breaks them, and
+that it can't be skipped. This is what guards a stretch, which isn't proved by itself. One piece of
+a district may drift onto the old ground of another, which looks like a split. So the check counts
+the pieces, and looks for a split among the pixels that never changed hands. The record of those is
+proved for a transfer, and only tested through a stretch.
+
+**Only tested:** that the check passes every map that the trading makes, reading and filling the
+polygons, who gets the pixels left over from rounding, how near the areas come to the quotas, and
+that a city's wards become patches within a tenth of theirs. That last is tried on 400 drawn cities,
+with straight and ragged coasts and up to 25 rural districts, but on only a few that are on a spit.
+The tests named "known fault" hold cities where it fails. The scripts in test/ and slow/ find areas,
+pieces, splits and contacts again from the saved picture, with code of their own.

@@ -64,6 +64,9 @@ pub fn Cartogram.new(districts: [District], people_per_pixel: PeoplePerPixel) ->
 }
 
 pub fn Cartogram.balance(edit self) {
+  // The pixels that are let off as having moved are the ones that the board noted.
+  claim last trade.balance returned board and rules.are_kept(old @grid, @grid, board.has_moved)
+
   traded = trade.balance(@grid, @quotas)
   if not audit.keeps_the_rules(@grid, traded.grid, traded.has_moved, @quotas.size - 1) {
     panic("a trade broke the rules")
