@@ -99,7 +99,7 @@ proved for a transfer, and only tested through a stretch.
 
 **Only tested:** that the check passes every map that the trading makes, reading and filling the
 polygons, who gets the pixels left over from rounding, how near the areas come to the quotas, and
-that a city's wards become patches within a tenth of theirs. That last is tried on 400 drawn cities,
+that a city's wards become patches within a tenth of theirs. That last is tried on some 400 cities,
 with straight and ragged coasts and up to 25 rural districts, but on only a few that are on a spit.
 The tests named "known fault" hold cities where it fails. The scripts in test/ and slow/ find areas,
 pieces, splits and contacts again from the saved picture, with code of their own.
