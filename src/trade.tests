@@ -92,3 +92,11 @@ test "land is hauled across a map of many small districts" {
   quotas = List.filled(48, 19) + List.filled(48, 31)
   expect balanced_areas(before, quotas) == quotas
 }
+
+test "a district's large island costs the rest of the mainland alike" {
+  before = sketch.enlarged("AAAAAAAA.ABBBBBCDE ".repeat(3), 10)
+  areas = balanced_areas(before, [300, 400, 800, 1200, 2400])
+
+  // The mainland has 2,700 pixels, which is 9 for every 16 that B to E are owed.
+  for i, share in [225, 450, 675, 1350] { expect (areas[i + 1] - share).abs() <= 10 }
+}
