@@ -67,17 +67,24 @@ fn has_split(before: Grid, after: Grid, has_moved: [Bool]) -> Bool {
   false
 }
 
-// Returns the districts that have a pixel on the largest body of land.
-pub fn districts_on_mainland(grid: Grid) -> Set<Label> {
+// Returns the pixels of each island, counting the mainland as one.
+pub fn bodies_of_land(grid: Grid) -> List<Set<Int>> {
   land = Grid { ..grid, labels: grid.labels.map(label => min(label, 1)) }
-  var seen = Set<Int>(), mainland = Set<Int>()
+  var seen = Set<Int>(), bodies = List<Set<Int>>()
   for start, label in land.labels {
     if label == water or seen.has(start) { continue }
     body = piece_at(land, start)
     seen.add_all(body)
-    if body.size > mainland.size { mainland = body }
+    bodies.push(body)
   }
 
+  bodies
+}
+
+// Returns the districts that have a pixel on the largest body of land.
+pub fn districts_on_mainland(grid: Grid) -> Set<Label> {
+  bodies = bodies_of_land(grid)
+  mainland = bodies.max_by(body => body.size) else panic("a map has some land")
   Set.of(mainland.map(pixel => grid.labels[pixel]))
 }
 
