@@ -34,7 +34,9 @@
 - Pixels that are left over from rounding the quotas go to the largest remainders, and to the
   earlier district in a tie.
 - Districts that are linked by borders share their land in proportion to their quotas. So all the
-  districts on a crowded island fall short alike.
+  districts on a crowded island fall short alike. A district that's on several bodies of land takes
+  its share where there's most to spare. If its islands are already more than that, it keeps only a
+  sliver of the mainland.
 - A district that starts under 25 pixels, and has to more than double to 25 or more, is rounded into
   a patch and doesn't keep its shape. But if the map only comes out exact without that, it's left out.
 - A district with no people has a quota of 0, and keeps at least one pixel as a surplus.

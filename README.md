@@ -62,6 +62,7 @@ quarter of the number makes them twice as wide), or merge the smallest wards in 
 | In src/ | |
 |-|-|
 | geojson, raster, quota | Read the districts, fill them into a grid of labels, and share out the land |
+| goals | Work out how near to its quota each district can get, since land can't cross water |
 | board, neighborhood, border_changes | Make every transfer, and refuse those that would break a rule |
 | pressure, current | Find a smooth current from the undersized districts to the oversized ones |
 | drift, handover | Move border pixels with that current, which does most of the work and keeps the shapes |

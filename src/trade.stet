@@ -1,11 +1,10 @@
 // Trades border pixels until the districts' areas are as near to their quotas as it can get them.
-import graph
 import ./board { Board }
 import ./drift { Drift }
+import ./goals { reachable_goals }
 import ./grid { Grid, Label }
 import ./neighborhood
 import ./plump { plump }
-import ./quota
 import ./relay
 import ./specks { Specks }
 import ./stretch { Stretch }
@@ -34,13 +33,13 @@ pub fn balance(grid: Grid, quotas: [Int]) -> Board {
   var board = Board.new(copy grid, quotas.size - 1)
   goals = reachable_goals(board, quotas)
   specks = Specks.find(board, goals)
-  trade(edit board, grid, quotas, specks)
+  trade(edit board, grid, quotas, goals, specks)
 
   // Plump specks press their neighbors thin, which can cost a few pixels. An exact map comes first,
   // so if there may be one, this also tries treating them like any other district.
   if not specks.is_empty() and goals == quotas and board.distance_from(quotas) > 0 {
     var plain = Board.new(copy grid, quotas.size - 1)
-    trade(edit plain, grid, quotas, Specks.empty(quotas.size - 1))
+    trade(edit plain, grid, quotas, goals, Specks.empty(quotas.size - 1))
     if plain.distance_from(quotas) == 0 { return plain }
   }
 
@@ -49,8 +48,8 @@ pub fn balance(grid: Grid, quotas: [Int]) -> Board {
 
 // The current does the bulk of the work and keeps the shapes, and the relay makes the counts exact.
 // The board starts as a copy of the grid.
-fn trade(edit board: Board, grid: Grid, quotas: [Int], specks: Specks) {
-  (goals, first_distance) = (reachable_goals(board, quotas), board.distance_from(quotas))
+fn trade(edit board: Board, grid: Grid, quotas: [Int], goals: [Int], specks: Specks) {
+  first_distance = board.distance_from(quotas)
   spread(edit board, goals, specks)
   free_jammed_specks(edit board, grid, goals, specks)
   finish(edit board, goals, specks)
@@ -221,21 +220,4 @@ fn misfit(board: Board, goals: [Int]) -> F64 {
   }
 
   total
-}
-
-// Land can't cross water, so each group of districts that's linked by borders shares out the land
-// that it has, in proportion to the quotas. A quota of 0 counts as 1, since nobody is erased.
-fn reachable_goals(board: Board, quotas: [Int]) -> List<Int> {
-  var linked = graph.UnionFind.new()
-  for pair, _ in board.border_lengths { _ = linked.union(pair.low, pair.high) }
-
-  var goals = List.filled(quotas.size, 0)
-  labels = List.filled_by(quotas.size - 1, i => i + 1)
-  for _, group in labels.group_by(label => linked.find(label)) {
-    land = group.sum(label => board.areas[label])
-    shares = quota.apportion(land, group.map(label => Size(max(quotas[label], 1))))
-    for i, label in group { goals[label] = shares[i] }
-  }
-
-  goals
 }

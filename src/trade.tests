@@ -2,6 +2,7 @@ import ./audit
 import ./borders
 import ./plain
 import ./sketch
+import ./quota
 
 fn balanced_areas(before: Grid, quotas: [Int]) -> List<Int> {
   after = balance(before, [0] + quotas).grid
@@ -99,36 +100,4 @@ test "a district's large island costs the rest of the mainland alike" {
 
   // The mainland has 2,700 pixels, which is 9 for every 16 that B to E are owed.
   for i, share in [225, 450, 675, 1350] { expect (areas[i + 1] - share).abs() <= 10 }
-}
-
-type Weight = Int where 1 <= it <= 20
-
-test "the goals can be reached, and those who get least have all the land in their reach" (
-  blocks: [Owner; 16],
-  weights: [Weight; 6],
-) {
-  letters = blocks.map(owner => ".ABCDEF"[owner..owner + 1])
-  rows = letters.chunks(4).map(row => row.join(""))
-  grid = sketch.enlarged(rows.join(" .... ") + " .... AB.C .... D.EF", 8)
-  board = Board.new(grid, 6)
-  quotas = [0] + quota.apportion(board.areas[1..].sum(), weights.map(weight => Size(weight)))
-  goals = reachable_goals(board, quotas)
-  expect goals.sum() == quotas.sum()
-
-  bodies =
-    plain.bodies_of_land(grid).map(body => (body.size, Set.of(body.map(at => grid.labels[at]))))
-  labels = List.filled_by(6, i => Label(i + 1))
-  for subset in 1..1 << 6 {
-    chosen = Set.of(labels.filter(label => (subset >> (label - 1)) & 1 == 1))
-    given = chosen.keys().sum(label => goals[label])
-    in_reach = bodies.sum(((size, holders)) => if holders.has_any(chosen) { size } else { 0 })
-    expect given <= in_reach
-
-    // Rounding may move each goal by a pixel or two.
-    get_least = chosen.all(a => labels.all(b => {
-      chosen.has(b) or (goals[a] + 2) * quotas[b] < (goals[b] - 2) * quotas[a]
-    }))
-
-    if get_least { expect given == in_reach }
-  }
 }
