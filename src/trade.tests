@@ -23,6 +23,11 @@ test "a district with no people keeps one pixel" {
   expect balanced_areas(sketch.parse("AAAB AAAB AAAB"), [0, 12]) == [1, 11]
 }
 
+test "a district with no people doesn't grow on an island that has land to spare" {
+  before = sketch.parse("AAAAAAAAAB.CC")
+  expect balanced_areas(before, each([1, 0, 11], [0, 0, 12])) == [9, 1, 2]
+}
+
 test "a city of one pixel grows to most of the map, and stays compact" {
   var before = sketch.enlarged("BBBB BAAB BAAB BBBB", 12)
   before.labels[before.pixel_at(24, 24)] = 3
