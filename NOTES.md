@@ -39,7 +39,8 @@
   sliver of the mainland.
 - A district that starts under 25 pixels, and has to more than double to 25 or more, is rounded into
   a patch and doesn't keep its shape. But if the map only comes out exact without that, it's left out.
-- A district with no people has a quota of 0, and keeps at least one pixel as a surplus.
+- A district with no people has a quota of 0, and keeps at least one pixel as a surplus. It gets no
+  share of an island's spare land, unless every quota on that island is 0.
 - A district that starts in several pieces may have them joined, or lose a piece to a neighbor. One
   piece may also drift onto the ground that another has left.
 - Trading never leaves the total of the surpluses and shortfalls larger than it was.

@@ -25,9 +25,7 @@ pub fn reachable_goals(board: Board, quotas: [Int]) -> List<Int> {
   var goals = List.filled(quotas.size, 0), waiting = linked_groups(board, bodies)
   while waiting.pop() is some(group) {
     land = group.bodies.keys().sum(body => bodies.sizes[body])
-
-    // A quota of 0 counts as 1, since nobody is erased.
-    shares = quota.apportion(land, group.districts.map(label => Size(max(quotas[label], 1))))
+    shares = share_out(land, group.districts, quotas, board.areas)
     crowded = bodies.find_crowded(group, shares)
     if crowded.is_empty() {
       for i, label in group.districts { goals[label] = shares[i] }
@@ -37,6 +35,19 @@ pub fn reachable_goals(board: Board, quotas: [Int]) -> List<Int> {
   }
 
   goals
+}
+
+// A district with a quota of 0 gets just the pixel that it has to keep. If they're all like that,
+// there's no reason for any to grow.
+fn share_out(land: Size, districts: [Label], quotas: [Int], areas: [Int]) -> List<Int> {
+  weights = districts.map(label => Size(quotas[label]))
+  empty_count = weights.count(weight => weight == 0)
+  if empty_count == districts.size {
+    return quota.apportion(land, districts.map(label => Size(areas[label])))
+  }
+
+  shares = quota.apportion(land - empty_count, weights)
+  List.filled_by(shares.size, i => if weights[i] == 0 { 1 } else { shares[i] })
 }
 
 fn Bodies.find(grid: Grid, district_count: Size) -> Bodies {
