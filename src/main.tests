@@ -102,6 +102,15 @@ test "--degrees narrows a map that's far from the equator" with scenarios {
   })
 }
 
+test "--degrees keeps a country whole across the 180th meridian" with scenarios {
+  straddling = collection([strip("West", 10_000, 170, 180), strip("East", 30_000, -180, -170)])
+  with_input(straddling, () => {
+    (rows, grid) = survey("--degrees")
+    expect rows.map(row => (row.surplus, row.shortfall)) == [(0, 0), (0, 0)]
+    expect grid.columns() == 29
+  })
+}
+
 test "--degrees refuses coordinates that can't be degrees" with scenarios {
   with_input(town_and_moor().replace(",10]", ",91]"), () => {
     expect run_command("in out --degrees")
