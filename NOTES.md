@@ -44,6 +44,9 @@
 - A district that starts in several pieces may have them joined, or lose a piece to a neighbor. One
   piece may also drift onto the ground that another has left.
 - Trading never leaves the total of the surpluses and shortfalls larger than it was.
+- Under `--degrees`, the map's edges are in the widest gap between its longitudes, so a country that
+  crosses the 180th meridian is drawn whole. A shape that crosses it has to be cut there, as GeoJSON
+  asks, since an edge from 179 to -179 goes the long way around.
 - The picture has 8 pixels of water on each side. The table's rows are in the input's order.
 - A population is a whole number from 0 to 10^15, and may be written as 1200.0. A name may be a
   whole number. A name that a spreadsheet would run as a formula gets a ' in front.

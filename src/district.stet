@@ -51,17 +51,53 @@ pub fn flatten_degrees(edit districts: [District]) {
   })
 
   if south < -90.0 or north > 90.0 { fail NotDegrees {} }
+  join_at_the_180th_meridian(edit districts)
   narrowing = ((south + north) / 2.0).to_radians().cos()
   edit_points(edit districts, (edit point) => point.x *= narrowing)
 }
 
-fn edit_points(edit districts: [District], change: fn(edit Point)) {
+// The map's edges go in the widest gap between its polygons' longitudes. If that isn't the gap at
+// the 180th meridian, what's west of it is moved a full turn to the east.
+fn join_at_the_180th_meridian(edit districts: [District]) {
+  spans = districts
+    .flat_map(district => district.polygons.map(polygon => polygon.span()))
+    .sorted_by(span => span.west)
+  var reached = (spans.first() else return).east, widest = Span { west: reached, east: reached }
+  for span in spans {
+    if span.west - reached > widest.width() { widest = Span { west: reached, east: span.west } }
+    reached = max(reached, span.east)
+  }
+
+  // A file may overshoot 180 by a rounding error. Past that, the two sides would land on each
+  // other.
+  outer_gap = spans[0].west + 360.0 - reached
+  if outer_gap < -0.001 or widest.width() <= max(outer_gap, 0.0) { return }
   for edit district in districts {
     for edit polygon in district.polygons {
-      for edit point in polygon.outline { change(edit point) }
-      for edit hole in polygon.holes {
-        for edit point in hole { change(edit point) }
-      }
+      if polygon.span().west < widest.east { polygon.edit_points((edit point) => point.x += 360.0) }
     }
+  }
+}
+
+type Span { west: F64, east: F64 }
+
+fn Span.width(self) -> F64 { @east - @west }
+
+fn Polygon.span(self) -> Span {
+  var west = F64.infinity(), east = -F64.infinity()
+  for point in @outline { (west, east) = (min(west, point.x), max(east, point.x)) }
+  Span { west, east }
+}
+
+fn edit_points(edit districts: [District], change: fn(edit Point)) {
+  for edit district in districts {
+    for edit polygon in district.polygons { polygon.edit_points(change) }
+  }
+}
+
+fn Polygon.edit_points(edit self, change: fn(edit Point)) {
+  for edit point in @outline { change(edit point) }
+  for edit hole in @holes {
+    for edit point in hole { change(edit point) }
   }
 }

@@ -1,5 +1,4 @@
 import ./grid { Grid, Label }
-import ./plain
 import ./raster
 
 type Longitude = Int where -180 <= it < 180
@@ -40,4 +39,21 @@ test "a country looks the same at any longitude" (
   layout: [(Degrees, Strait); 6],
 ) {
   expect country_from(start, layout) == country_from(-100, layout)
+}
+
+fn west_edges(spans: [(Int, Int)]) -> List<F64> {
+  var districts = spans.map(((west, east)) => {
+    District { name: "", population: 1, polygons: [box(west, east)] }
+  })
+
+  join_at_the_180th_meridian(edit districts)
+  districts.map(district => district.polygons[0].span().west)
+}
+
+test "a map stays as it is, unless moving its edges makes it narrower" {
+  expect west_edges([]) == []
+  expect west_edges([(-180, 180), (-170, -160), (160, 170)]) == [-180.0, -170.0, 160.0]
+  expect west_edges([(-100, -80), (80, 100)]) == [-100.0, 80.0]
+  expect west_edges([(0, 10), (350, 400)]) == [0.0, 350.0]
+  expect west_edges([(0, 2), (352, 360)]) == [360.0, 352.0]
 }
