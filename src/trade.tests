@@ -106,3 +106,22 @@ test "a district's large island costs the rest of the mainland alike" {
   // The mainland has 2,700 pixels, which is 9 for every 16 that B to E are owed.
   for i, share in [225, 450, 675, 1350] { expect (areas[i + 1] - share).abs() <= 10 }
 }
+
+// A and B are squares, and each of the other districts has four columns of the isthmus between
+// them.
+fn dumbbell(side: Size, isthmus_height: Size, wall_count: Size) -> Grid {
+  isthmus = "CCCCDDDDEEEE"[..4 * wall_count]
+  rows = List.filled_by(side, row => {
+    is_land = side / 2 <= row < side / 2 + isthmus_height
+    "A".repeat(side) + (if is_land { isthmus } else { ".".repeat(isthmus.size) }) + "B".repeat(side)
+  })
+
+  sketch.parse(rows.join(" "))
+}
+
+test "land gets past empty districts on an isthmus" {
+  areas = balanced_areas(dumbbell(60, 1, 3), [6492, 720, 0, 0, 0])
+
+  // C, D and E each need a pixel or two in every row, to hold the others apart.
+  expect areas[0] >= 6492 - 3 * 120
+}
