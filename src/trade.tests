@@ -125,3 +125,25 @@ test "land gets past empty districts on an isthmus" {
   // C, D and E each need a pixel or two in every row, to hold the others apart.
   expect areas[0] >= 6492 - 3 * 120
 }
+
+type Side = Int where 20 <= it <= 60
+type Few = Int where 1 <= it <= 3
+type WallQuota = Int where 0 <= it <= 20
+type Tenths = Int where 1 <= it <= 4
+
+test "districts that are pressed thin never hold up the land behind them" (
+  side: Side,
+  isthmus_height: Few,
+  walls: Few,
+  wall_quota: WallQuota,
+  tenths: Tenths,
+) {
+  before = dumbbell(side, isthmus_height, walls)
+  rest = before.labels.count(label => label != 0) - walls * wall_quota
+  quotas = [rest - rest * tenths / 10, rest * tenths / 10] + List.filled(walls, Int(wall_quota))
+  areas = balance(before, [0] + quotas).areas[1..]
+
+  // However much the thin ones need, B isn't left with more than a row of land to spare.
+  expect areas[1] <= quotas[1] + side
+  expect areas[2..].all(area => area <= 4 * side)
+}
