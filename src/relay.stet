@@ -21,14 +21,22 @@ type Relay {
   // The hops that have run out of pixels that they may move, in this sweep.
   blocked: Set<Hop> = Set(),
 
+  // Whether a district that can't give its surplus away may be passed land to hand on. If so, `dry`
+  // has the hops that can't start a route in this sweep, though they may carry one on.
+  crosses_walls: Bool,
+  dry: Set<Hop> = Set(),
+
   // For each district that the search for a route has reached, the next one on the way. The others
   // have water.
   leads_to: List<Label>,
 }
 
 // Brings the areas as near to the goals as it can. The goals are indexed by label.
-pub fn settle(edit board: Board, goals: [Int]) {
-  var relay = Relay.new(board, goals)
+//
+// A district that's pressed thin keeps a surplus, and so is a wall that every route stops at. With
+// `crosses_walls`, routes go on to the districts behind it.
+pub fn settle(edit board: Board, goals: [Int], crosses_walls: Bool = false) {
+  var relay = Relay.new(board, goals, crosses_walls)
 
   // One sweep's transfers may clear a hop that was blocked, so it goes on while there's progress.
   var previous = Int.max_value()
@@ -38,7 +46,7 @@ pub fn settle(edit board: Board, goals: [Int]) {
   }
 }
 
-fn Relay.new(board: Board, goals: [Int]) -> Relay {
+fn Relay.new(board: Board, goals: [Int], crosses_walls: Bool) -> Relay {
   // Routes try long borders first, where the same number of pixels makes less of a bulge.
   var neighbors = List.filled(goals.size, List<Label>())
   for border in board.border_lengths.entry_list().sorted_by(border => -border.value) {
@@ -47,7 +55,7 @@ fn Relay.new(board: Board, goals: [Int]) -> Relay {
   }
 
   leads_to = List.filled(goals.size, water)
-  var relay = Relay { goals, neighbors, fronts: Map(), leads_to }
+  var relay = Relay { goals, neighbors, fronts: Map(), crosses_walls, leads_to }
   borders.each_side(board.grid, (a, b) => relay.note_side(board.grid, a, b))
   relay
 }
@@ -61,10 +69,11 @@ fn Relay.surplus(self, board: Board, district: Label) -> Int {
   board.areas[district] - @goals[district]
 }
 
-// Each route either brings the areas nearer to the goals or blocks a hop, so a sweep ends. Short
+// Each route either brings the areas nearer to the goals or rules out a hop, so a sweep ends. Short
 // routes are used up first, so that land isn't hauled past a district that needs it.
 fn Relay.sweep(edit self, edit board: Board) {
   @blocked.clear()
+  @dry.clear()
   @leads_to.fill(water)
   for search_limit in search_limits {
     for label in 1..@goals.size { @supply(edit board, Label(label), search_limit) }
@@ -74,21 +83,41 @@ fn Relay.sweep(edit self, edit board: Board) {
 fn Relay.supply(edit self, edit board: Board, district: Label, search_limit: Int) {
   while @surplus(board, district) < 0 {
     route = @find_route(board, district, search_limit) else return
-    var amount = min(@surplus(board, route[0].from), -@surplus(board, district))
-    for hop in route {
+    need = -@surplus(board, district)
+    var amount = min(@surplus(board, route[0].from), need)
+    for i, hop in route {
       passed = @pass(edit board, hop, amount)
-      if passed < amount { @blocked.add(hop) }
+      if passed < amount {
+        // A wall that a little land doesn't move may give way to more, from further back.
+        blames_the_giver = @crosses_walls and (i == 0 or amount < need)
+        if blames_the_giver { @dry.add(route[0]) } else { @blocked.add(hop) }
+        if @crosses_walls { @hand_back(edit board, route[..i], amount - passed) }
+      }
+
       amount = passed
       if amount == 0 { break }
     }
   }
 }
 
-// Returns the hops from the nearest oversized district, if it's among the `limit` nearest.
+// Land that's held up goes back the way that it came, so that it doesn't swell a thin district.
+fn Relay.hand_back(edit self, edit board: Board, hops: [Hop], amount: Int) {
+  var left = amount
+  for hop in reverse hops {
+    left = @pass(edit board, Hop { from: hop.to, to: hop.from }, left)
+  }
+}
+
+// Whether the search has reached a district that can start its route.
+fn Relay.can_give(self, board: Board, district: Label) -> Bool {
+  @surplus(board, district) > 0 and not @dry.has(Hop { from: district, to: @leads_to[district] })
+}
+
+// Returns the hops from the nearest district that can give, if it's among the `limit` nearest.
 fn Relay.find_route(edit self, board: Board, end: Label, limit: Int) -> List<Hop>? {
   var queue: List<Label> = [end], next = 0
   @leads_to[end] = end
-  while next < min(queue.size, limit) and @surplus(board, queue[next]) <= 0 {
+  while next < min(queue.size, limit) and not @can_give(board, queue[next]) {
     to = queue[next]
     next += 1
     for from in @neighbors[to] {

@@ -41,6 +41,7 @@ type Owner = Label where it <= 4
 test "settling keeps the rules, and never moves away from the goals" (
   scribbles: List<(u8, Owner)>,
   goals: [u8; 4],
+  crosses_walls: Bool,
 ) {
   var grid = sketch.parse("AAABBB AAABBB AAABBB CCCCDD CCCCDD CCCCDD")
   for (place, owner) in scribbles { grid.labels[grid.pixel_at(place % 6, place / 6 % 6)] = owner }
@@ -48,7 +49,7 @@ test "settling keeps the rules, and never moves away from the goals" (
   wanted = [0] + goals.map(goal => Int(goal % 20))
   var board = Board.new(grid, 4)
   before = board.distance_from(wanted)
-  settle(edit board, wanted)
+  settle(edit board, wanted, crosses_walls)
   expect plain.keeps_the_rules(grid, board.grid, board.has_moved)
   expect board.distance_from(wanted) <= before
 }

@@ -62,7 +62,7 @@ fn trade(edit board: Board, grid: Grid, quotas: [Int], goals: [Int], specks: Spe
   // worse.
   if board.distance_from(quotas) > first_distance {
     board = Board.new(copy grid, quotas.size - 1)
-    relay.settle(edit board, quotas)
+    finish(edit board, quotas, Specks.empty(quotas.size - 1))
   }
 }
 
@@ -85,6 +85,9 @@ fn finish(edit board: Board, goals: [Int], specks: Specks) {
     plump(edit board, specks, goals, last_sweeps, priority: :areas)
     relay.settle(edit board, goals)
   }
+
+  // Thin districts have now given what they can, but may still be holding up the land behind them.
+  if board.distance_from(goals) > 0 { relay.settle(edit board, goals, crosses_walls: true) }
 }
 
 // A ragged coast can hold specks so that they stay tiny or trail threads. Then this starts again
