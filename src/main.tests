@@ -62,6 +62,13 @@ test "a pixel stands for a hundred people" with scenarios {
   })
 }
 
+test "a pixel stands for a hundred people where a town is drawn over its county" with scenarios {
+  with_input(collection([strip("County", 500_000, 0, 10), strip("Town", 500_000, 0, 5)]), () => {
+    (rows, _) = survey("")
+    expect rows.all(row => (row.quota - 5000).abs() <= 100)
+  })
+}
+
 test "islands can't trade, and the table says what's left" with scenarios {
   with_input(collection([strip("Skerry", 15_000, 0, 5), strip("Main", 5000, 8, 23)]), () => {
     run = run_command("in out")
