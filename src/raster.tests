@@ -1,3 +1,4 @@
+import arrays
 import ./district { Ring }
 import ./sketch
 
@@ -107,4 +108,24 @@ test "no land is drawn in the margin" (triangles: List<[(Halves, Halves); 3]>, l
   grid = rasterize(districts.first_items(26), F64(land) + 1.0) catch :too_small { return }
   expect sketch.parse(sketch.show(grid)).labels.map(label => label == water)
     == grid.labels.map(label => label == water)
+}
+
+// Each district is a square with a hole that may be anywhere, or a ring that may cross itself.
+test "the land comes out near to what's wanted, however the polygons lie" (
+  squares: List<[Halves; 5]>,
+  knots: List<[(Halves, Halves); 4]>,
+) {
+  var districts: List<District> = [shaped(box(2.0, 2.0, 8.0, 8.0))]
+  for square in squares.first_items(8) {
+    [x, y, side, hole_x, hole_y] = arrays.map(square, length => F64(length))
+    hole = box(hole_x, hole_y, hole_x + side / 2.0, hole_y + side / 2.0)
+    districts.push(shaped(box(x, y, x + side, y + side), [hole]))
+  }
+
+  for knot in knots.first_items(8) {
+    districts.push(shaped(ring(knot.map(((x, y)) => (F64(x), F64(y))))))
+  }
+
+  land = rasterize(districts, 20_000.0).labels.count(label => label != water)
+  expect (land - 20_000).abs() <= 1100
 }
