@@ -28,7 +28,8 @@
    a visible patch, within a tenth of its quota. Rules 2 to 6 come first.
 
 ## Other rules
-- Where polygons overlap, the smaller district gets the pixel.
+- Where polygons overlap, the smaller district gets the pixel. If overlaps or crossed rings put the
+  land off by over a twentieth and 100 pixels, the map is drawn again at a corrected scale.
 - A district that covers no pixel's center gets the nearest pixel that's water or that another
   district can spare. It touches whatever is beside that pixel.
 - Pixels that are left over from rounding the quotas go to the largest remainders, and to the

@@ -5,6 +5,10 @@ import ./neighborhood
 
 pub type Error = too_large | too_small
 
+// A map is drawn again if its land is off by more than this part, and this many pixels.
+const scale_tolerance = 0.05
+const rounding_allowance = 100.0
+
 // Where the map lies on the grid. The scale is in pixels for each unit of the coordinates.
 type Frame { west: F64, north: F64, scale: F64, columns: Size, rows: Size }
 
@@ -16,7 +20,23 @@ pub fn rasterize(districts: [District], land: F64) -> Grid {
   claim if succeeds { result.has_districts(districts.size) }
   claim if succeeds { result.labels.size == result.width * result.height }
 
-  frame = Frame.around(districts, land)
+  var frame = Frame.around(districts, land), grid = draw(frame, districts)
+
+  // The polygons' areas mislead if they overlap or cross themselves, so the pixels are counted.
+  drawn = F64(grid.labels.count(label => label != water))
+  if drawn > 0.0 and (drawn - land).abs() > scale_tolerance * land + rounding_allowance {
+    frame = Frame.around(districts, land * (land / drawn))
+    grid = draw(frame, districts)
+  }
+
+  place_missed_districts(edit grid, frame, districts)
+  grid
+}
+
+fn draw(frame: Frame, districts: [District]) -> Grid {
+  require districts.size <= max_districts
+  claim result.labels.size == result.width * result.height
+
   var grid = Grid.new(frame.columns, frame.rows)
   areas = districts.map(district => district.area())
   largest_first = List.filled_by(districts.size, i => i).sorted_by(i => -areas[i])
@@ -24,7 +44,6 @@ pub fn rasterize(districts: [District], land: F64) -> Grid {
     for polygon in districts[i].polygons { fill(edit grid, frame, polygon, Label(i + 1)) }
   }
 
-  place_missed_districts(edit grid, frame, districts)
   grid
 }
 

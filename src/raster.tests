@@ -127,5 +127,7 @@ test "the land comes out near to what's wanted, however the polygons lie" (
   }
 
   land = rasterize(districts, 20_000.0).labels.count(label => label != water)
-  expect (land - 20_000).abs() <= 1100
+
+  // A district that covers no pixel's center may add one more.
+  expect (land - 20_000).abs() <= 1100 + districts.size
 }
