@@ -4,7 +4,9 @@
 - **What should happen to a coastal ward whose one pixel is an island?** A ward that covers no
   pixel's center may be given a pixel of water that shares no side with the land. It should grow like
   any other, but can't without moving the coast, gaining a contact or changing the `--no-trade`
-  picture. We keep those three, so it stays at one pixel and the table shows its shortfall.
+  picture. We keep those three, so it stays at one pixel and the table shows its shortfall. This is
+  the commonest way for a city on a spit to miss rule 7. If the `--no-trade` picture may change, such
+  a ward could be put beside the land that it really touches.
 - **Should the other wards share the land that an island can't take?** Linked districts share their
   land in proportion, so a crowded island can put every ward on the mainland more than a tenth
   *over* its quota, against the letter of rule 7. We keep the proportions, since they make the areas
@@ -12,6 +14,9 @@
 - **Does rule 7 cover a city on a spit,** which has the sea around it and the countryside only beyond
   a neck of a few pixels? We aim for it there too, but don't always meet it, nor on every ragged
   coast. README.md says how often.
+- **Who should bear a surplus that can't be avoided?** A district that needs more than its quota to
+  reach its neighbors takes those pixels from whoever is near, so a small neighbor may end at half its
+  share. Spreading that over the whole map would be fairer, but would leave fewer districts exact.
 
 ## Rules that must always hold
 1. The quotas add up exactly to the number of land pixels, and each is within one pixel of the
@@ -30,8 +35,9 @@
 ## Other rules
 - Where polygons overlap, the smaller district gets the pixel. If overlaps or crossed rings put the
   land off by over a twentieth and 100 pixels, the map is drawn again at a corrected scale.
-- A district that covers no pixel's center gets the nearest pixel that's water or that another
-  district can spare. It touches whatever is beside that pixel.
+- A district that covers no pixel's center gets a pixel that's water or that another district can
+  spare. It's the first in reading order, in the smallest square that has one around the average of
+  the district's corners. The district touches whatever is beside that pixel.
 - Pixels that are left over from rounding the quotas go to the largest remainders, and to the
   earlier district in a tie.
 - Districts that are linked by borders share their land in proportion to their quotas. So all the
@@ -49,6 +55,7 @@
   crosses the 180th meridian is drawn whole. A shape that crosses it has to be cut there, as GeoJSON
   asks, since an edge from 179 to -179 goes the long way around.
 - The picture has 8 pixels of water on each side. The table's rows are in the input's order.
+- Each feature is a district, even if another has the same name.
 - A population is a whole number from 0 to 10^15, and may be written as 1200.0. A name may be a
   whole number. A name that a spreadsheet would run as a formula gets a ' in front.
 - These are refused: a district with no area, a map where nobody lives, a scale that leaves no room

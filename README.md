@@ -33,24 +33,26 @@ a wrong command line or a file that can't be read or saved.
 The coast doesn't move, so an island keeps its size. Nor do lakes, and if much land has to flow past
 a large one, the districts on its shore are drawn out into a dark streak. To avoid that, use
 boundaries that run through the lake. A district that needs more pixels than its quota just to reach
-all of its neighbors keeps a surplus. The trading is a heuristic, so it may also leave one that could
-have been avoided.
+all of its neighbors keeps a surplus, and the small districts near it may fall well short. The
+trading is a heuristic, so it may also leave a surplus that could have been avoided, as when two
+neighbors both have land on the same two islands.
 
 The wards of a crowded city grow into rounded patches, even if they start at one pixel or cover no
 pixel's center. The districts around a large city are pressed into thin arcs. In about one in a
 hundred invented cities on a ragged or slanting coast, a ward still ends far from its quota or as a
-thread. At the end of a spit, behind a neck of a few pixels, it's one in seven or more, and now and
+thread. At the end of a spit, behind a neck of a few pixels, it's about one in five, and now and
 then the whole city stays tiny. The table shows a missed quota, and a lower `--people-per-pixel`
-gives the wards more room. A city that the coast holds fast is traded again up to four times, and
-many tiny wards on a maze of islands can take tens of times as long.
+usually mends it. A city that the coast holds fast is traded again up to four times, and many tiny
+wards on a maze of islands can take tens of times as long.
 
 **Around districts of about a pixel, the contacts can differ from the real borders.** The contacts
 that are kept are those of the `--no-trade` picture, where a corner doesn't count. A border that's
-shorter than a pixel may be missing there, and a ward that covers no pixel's center is put on the
-nearest spare pixel, beside whoever is there. On the coast that may even be an island of one pixel,
-which can't grow. So run `--no-trade` first, and look in its table for districts of only a few
-pixels. If their neighbors matter, lower `--people-per-pixel` until each is several pixels across (a
-quarter of the number makes them twice as wide), or merge the smallest wards in the input.
+shorter than a pixel may be missing there, and so may an isthmus that's narrower than one. A ward
+that covers no pixel's center is put on a spare pixel nearby, beside whoever is there. On the coast
+that may even be an island of one pixel, which can't grow. So run `--no-trade` first, and look in
+its table for districts of only a few pixels. If their neighbors matter, lower `--people-per-pixel`
+until each is several pixels across (a quarter of the number makes them twice as wide), or merge the
+smallest wards in the input.
 
 | Invented country | Land pixels | Time | Left as surplus |
 |-|-:|-:|-:|
@@ -99,8 +101,9 @@ the pieces, and looks for a split among the pixels that never changed hands. The
 proved for a transfer, and only tested through a stretch.
 
 **Only tested:** that the check passes every map that the trading makes, reading and filling the
-polygons, who gets the pixels left over from rounding, how near the areas come to the quotas, and
-that a city's wards become patches within a tenth of theirs. That last is tried on some 400 cities,
-with straight and ragged coasts and up to 25 rural districts, but on only a few that are on a spit.
-The tests named "known fault" hold cities where it fails. The scripts in test/ and slow/ find areas,
-pieces, splits and contacts again from the saved picture, with code of their own.
+polygons, the scale, who gets the pixels left over from rounding, how islands are shared, how near
+the areas come to the quotas, and that a city's wards become patches within a tenth of theirs. That
+last is tried on some 400 cities, with straight and ragged coasts and up to 25 rural districts, but
+on only a few that are on a spit. The tests named "known fault" hold cities where it fails. The
+scripts in test/ and slow/ find areas, pieces, splits and contacts again from the saved picture,
+with code of their own.
