@@ -2,11 +2,11 @@
 
 ## Open questions
 - **What should happen to a coastal ward whose one pixel is an island?** A ward that covers no
-  pixel's center may be given a pixel of water that shares no side with the land. It should grow like
-  any other, but can't without moving the coast, gaining a contact or changing the `--no-trade`
+  pixel's center may be given a pixel of water that shares no side with the land. It should grow
+  like any other, but can't without moving the coast, gaining a contact or changing the `--no-trade`
   picture. We keep those three, so it stays at one pixel and the table shows its shortfall. This is
-  the commonest way for a city on a spit to miss rule 7. If the `--no-trade` picture may change, such
-  a ward could be put beside the land that it really touches.
+  the commonest way for a city on a spit to miss rule 7. If the `--no-trade` picture may change,
+  such a ward could be put beside the land that it really touches.
 - **Should the other wards share the land that an island can't take?** Linked districts share their
   land in proportion, so a crowded island can put every ward on the mainland more than a tenth
   *over* its quota, against the letter of rule 7. We keep the proportions, since they make the areas
@@ -15,8 +15,9 @@
   a neck of a few pixels? We aim for it there too, but don't always meet it, nor on every ragged
   coast. README.md says how often.
 - **Who should bear a surplus that can't be avoided?** A district that needs more than its quota to
-  reach its neighbors takes those pixels from whoever is near, so a small neighbor may end at half its
-  share. Spreading that over the whole map would be fairer, but would leave fewer districts exact.
+  reach its neighbors takes those pixels from whoever is near, so a small neighbor may end at half
+  its share. Spreading that over the whole map would be fairer, but would leave fewer districts
+  exact.
 
 ## Rules that must always hold
 1. The quotas add up exactly to the number of land pixels, and each is within one pixel of the

@@ -1,4 +1,3 @@
-import arrays
 import ./district { Ring }
 import ./sketch
 
@@ -112,12 +111,13 @@ test "no land is drawn in the margin" (triangles: List<[(Halves, Halves); 3]>, l
 
 // Each district is a square with a hole that may be anywhere, or a ring that may cross itself.
 test "the land comes out near to what's wanted, however the polygons lie" (
-  squares: List<[Halves; 5]>,
+  squares: List<(Halves, Halves, Halves, Halves, Halves)>,
   knots: List<[(Halves, Halves); 4]>,
 ) {
   var districts: List<District> = [shaped(box(2.0, 2.0, 8.0, 8.0))]
   for square in squares.first_items(8) {
-    [x, y, side, hole_x, hole_y] = arrays.map(square, length => F64(length))
+    (x, y, side) = (F64(square.0), F64(square.1), F64(square.2))
+    (hole_x, hole_y) = (F64(square.3), F64(square.4))
     hole = box(hole_x, hole_y, hole_x + side / 2.0, hole_y + side / 2.0)
     districts.push(shaped(box(x, y, x + side, y + side), [hole]))
   }
