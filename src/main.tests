@@ -342,3 +342,68 @@ test "a city that's alone on an island can't grow" with scenarios {
     ]
   })
 }
+
+// Each rectangle is given as west, south, east and north.
+fn rectangles(name: Str, population: Int, bounds: [[F64; 4]]) -> Text {
+  polygons = bounds.map(([w, s, e, n]) => "[[[{w},{s}],[{e},{s}],[{e},{n}],[{w},{n}],[{w},{s}]]]")
+  properties = "\{\"name\":{json.quote(name)},\"population\":{population}}"
+  geometry = "\{\"type\":\"MultiPolygon\",\"coordinates\":[{polygons.join(",")}]}"
+  "\{\"properties\":{properties},\"geometry\":{geometry}}"
+}
+
+// Checks the rules, the picture and the table's lines after its header.
+fn expect_table(features: [Text], lines: [Text]) {
+  with_input(collection(features), () => {
+    expect plain.keeps_the_rules(survey("--no-trade").1, survey("").1)
+    expect run_command("in out").stdout.lines()[1..].join("\n") == lines.join("\n")
+  })
+}
+
+test "a harbor that covers no pixel's center is put on its coast" with scenarios {
+  country = rectangles("Country", 980_000, [[0.0, 0.0, 100.0, 100.0]])
+  expect_table(
+    [country, rectangles("Harbor", 20_000, [[100.0, 50.1, 104.0, 50.3]])],
+    [
+      `Country,980000,9801,9801,0,0,"#e0a081","#804041"`,
+      `Harbor,20000,200,200,0,0,"#80c1c0","#206180"`,
+    ],
+  )
+}
+
+test "a pier reaches the coast through another that comes later in the input" with scenarios {
+  outer = rectangles("Outer Pier", 20_000, [[106.0, 50.1, 112.0, 50.2]])
+  inner = rectangles("Inner Pier", 20_000, [[100.0, 50.1, 106.0, 50.2]])
+  expect_table(
+    [outer, inner, rectangles("Country", 960_000, [[0.0, 0.0, 100.0, 100.0]])],
+    [
+      `Outer Pier,20000,200,200,0,0,"#e0a081","#804041"`,
+      `Inner Pier,20000,200,200,0,0,"#80c1c0","#206180"`,
+      `Country,960000,9602,9602,0,0,"#e0c181","#806141"`,
+    ],
+  )
+}
+
+test "a quay is put on the island that it borders, though the mainland is nearer" with scenarios {
+  mainland = rectangles("Mainland", 900_000, [[0.0, 0.0, 90.0, 100.0]])
+  isle = rectangles("Isle", 80_000, [[100.0, 0.0, 110.0, 100.0]])
+  quay = "[91,50.15],[92,50.1],[100,50.1],[100,50.3],[92,50.3],[91,50.25],[91,50.15]"
+  expect_table(
+    [mainland, isle, feature("Quay", 20_000, [quay])],
+    [
+      `Mainland,900000,9001,9000,0,1,"#e0a081","#804041"`,
+      `Isle,80000,800,801,1,0,"#80c1c0","#206180"`,
+      `Quay,20000,200,200,0,0,"#e0c181","#806141"`,
+    ],
+  )
+}
+
+test "a real islet stays an islet" with scenarios {
+  country = rectangles("Country", 980_000, [[0.0, 0.0, 100.0, 100.0]])
+  expect_table(
+    [country, rectangles("Skerry", 20_000, [[102.0, 50.1, 104.0, 50.3]])],
+    [
+      `Country,980000,9801,10000,199,0,"#e0a081","#804041"`,
+      `Skerry,20000,200,1,0,199,"#80c1c0","#206180"`,
+    ],
+  )
+}
