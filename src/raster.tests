@@ -1,4 +1,7 @@
+import graph
+import random
 import ./district { Ring }
+import ./plain
 import ./sketch
 
 fn ring(corners: [(F64, F64)]) -> Ring { corners.map(((x, y)) => Point { x, y }) }
@@ -130,4 +133,72 @@ test "the land comes out near to what's wanted, however the polygons lie" (
 
   // A district that covers no pixel's center may add one more.
   expect (land - 20_000).abs() <= 1100 + districts.size
+}
+
+// A rectangle of a district's, in tenths of a pixel.
+data Lot { owner: Int, west: Int, south: Int, east: Int, north: Int }
+
+fn Lot.meets(self, other: Lot) -> Bool {
+  @west <= other.east and other.west <= @east and @south <= other.north and other.south <= @north
+}
+
+fn Lot.polygon(self) -> Polygon {
+  Polygon {
+    outline: box(F64(@west) / 10.0, F64(@south) / 10.0, F64(@east) / 10.0, F64(@north) / 10.0),
+  }
+}
+
+type Owner = Int where 0 <= it <= 2
+type Side = Int where 0 <= it <= 5
+type Place = Int where 0 <= it <= 15
+type Length = Int where 1 <= it <= 80
+data Pier { x: Place, y: Place, length: Length, runs_north: Bool }
+
+// Three districts have squares of land, which may be islands or touch. The first three fix the
+// map's top left corner.
+fn squares_of_land(squares: [(Owner, Side)]) -> List<Lot> {
+  var lots = List.filled_by(3, owner => {
+    Lot { owner, west: 20 * owner, south: 240, east: 20 * owner + 10, north: 250 }
+  })
+
+  for i, (owner, side) in squares {
+    (west, south) = (i % 3 * 50, i / 3 * 50)
+    if side == 0 { continue }
+    lots.push(Lot { owner, west, south, east: west + 10 * side, north: south + 10 * side })
+  }
+
+  lots
+}
+
+test "a district that covers no pixel's center is on land that it borders, in any order" (
+  squares: [(Owner, Side); 9],
+  piers: [Pier; 8],
+  seed: u16,
+) {
+  land = squares_of_land(squares)
+  slivers = List.filled_by(piers.size, i => {
+    (pier, west, south) = (piers[i], 10 * piers[i].x, 10 * piers[i].y)
+    (width, height) = if pier.runs_north { (1, Int(pier.length)) } else { (Int(pier.length), 1) }
+    Lot { owner: 3 + i, west, south, east: west + width, north: south + height }
+  })
+
+  var order = List.filled_by(3 + piers.size, owner => owner), rng = random.new(seed)
+  rng.shuffle(edit order)
+  grid = at_full_size(order.map(owner => {
+    polygons = (land + slivers).filter(lot => lot.owner == owner).map(lot => lot.polygon())
+    District { name: "", population: 1, polygons }
+  }))
+
+  for body in plain.bodies_of_land(grid) {
+    owners = Set.of(body.map(pixel => order[grid.labels[pixel] - 1]))
+    here = land.filter(lot => {
+      owners.has(lot.owner) and body.has(grid.pixel_at(lot.west / 10, 25 - lot.north / 10))
+    })
+
+    for sliver in slivers.filter(lot => owners.has(lot.owner)) {
+      chain = graph.reachable([sliver], link => slivers.filter(lot => lot.meets(link)))
+      bordered = land.filter(lot => chain.any(link => link.meets(lot)))
+      expect bordered.is_empty() or bordered.any(lot => here.has(lot))
+    }
+  }
 }
