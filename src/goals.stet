@@ -4,13 +4,13 @@
 // are as nearly in proportion to the quotas as they can be.
 import graph
 import ./board { Board }
-import ./grid { Grid, Label, water }
-import ./pieces
+import ./bodies { Bodies }
+import ./grid { Grid, Label }
 import ./quota
 
-// Bodies of land are numbered from 0.
-type Bodies {
-  sizes: List<Int>,
+// The land that there is to share.
+type Supply {
+  sizes: List<Int>,  // This is indexed by body.
 
   // The bodies that each district has a pixel on, by label.
   holdings: List<List<Int>>,
@@ -21,16 +21,16 @@ type Group { districts: List<Label>, bodies: Set<Int> }
 
 // The quotas and the goals are indexed by label.
 pub fn reachable_goals(board: Board, quotas: [Int]) -> List<Int> {
-  bodies = Bodies.find(board.grid, quotas.size - 1)
-  var goals = List.filled(quotas.size, 0), waiting = linked_groups(board, bodies)
+  supply = Supply.find(board.grid, quotas.size - 1)
+  var goals = List.filled(quotas.size, 0), waiting = linked_groups(board, supply)
   while waiting.pop() is some(group) {
-    land = group.bodies.keys().sum(body => bodies.sizes[body])
+    land = group.bodies.keys().sum(body => supply.sizes[body])
     shares = share_out(land, group.districts, quotas, board.areas)
-    crowded = bodies.find_crowded(group, shares)
+    crowded = supply.find_crowded(group, shares)
     if crowded.is_empty() {
       for i, label in group.districts { goals[label] = shares[i] }
     } else {
-      waiting.extend(bodies.split(group, crowded))
+      waiting.extend(supply.split(group, crowded))
     }
   }
 
@@ -50,39 +50,27 @@ fn share_out(land: Size, districts: [Label], quotas: [Int], areas: [Int]) -> Lis
   List.filled_by(shares.size, i => if weights[i] == 0 { 1 } else { shares[i] })
 }
 
-fn Bodies.find(grid: Grid, district_count: Size) -> Bodies {
-  names = pieces.name_all(Grid { ..grid, labels: grid.labels.map(label => min(label, 1)) })
-  var numbers = Map<u32, Int>(), sizes = List<Int>(), held = Set<(Label, Int)>(), body = 0
-  for pixel, label in grid.labels {
-    if label == water { continue }
-    if label != grid.labels[pixel - 1] {
-      body = numbers.get_or_insert(names[pixel], sizes.size)
-      sizes.grow_to(numbers.size, 0)
-      held.add((label, body))
-    }
-
-    sizes[body] += 1
-  }
-
+fn Supply.find(grid: Grid, district_count: Size) -> Supply {
+  bodies = Bodies.find(grid)
   var holdings = List.filled(district_count + 1, List<Int>())
-  for (label, held_body) in held { holdings[label].push(held_body) }
-  Bodies { sizes, holdings }
+  for holding, _ in bodies.count_holdings(grid) { holdings[holding.district].push(holding.body) }
+  Supply { sizes: bodies.sizes, holdings }
 }
 
 // Returns the groups of districts that are linked by borders.
-fn linked_groups(board: Board, bodies: Bodies) -> List<Group> {
+fn linked_groups(board: Board, supply: Supply) -> List<Group> {
   var linked = graph.UnionFind.new()
   for pair, _ in board.border_lengths { _ = linked.union(pair.low, pair.high) }
 
   labels = List.filled_by(board.areas.size - 1, i => Label(i + 1))
   labels.group_by(label => linked.find(label)).map((_, districts) => {
-    Group { districts, bodies: Set.of(districts.flat_map(label => bodies.holdings[label])) }
+    Group { districts, bodies: Set.of(districts.flat_map(label => supply.holdings[label])) }
   })
 }
 
 // Returns the bodies that are too small for the shares of the districts that have nowhere else to
 // go. It sends each share to the district's bodies as a flow, and sees where that backs up.
-fn Bodies.find_crowded(self, group: Group, shares: [Int]) -> Set<Int> {
+fn Supply.find_crowded(self, group: Group, shares: [Int]) -> Set<Int> {
   if group.bodies.size == 1 { return Set() }
 
   (source, sink, first_district) = (0, 1, 2)
@@ -114,7 +102,7 @@ fn Bodies.find_crowded(self, group: Group, shares: [Int]) -> Set<Int> {
 }
 
 // The crowded bodies are left to the districts that have no others.
-fn Bodies.split(self, group: Group, crowded: Set<Int>) -> List<Group> {
+fn Supply.split(self, group: Group, crowded: Set<Int>) -> List<Group> {
   roomy = group.bodies.difference(crowded)
   can_leave = Set.of(group.districts.filter(label => @holdings[label].any(body => roomy.has(body))))
   [
