@@ -1,12 +1,9 @@
 # Notes
 
 ## Open questions
-- **What should happen to a coastal ward whose one pixel is an island?** A ward that covers no
-  pixel's center may be given a pixel of water that shares no side with the land. It should grow
-  like any other, but can't without moving the coast, gaining a contact or changing the `--no-trade`
-  picture. We keep those three, so it stays at one pixel and the table shows its shortfall. This is
-  the commonest way for a city on a spit to miss rule 7. If the `--no-trade` picture may change,
-  such a ward could be put beside the land that it really touches.
+- **Should a real islet that's within a pixel of the coast be kept off it?** We take "stays an
+  islet" to mean that it isn't moved to the land. So if its own pixel is beside the coast, it touches
+  the coast, and trades like any other district.
 - **Should the other wards share the land that an island can't take?** Linked districts share their
   land in proportion, so a crowded island can put every ward on the mainland more than a tenth
   *over* its quota, against the letter of rule 7. We keep the proportions, since they make the areas
@@ -32,13 +29,22 @@
 7. A crowded ward isn't left a speck just because it started small. In a city of up to 100 wards,
    with quotas of 100 or more and countryside around it that has the land to give, each ward ends as
    a visible patch, within a tenth of its quota. Rules 2 to 6 come first.
+8. A district that's too small to cover a pixel's center is never cut off by water from all the land
+   that it really borders. Two districts meet if, in the input, they touch, overlap or come within a
+   hundredth of a pixel. If it meets a district that covers a center, directly or through a chain of
+   others that cover none, it's on the same body of land as one of those, whatever the input's order.
 
 ## Other rules
 - Where polygons overlap, the smaller district gets the pixel. If overlaps or crossed rings put the
   land off by over a twentieth and 100 pixels, the map is drawn again at a corrected scale.
 - A district that covers no pixel's center gets a pixel that's water or that another district can
   spare. It's the first in reading order, in the smallest square that has one around the average of
-  the district's corners. The district touches whatever is beside that pixel.
+  the district's corners, passing over any that would break rule 8. The district touches whatever is
+  beside that pixel. One whose pixels all go to smaller districts is placed in the same way.
+- Rule 8 puts a district with the very polygons that it meets, and not on another island of their
+  district's, unless none of them has a pixel.
+- A real islet, which meets no district that covers a center, stays where it is. A district that
+  rule 8 places keeps off the water beside it, unless there's no other room.
 - Pixels that are left over from rounding the quotas go to the largest remainders, and to the
   earlier district in a tie.
 - Districts that are linked by borders share their land in proportion to their quotas. So all the

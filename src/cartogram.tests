@@ -99,8 +99,9 @@ fn City.failed_wards(self) -> List<Int> {
   expect plain.keeps_the_rules(map.grid, traded.grid, traded.has_moved)
   expect audit.keeps_the_rules(map.grid, traded.grid, traded.has_moved, districts.size)
 
-  // A ward may be put on an island, where it can't grow. The others still have to, and they share
-  // the land that it couldn't take. With no island, a share is the same as a quota.
+  // A cape whose neck is under a pixel wide is drawn as an island, where a ward can't grow. The
+  // others still have to, and they share the land that it couldn't take. With no island, a share is
+  // the same as a quota.
   mainland = plain.districts_on_mainland(map.grid).keys()
   areas = traded.grid.count_areas(districts.size)
   (land, owed) = (mainland.sum(label => areas[label]), mainland.sum(label => map.quotas[label]))
@@ -126,7 +127,7 @@ test "so does every ward of a city on a ragged coast" (city: RaggedCity) {
   expect_wards_to_grow(city)
 }
 
-test "a ward that's put on an island leaves its land to the others, in proportion" {
+test "a ward at a corner grows, but a real islet leaves its land to the others, in proportion" {
   city = City {
     columns: 1,
     rows: 2,
@@ -137,7 +138,12 @@ test "a ward that's put on an island leaves its land to the others, in proportio
     seed: 2,
   }
 
-  var map = Cartogram.new(city.districts(), 100.0)
+  var districts = city.districts(), map = Cartogram.new(districts, 100.0)
+  map.balance()
+  expect map.grid.count_areas(3)[1..] == [2449, 131, 318]
+
+  for edit point in districts[2].polygons[0].outline { point.y -= 5.0 }
+  map = Cartogram.new(districts, 100.0)
   map.balance()
   expect map.quotas[1..] == [2449, 131, 318] and map.grid.count_areas(3)[1..] == [2750, 147, 1]
 }

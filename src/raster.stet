@@ -1,13 +1,18 @@
 // Fills the districts' polygons into a grid.
 import ./district { District, Point, Polygon }
 import ./grid { Grid, Label, margin, max_districts, max_pixels, water }
+import ./meetings { Chain, Plot }
 import ./neighborhood
+import ./shores { Shores }
 
 pub type Error = too_large | too_small
 
 // A map is drawn again if its land is off by more than this part, and this many pixels.
 const scale_tolerance = 0.05
 const rounding_allowance = 100.0
+
+// Districts meet if they come within this part of a pixel.
+const meeting_gap = 0.01
 
 // Where the map lies on the grid. The scale is in pixels for each unit of the coordinates.
 type Frame { west: F64, north: F64, scale: F64, columns: Size, rows: Size }
@@ -47,31 +52,68 @@ fn draw(frame: Frame, districts: [District]) -> Grid {
   grid
 }
 
-// A small, crowded district may cover no pixel's center. It gets one pixel to grow from.
+// A small, crowded district may cover no pixel's center. It gets one pixel to grow from, on land
+// that it borders if there is any.
 fn place_missed_districts(edit grid: Grid, frame: Frame, districts: [District]) {
   require districts.size <= max_districts
   claim if succeeds { grid.has_districts(districts.size) }
 
   var areas = grid.count_areas(districts.size)
+  if not areas.has(0) { return }
+
+  chains = meetings.find_chains(districts, areas, meeting_gap / frame.scale)
+  moats = find_moats(grid, frame, districts, chains)
+  var shores = Shores.find(grid, chains, plot => sample(grid, frame, districts, plot))
   for i, district in districts {
     invariant areas.size == districts.size + 1 and grid.are_areas(areas)
 
     if areas[i + 1] > 0 { continue }
-    pixel =
-      nearest_spare_pixel(grid, areas, frame.place(district.middle())) else fail Error.too_small
+    (middle, home) = (frame.locate(district.middle()), shores.home_of(Label(i + 1)))
+    pixel = nearest_spare_pixel(grid, areas, middle, at => {
+      shores.allow(grid, home, at) and (home.is_empty() or not moats.has(at))
+    })
+      else nearest_spare_pixel(grid, areas, middle, at => shores.allow(grid, home, at))
+      else fail Error.too_small
+    shores.note_taken(grid, pixel)
     areas[grid.labels[pixel]] -= 1
     grid.labels[pixel] = Label(i + 1)
     areas[i + 1] = 1
   }
 }
 
+// Returns the water at and beside each real islet. Filling it could join the islet to the land, so
+// it's a last resort for other districts.
+fn find_moats(grid: Grid, frame: Frame, districts: [District], chains: [Chain]) -> Set<Int> {
+  var moats = Set<Int>()
+  for islet in chains.filter(chain => chain.plots.is_empty()).flat_map(chain => chain.links) {
+    (column, row) = frame.locate(districts[islet - 1].middle())
+    middle = grid.pixel_at(column, row)
+    moat = [middle] + grid.beside(middle)[..]
+    if moat.all(pixel => grid.labels[pixel] == water) { moats.extend(moat) }
+  }
+
+  moats
+}
+
+// Returns the first pixel of each of a plot's runs, unless smaller districts have covered the run.
+fn sample(grid: Grid, frame: Frame, districts: [District], plot: Plot) -> List<Int> {
+  find_runs(grid, frame, districts[plot.district - 1].polygons[plot.polygon])
+    .filter(((start, end)) => grid.labels[start..end].has(plot.district))
+    .map(((start, _)) => start)
+}
+
 // Searches in growing squares for water, or for a pixel that its district can do without.
-fn nearest_spare_pixel(grid: Grid, areas: [Int], point: Point) -> Int? {
+fn nearest_spare_pixel(
+  grid: Grid,
+  areas: [Int],
+  start: (Int, Int),
+  is_allowed: fn(Int) -> Bool,
+) -> Int? {
   claim if result is some(pixel) {
     grid.at(pixel) == water or (areas.get(grid.at(pixel)) else 0) > 1
   }
 
-  (x, y) = (first_center_from(point.x - 0.5), first_center_from(point.y - 0.5))
+  (x, y) = start
   for reach in 0..=max(grid.columns(), grid.rows()) {
     for row in max(y - reach, 0)..min(y + reach + 1, grid.rows()) {
       step = if (row - y).abs() == reach { 1 } else { 2 * reach }
@@ -79,9 +121,8 @@ fn nearest_spare_pixel(grid: Grid, areas: [Int], point: Point) -> Int? {
         if column < 0 or column >= grid.columns() { continue }
         pixel = grid.pixel_at(column, row)
         owner = grid.labels[pixel]
-        if owner == water or (areas[owner] > 1 and neighborhood.has_detour(grid, pixel)) {
-          return pixel
-        }
+        is_spare = owner == water or (areas[owner] > 1 and neighborhood.has_detour(grid, pixel))
+        if is_spare and is_allowed(pixel) { return pixel }
       }
     }
   }
@@ -115,9 +156,19 @@ fn Frame.place(self, point: Point) -> Point {
   Point { x: (point.x - @west) * @scale, y: (@north - point.y) * @scale }
 }
 
+// Returns the column and the row that a point is in.
+fn Frame.locate(self, point: Point) -> (Int, Int) {
+  placed = @place(point)
+  (first_center_from(placed.x - 0.5), first_center_from(placed.y - 0.5))
+}
+
+fn fill(edit grid: Grid, frame: Frame, polygon: Polygon, label: Label) {
+  for (start, end) in find_runs(grid, frame, polygon) { grid.labels[start..end].fill(label) }
+}
+
 // Finds where the polygon's edges cross each row's center line. A row has an even number of
 // crossings, so in sorted order they pair up as the starts and ends of the runs that are inside.
-fn fill(edit grid: Grid, frame: Frame, polygon: Polygon, label: Label) {
+fn find_runs(grid: Grid, frame: Frame, polygon: Polygon) -> List<(Int, Int)> {
   var crossings = List<Int>()
   polygon.each_ring(
     ring => for i, point in ring {
@@ -127,7 +178,7 @@ fn fill(edit grid: Grid, frame: Frame, polygon: Polygon, label: Label) {
   )
 
   crossings.sort_by_int(pixel => pixel)
-  for i in 0..crossings.size by 2 { grid.labels[crossings[i]..crossings[i + 1]].fill(label) }
+  crossings.chunks(2).map(pair => (pair[0], pair[1]))
 }
 
 // For each row that the edge crosses, adds the first pixel on its right.

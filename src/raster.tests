@@ -202,3 +202,38 @@ test "a district that covers no pixel's center is on land that it borders, in an
     }
   }
 }
+
+fn scattered(outlines: [Ring]) -> District {
+  District { name: "", population: 1, polygons: outlines.map(outline => Polygon { outline }) }
+}
+
+test "a ward meets the coast within a hundredth of a pixel, whatever the units" {
+  unit = each(1.0, 1024.0, 1.0 / 1024.0)
+  (gap, picture) = each((0.009, "AAB.. AA..."), (0.011, "AA.B. AA..."))
+  country = shaped(box(0.0, 0.0, 2.0 * unit, 2.0 * unit))
+  pier = shaped(box((2.0 + gap) * unit, 1.1 * unit, 5.0 * unit, 1.2 * unit))
+  expect sketch.show(rasterize([country, pier], 4.29)) == picture
+}
+
+test "a ward isn't put on another island of the district that it borders" {
+  country = scattered([box(0.0, 0.0, 2.0, 1.0), box(7.0, 0.0, 9.0, 1.0)])
+  pier = shaped(ring([(2.0, 0.1), (6.9, 0.1), (6.9, 0.2)]))
+  expect sketch.show(at_full_size([country, pier])) == "AAB....AA"
+}
+
+test "a ward that borders only a rock too small to show joins the rock's district" {
+  country = scattered([box(0.0, 0.0, 2.0, 1.0), box(5.0, 0.0, 5.1, 0.1)])
+  expect sketch.show(at_full_size([country, shaped(box(5.1, 0.0, 5.2, 0.1))])) == "AAB..."
+}
+
+test "a ward doesn't take the last pixel of the island that it's on" {
+  country = scattered([box(0.0, 0.0, 2.0, 1.0), box(5.0, 0.0, 7.0, 1.0)])
+  (first, second) = (shaped(box(5.1, 0.1, 5.2, 0.2)), shaped(box(6.1, 0.1, 6.2, 0.2)))
+  expect sketch.show(at_full_size([country, first, second])) == "AA..CBA"
+}
+
+test "a ward doesn't join a real islet to the land, unless it has nowhere else to go" {
+  (harbor, skerry) = (shaped(box(2.0, 0.1, 2.2, 0.2)), shaped(box(3.1, 0.1, 3.2, 0.2)))
+  expect sketch.show(at_full_size([shaped(box(0.0, 0.0, 2.0, 1.0)), harbor, skerry])) == "AB.C"
+  expect sketch.show(at_full_size([shaped(box(1.0, 0.0, 2.0, 1.0)), harbor, skerry])) == "ABC"
+}
