@@ -407,3 +407,20 @@ test "a real islet stays an islet" with scenarios {
     ],
   )
 }
+
+test "a small town pays only its part of its empty neighbor's surplus" with scenarios {
+  districts = collection([
+    rectangles("West", 490_000, [[0.0, 0.0, 70.0, 100.0]]),
+    rectangles("Park", 0, [[70.0, 0.0, 80.0, 100.0]]),
+    rectangles("East", 490_000, [[80.0, 0.0, 100.0, 90.0]]),
+    rectangles("Town", 20_000, [[80.0, 90.0, 100.0, 100.0]]),
+  ])
+
+  with_input(districts, () => {
+    (rows, after) = survey("")
+    expect plain.keeps_the_rules(survey("--no-trade").1, after)
+    expect rows.map(row => row.quota) == [4900, 0, 4900, 200]
+    expect rows[3].pixels == 198
+    expect rows[1].pixels <= 110 and (rows[0].pixels - rows[2].pixels).abs() <= 1
+  })
+}
