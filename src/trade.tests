@@ -147,3 +147,59 @@ test "districts that are pressed thin never hold up the land behind them" (
   expect areas[1] <= quotas[1] + side
   expect areas[2..].all(area => area <= 4 * side)
 }
+
+type Place = Int where 0 <= it < 20
+type People = Int where 1 <= it <= 30
+
+// Each of 12 districts has a town somewhere in its own square, and the land that's nearest to that.
+fn countryside(towns: [(Place, Place); 12]) -> Grid {
+  var grid = Grid.new(80, 60)
+  sites = List.filled_by(12, i => (i % 4 * 20 + towns[i].0, i / 4 * 20 + towns[i].1))
+  for row in 0..60 {
+    for column in 0..80 {
+      nearest = sites.find_min_by(((x, y)) => (x - column).pow(2) + (y - row).pow(2))
+      grid.labels[grid.pixel_at(column, row)] = Label(1 + (nearest else panic("there are sites")))
+    }
+  }
+
+  grid
+}
+
+// Returns those of the districts that are over a twentieth below a share of 50 or more, when they
+// divide the land that they have by their quotas.
+fn shortchanged(districts: [Int], areas: [Int], quotas: [Int]) -> List<Int> {
+  (land, owed) = (districts.sum(label => areas[label]), districts.sum(label => quotas[label]))
+  districts.filter(label => {
+    quotas[label] * land >= 50 * owed and 20 * areas[label] * owed < 19 * quotas[label] * land
+  })
+}
+
+test "nobody pays much more than their part of the surplus of empty districts" (
+  towns: [(Place, Place); 12],
+  people: [People; 12],
+  empty: [u8; 4],
+) {
+  before = countryside(towns)
+  var populations = people.map(count => Size(count))
+  for at in empty { populations[at % 12] = 0 }
+  quotas = [0] + quota.apportion(80 * 60, populations)
+  after = balance(before, quotas)
+  expect plain.keeps_the_rules(before, after.grid, after.has_moved)
+  others = List.filled_by(12, i => i + 1).filter(label => after.areas[label] <= quotas[label])
+  expect shortchanged(others, after.areas, quotas) == []
+}
+
+test "a surplus on an island is shared with the mainland, through a district that's on both" {
+  before = sketch.enlarged("AAAAAAAABB.BBCD ".repeat(4), 10)
+  quotas: List<Int> = [0, 3220, 1980, 400, 0]
+  areas = balance(before, quotas).areas
+  for label in 1..=3 {
+    expect (areas[label] - quotas[label] * (5600 - areas[4]) / 5600).abs() <= 1
+  }
+}
+
+test "a crowded island shares the cost of the sliver that a mainland district keeps there" {
+  before = sketch.enlarged("AAAAAAAA.ABBB AAAAAAAA.ABBB AAAAAAAA.CADD AAAAAAAA.CADD", 10)
+  quotas: List<Int> = [0, 1800, 2500, 330, 170]
+  expect shortchanged([2, 3, 4], balance(before, quotas).areas, quotas) == []
+}
