@@ -11,10 +11,6 @@
 - **Does rule 7 cover a city on a spit,** which has the sea around it and the countryside only beyond
   a neck of a few pixels? We aim for it there too, but don't always meet it, nor on every ragged
   coast. README.md says how often.
-- **Who should bear a surplus that can't be avoided?** A district that needs more than its quota to
-  reach its neighbors takes those pixels from whoever is near, so a small neighbor may end at half
-  its share. Spreading that over the whole map would be fairer, but would leave fewer districts
-  exact.
 
 ## Rules that must always hold
 1. The quotas add up exactly to the number of land pixels, and each is within one pixel of the
@@ -33,6 +29,9 @@
    that it really borders. Two districts meet if, in the input, they touch, overlap or come within a
    hundredth of a pixel. If it meets a district that covers a center, directly or through a chain of
    others that cover none, it's on the same body of land as one of those, whatever the input's order.
+9. Nobody pays much more than their part of another district's surplus. A district whose share of
+   the land that's left is 50 pixels or more ends no more than a twentieth below it, unless the coast
+   or the contacts prevent that.
 
 ## Other rules
 - Where polygons overlap, the smaller district gets the pixel. If overlaps or crossed rings put the
@@ -51,13 +50,16 @@
   districts on a crowded island fall short alike. A district that's on several bodies of land takes
   its share where there's most to spare. If its islands are already more than that, it keeps only a
   sliver of the mainland.
+- A surplus that can't be avoided is spread in the same way: the other linked districts share the
+  land that's left in proportion to their quotas, even if that leaves none of them exact.
 - A district that starts under 25 pixels, and has to more than double to 25 or more, is rounded into
   a patch and doesn't keep its shape. But if the map only comes out exact without that, it's left out.
 - A district with no people has a quota of 0, and keeps at least one pixel as a surplus. It gets no
   share of an island's spare land, unless every quota on that island is 0.
 - A district that starts in several pieces may have them joined, or lose a piece to a neighbor. One
   piece may also drift onto the ground that another has left.
-- Trading never leaves the total of the surpluses and shortfalls larger than it was.
+- Trading never leaves the total of the surpluses and shortfalls larger than it was, except to meet
+  rule 9, since a thin district may need a few more pixels once land has been passed through it.
 - Under `--degrees`, the map's edges are in the widest gap between its longitudes, so a country that
   crosses the 180th meridian is drawn whole. A shape that crosses it has to be cut there, as GeoJSON
   asks, since an edge from 179 to -179 goes the long way around.

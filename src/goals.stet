@@ -4,16 +4,31 @@
 // are as nearly in proportion to the quotas as they can be.
 import graph
 import ./board { Board }
-import ./bodies { Bodies }
-import ./grid { Grid, Label }
+import ./bodies { Bodies, Holding }
+import ./grid { Label }
 import ./quota
+
+// The lists are indexed by label.
+pub type Sharing {
+  pub readonly goals: List<Int>,
+  quotas: List<Int>,
+  bodies: Bodies,
+
+  // The holdings that the goals leave no land for.
+  unwanted: Set<Holding> = Set(),
+
+  // The pixels that some holdings have turned out to be unable to give up.
+  floors: Map<Holding, Int> = Map(),
+}
 
 // The land that there is to share.
 type Supply {
-  sizes: List<Int>,  // This is indexed by body.
+  // The pixels of each body that are above the floors.
+  sizes: List<Int>,
 
-  // The bodies that each district has a pixel on, by label.
+  // The bodies that each district has a pixel on, and the total of its floors, by label.
   holdings: List<List<Int>>,
+  kept: List<Int>,
 }
 
 // Some districts, and the bodies of land that they have to share among themselves.
@@ -21,20 +36,88 @@ type Group { districts: List<Label>, bodies: Set<Int> }
 
 // The quotas and the goals are indexed by label.
 pub fn reachable_goals(board: Board, quotas: [Int]) -> List<Int> {
-  supply = Supply.find(board.grid, quotas.size - 1)
-  var goals = List.filled(quotas.size, 0), waiting = linked_groups(board, supply)
-  while waiting.pop() is some(group) {
-    land = group.bodies.keys().sum(body => supply.sizes[body])
-    shares = share_out(land, group.districts, quotas, board.areas)
-    crowded = supply.find_crowded(group, shares)
-    if crowded.is_empty() {
-      for i, label in group.districts { goals[label] = shares[i] }
-    } else {
-      waiting.extend(supply.split(group, crowded))
+  Sharing.new(board, quotas).goals
+}
+
+pub fn Sharing.new(board: Board, quotas: [Int]) -> Sharing {
+  var sharing = Sharing {
+    goals: List.filled(quotas.size, 0),
+    quotas,
+    bodies: Bodies.find(board.grid),
+  }
+
+  sharing.set_goals(board, sharing.bodies.count_holdings(board.grid))
+  sharing
+}
+
+// Takes it that the land which should have been given up by now can't be, and shares out the rest.
+pub fn Sharing.write_off_surpluses(edit self, board: Board) {
+  counts = @bodies.count_holdings(board.grid)
+  for holding, count in counts {
+    if board.areas[holding.district] > @goals[holding.district] or @unwanted.has(holding) {
+      @floors[holding] = count
     }
   }
 
-  goals
+  @set_goals(board, counts)
+}
+
+fn Sharing.set_goals(edit self, board: Board, counts: Map<Holding, Int>) {
+  supply = @supply(counts)
+  @unwanted.clear()
+  var waiting = linked_groups(board, supply)
+  while waiting.pop() is some(group) {
+    shares = supply.share_above_floors(group, @quotas, board.areas)
+    crowded = supply.find_crowded(group, shares)
+    if not crowded.is_empty() {
+      waiting.extend(supply.split(group, crowded))
+      continue
+    }
+
+    for i, district in group.districts {
+      @goals[district] = supply.kept[district] + shares[i]
+      for body in supply.holdings[district] {
+        if not group.bodies.has(body) { @unwanted.add(Holding { district, body }) }
+      }
+    }
+  }
+}
+
+fn Sharing.supply(self, counts: Map<Holding, Int>) -> Supply {
+  var supply = Supply {
+    sizes: @bodies.sizes,
+    holdings: List.filled(@quotas.size, List<Int>()),
+    kept: List.filled(@quotas.size, 0),
+  }
+
+  for holding, count in counts {
+    floor = min(@floors.get(holding) else 0, count)
+    supply.sizes[holding.body] -= floor
+    supply.holdings[holding.district].push(holding.body)
+    supply.kept[holding.district] += floor
+  }
+
+  supply
+}
+
+// Returns what each of a group's districts gets on top of what it keeps. One that keeps more than
+// its share gets nothing, and the others share what's left.
+fn Supply.share_above_floors(self, group: Group, quotas: [Int], areas: [Int]) -> List<Int> {
+  free_land = group.bodies.keys().sum(body => @sizes[body])
+  var takers = copy group.districts
+  loop {
+    shares = share_out(free_land + takers.sum(label => @kept[label]), takers, quotas, areas)
+    var extras = Map<Label, Int>()
+    for i, label in takers {
+      if shares[i] >= @kept[label] { extras[label] = shares[i] - @kept[label] }
+    }
+
+    if extras.size == takers.size {
+      return group.districts.map(label => extras.get(label) else 0)
+    }
+
+    takers = extras.keys()
+  }
 }
 
 // A district with a quota of 0 gets just the pixel that it has to keep. If they're all like that,
@@ -48,13 +131,6 @@ fn share_out(land: Size, districts: [Label], quotas: [Int], areas: [Int]) -> Lis
 
   shares = quota.apportion(land - empty_count, weights)
   List.filled_by(shares.size, i => if weights[i] == 0 { 1 } else { shares[i] })
-}
-
-fn Supply.find(grid: Grid, district_count: Size) -> Supply {
-  bodies = Bodies.find(grid)
-  var holdings = List.filled(district_count + 1, List<Int>())
-  for holding, _ in bodies.count_holdings(grid) { holdings[holding.district].push(holding.body) }
-  Supply { sizes: bodies.sizes, holdings }
 }
 
 // Returns the groups of districts that are linked by borders.

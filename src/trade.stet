@@ -6,6 +6,7 @@ import ./grid { Grid, Label }
 import ./neighborhood
 import ./plump { plump }
 import ./relay
+import ./shortfall
 import ./specks { Specks }
 import ./stretch { Stretch }
 
@@ -32,7 +33,7 @@ const max_stalls = 6
 pub fn balance(grid: Grid, quotas: [Int]) -> Board {
   var board = Board.new(copy grid, quotas.size - 1)
   goals = reachable_goals(board, quotas)
-  specks = Specks.find(board, goals)
+  (specks, first_distance) = (Specks.find(board, goals), board.distance_from(quotas))
   trade(edit board, grid, quotas, goals, specks)
 
   // Plump specks press their neighbors thin, which can cost a few pixels. An exact map comes first,
@@ -43,6 +44,7 @@ pub fn balance(grid: Grid, quotas: [Int]) -> Board {
     if plain.distance_from(quotas) == 0 { return plain }
   }
 
+  if board.distance_from(goals) > 0 { shortfall.spread(edit board, quotas, first_distance) }
   board
 }
 

@@ -23,8 +23,9 @@ def check_one_scale(seed, holders_side, islanders):
     for quota, area in zip(quotas, areas):
         share = quota * sum(areas) / sum(quotas)
 
-        # The holder has to keep a sliver of the mainland, and one neighbor may bear all of that.
-        assert 0.9 * share <= area <= 1.01 * share + 1, (seed, holders_side, share, area)
+        # The holder has to keep a sliver of the mainland, and they all bear that alike. The
+        # last pixel may not get through the sliver.
+        assert -1 <= area - share <= min(2, 0.01 * share + 1), (seed, holders_side, share, area)
 
 
 for seed in range(1, 5):

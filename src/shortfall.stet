@@ -1,0 +1,54 @@
+// Spreads the cost of a surplus that can't be avoided, which the relay leaves to whoever it served
+// last. The other districts share what's left in proportion to their quotas.
+import ./board { Board }
+import ./drift
+import ./goals { Sharing }
+import ./grid { Label }
+import ./pry { pry }
+import ./relay
+
+// Each sharing may show that more districts are too thin to pay their part, so there are several.
+const max_sharings = 8
+
+// A district that's pried open may leave a neighbor short, which needs prying in its turn.
+const max_pries = 4
+
+// The quotas are indexed by label. The total of the surpluses and shortfalls stays within
+// `max_distance`, unless that would leave a district badly short.
+pub fn spread(edit board: Board, quotas: [Int], max_distance: Int) {
+  var even = copy board, sharing = Sharing.new(board, quotas)
+  for _ in 0..max_sharings {
+    sharing.write_off_surpluses(even)
+    if even.distance_from(sharing.goals) == 0 { break }
+    deliver(edit even, sharing.goals, quotas)
+  }
+
+  // A thin district gets a little longer as land is passed through it.
+  if even.distance_from(quotas) <= max_distance or is_lopsided(board, sharing.goals) {
+    board = even
+  }
+}
+
+fn deliver(edit board: Board, goals: [Int], quotas: [Int]) {
+  relay.settle(edit board, goals, crosses_walls: true)
+  labels = List.filled_by(goals.size, label => Label(label))
+  for _ in 0..max_pries {
+    // Prying roughens the borders, so it's only for a district that's short by over a fortieth.
+    walled_in = labels.filter(label => {
+      goals[label] >= drift.min_area and 40 * board.areas[label] < 39 * goals[label]
+    })
+
+    if not pry(edit board, walled_in, goals, quotas) { return }
+    relay.settle(edit board, goals, crosses_walls: true)
+  }
+}
+
+// Whether a district may be over a twentieth below a share of 50 or more. A goal is a rounded
+// share.
+fn is_lopsided(board: Board, goals: [Int]) -> Bool {
+  for label, goal in goals {
+    if goal >= 50 and 20 * board.areas[label] < 19 * (goal + 1) { return true }
+  }
+
+  false
+}
