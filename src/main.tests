@@ -424,3 +424,31 @@ test "a small town pays only its part of its empty neighbor's surplus" with scen
     expect rows[1].pixels <= 110 and (rows[0].pixels - rows[2].pixels).abs() <= 1
   })
 }
+
+test "neighbors that share an island come out exact" with scenarios {
+  a = rectangles("A", 760_000, [[0.0, 0.0, 20.0, 100.0]])
+  b = rectangles("B", 180_000, [[20.0, 0.0, 25.0, 100.0], [95.0, 0.0, 130.0, 50.0]])
+  c = rectangles("C", 60_000, [[25.0, 0.0, 80.0, 100.0], [90.0, 0.0, 95.0, 50.0]])
+  expect_table(
+    [a, b, c],
+    [
+      `A,760000,7600,7600,0,0,"#e0a081","#804041"`,
+      `B,180000,1800,1800,0,0,"#80c1c0","#206180"`,
+      `C,60000,600,600,0,0,"#e0c181","#806141"`,
+    ],
+  )
+}
+
+test "so do neighbors that have half of an island each" with scenarios {
+  a = rectangles("A", 700_000, [[0.0, 0.0, 40.0, 100.0]])
+  b = rectangles("B", 150_000, [[40.0, 0.0, 45.0, 100.0], [110.0, 0.0, 130.0, 50.0]])
+  c = rectangles("C", 150_000, [[45.0, 0.0, 80.0, 100.0], [90.0, 0.0, 110.0, 50.0]])
+  expect_table(
+    [a, b, c],
+    [
+      `A,700000,7000,7000,0,0,"#e0a081","#804041"`,
+      `B,150000,1500,1500,0,0,"#80c1c0","#206180"`,
+      `C,150000,1500,1500,0,0,"#e0c181","#806141"`,
+    ],
+  )
+}
