@@ -1,3 +1,4 @@
+import random
 import ./audit
 import ./borders
 import ./plain
@@ -202,4 +203,41 @@ test "a crowded island shares the cost of the sliver that a mainland district ke
   before = sketch.enlarged("AAAAAAAA.ABBB AAAAAAAA.ABBB AAAAAAAA.CADD AAAAAAAA.CADD", 10)
   quotas: List<Int> = [0, 1800, 2500, 330, 170]
   expect shortchanged([2, 3, 4], balance(before, quotas).areas, quotas) == []
+}
+
+// Returns widths of 3 or more that add up to the total. Most are 3, which leaves little to spare.
+fn draw_widths(edit rng: random.Rng, count: Size, total: Size) -> List<Int> {
+  var widths = List.filled(count, 3)
+  first = rng.below(total - 3 * count)
+  widths[rng.below(count)] += first
+  widths[rng.below(count)] += total - 3 * count - first
+  widths
+}
+
+type Stripes = Int where 3 <= it <= 6
+
+// Each body of land is cut into stripes twice, once for the map and once for the quotas. So there's
+// an exact map with the same pieces and contacts.
+test "districts that share islands come out exact, if an exact map exists" (
+  count: Stripes,
+  islands: Few,
+  seed: u16,
+) {
+  var rng = random.new(seed), row = "", quotas = List.filled(count, 0)
+  for body in 0..=islands {
+    holders = if body == 0 { Int(count) } else { 2 + rng.below(2) }
+    (first, width) = (rng.below(count - holders + 1), if body == 0 { 60 } else { 30 })
+    for i, stripe in draw_widths(edit rng, holders, width) {
+      row.add("ABCDEF"[first + i..first + i + 1].repeat(stripe))
+    }
+
+    for i, stripe in draw_widths(edit rng, holders, width) { quotas[first + i] += 20 * stripe }
+    row.add(".")
+  }
+
+  before = sketch.parse("{row} ".repeat(20))
+  after = balance(before, [0] + quotas)
+  expect plain.keeps_the_rules(before, after.grid, after.has_moved)
+  expect audit.keeps_the_rules(before, after.grid, after.has_moved, count)
+  expect after.areas[1..] == quotas
 }
