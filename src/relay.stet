@@ -2,17 +2,19 @@
 // touch, each district on the way takes pixels on one side and gives as many on the other.
 import ./board { Board, Move }
 import ./borders
-import ./grid { Grid, Label, max_districts, water }
+import ./grid { Grid, Label, max_pixels, water }
+import ./parts { Part, Parts, no_part }
 
-// How many districts a search for a route may look at, in each pass of a sweep.
-const search_limits = [16, 128, 1024, 8192, max_districts]
+// How many parts a search for a route may look at, in each pass of a sweep.
+const search_limits = [16, 128, 1024, 8192, max_pixels]
 
-// A border, crossed in one direction.
-data Hop { from: Label, to: Label }
+// A border between two parts, crossed in one direction.
+data Hop { from: Part, to: Part }
 
 type Relay {
   goals: List<Int>,
-  neighbors: List<List<Label>>,
+  parts: Parts,
+  neighbors: List<List<Part>>,
 
   // The pixels that each hop could move. A list may also have repeats, and pixels that no longer
   // belong in it, which are weeded out when it's used.
@@ -26,9 +28,14 @@ type Relay {
   crosses_walls: Bool,
   dry: Set<Hop> = Set(),
 
-  // For each district that the search for a route has reached, the next one on the way. The others
-  // have water.
-  leads_to: List<Label>,
+  // The dry hops whose giver is too thin. The others only have too small a surplus to move a wall.
+  thin: Set<Hop> = Set(),
+
+  // Whether a piece keeps its last pixel, which a later route may need.
+  keeps_pieces: Bool = false,
+
+  // For each part that the search for a route has reached, the next one on the way.
+  leads_to: List<Part>,
 }
 
 // Brings the areas as near to the goals as it can. The goals are indexed by label.
@@ -36,33 +43,54 @@ type Relay {
 // A district that's pressed thin keeps a surplus, and so is a wall that every route stops at. With
 // `crosses_walls`, routes go on to the districts behind it.
 pub fn settle(edit board: Board, goals: [Int], crosses_walls: Bool = false) {
-  var relay = Relay.new(board, goals, crosses_walls)
+  parts = Parts.of_districts(board.grid, goals.size - 1)
+  var relay = Relay.new(board, goals, parts, crosses_walls)
+  relay.run(edit board)
+}
 
-  // One sweep's transfers may clear a hop that was blocked, so it goes on while there's progress.
-  var previous = Int.max_value()
-  while 0 < board.distance_from(goals) < previous {
-    previous = board.distance_from(goals)
-    relay.sweep(edit board)
+// This crosses walls too, and tells a district's pieces apart. So it finds the routes on which a
+// district gives land on an island, and is given as much on the mainland to hand on.
+pub fn settle_by_pieces(edit board: Board, goals: [Int]) {
+  parts = Parts.of_pieces(board.grid, goals.size - 1)
+  var relay = Relay.new(board, goals, parts, crosses_walls: true)
+  for keeps_pieces in [true, false] {
+    relay.keeps_pieces = keeps_pieces
+    relay.run(edit board)
   }
 }
 
-fn Relay.new(board: Board, goals: [Int], crosses_walls: Bool) -> Relay {
+fn Relay.new(board: Board, goals: [Int], take parts: Parts, crosses_walls: Bool) -> Relay {
+  neighbors = List.filled(parts.owners.size, List<Part>())
+  leads_to = List.filled(parts.owners.size, no_part)
+  var relay = Relay { goals, parts, neighbors, fronts: Map(), crosses_walls, leads_to }
+  borders.each_side(board.grid, (a, b) => relay.note_side(a, b))
+
   // Routes try long borders first, where the same number of pixels makes less of a bulge.
-  var neighbors = List.filled(goals.size, List<Label>())
+  hops =
+    relay.fronts.keys().group_by(hop => borders.Pair.of(relay.owner(hop.from), relay.owner(hop.to)))
   for border in board.border_lengths.entry_list().sorted_by(border => -border.value) {
-    neighbors[border.key.low].push(border.key.high)
-    neighbors[border.key.high].push(border.key.low)
+    for hop in hops.get(border.key) else panic("a border has a front") {
+      relay.neighbors[hop.to].push(hop.from)
+    }
   }
 
-  leads_to = List.filled(goals.size, water)
-  var relay = Relay { goals, neighbors, fronts: Map(), crosses_walls, leads_to }
-  borders.each_side(board.grid, (a, b) => relay.note_side(board.grid, a, b))
   relay
 }
 
-fn Relay.note_side(edit self, grid: Grid, a: Int, b: Int) {
-  @fronts.get_or_insert(Hop { from: grid.labels[a], to: grid.labels[b] }, []).push(u32(a))
-  @fronts.get_or_insert(Hop { from: grid.labels[b], to: grid.labels[a] }, []).push(u32(b))
+fn Relay.note_side(edit self, a: Int, b: Int) {
+  @fronts.get_or_insert(Hop { from: @parts.at[a], to: @parts.at[b] }, []).push(u32(a))
+  @fronts.get_or_insert(Hop { from: @parts.at[b], to: @parts.at[a] }, []).push(u32(b))
+}
+
+fn Relay.owner(self, part: Part) -> Label { @parts.owners[part] }
+
+// One sweep's transfers may clear a hop that was blocked, so it goes on while there's progress.
+fn Relay.run(edit self, edit board: Board) {
+  var previous = Int.max_value()
+  while 0 < board.distance_from(@goals) < previous {
+    previous = board.distance_from(@goals)
+    @sweep(edit board)
+  }
 }
 
 fn Relay.surplus(self, board: Board, district: Label) -> Int {
@@ -74,7 +102,8 @@ fn Relay.surplus(self, board: Board, district: Label) -> Int {
 fn Relay.sweep(edit self, edit board: Board) {
   @blocked.clear()
   @dry.clear()
-  @leads_to.fill(water)
+  @thin.clear()
+  @leads_to.fill(no_part)
   for search_limit in search_limits {
     for label in 1..@goals.size { @supply(edit board, Label(label), search_limit) }
   }
@@ -84,13 +113,11 @@ fn Relay.supply(edit self, edit board: Board, district: Label, search_limit: Int
   while @surplus(board, district) < 0 {
     route = @find_route(board, district, search_limit) else return
     need = -@surplus(board, district)
-    var amount = min(@surplus(board, route[0].from), need)
+    var amount = min(@surplus(board, @owner(route[0].from)), need)
     for i, hop in route {
       passed = @pass(edit board, hop, amount)
       if passed < amount {
-        // A wall that a little land doesn't move may give way to more, from further back.
-        blames_the_giver = @crosses_walls and (i == 0 or amount < need)
-        if blames_the_giver { @dry.add(route[0]) } else { @blocked.add(hop) }
+        @rule_out(route[..i + 1], is_full_load: amount == need)
         if @crosses_walls { @hand_back(edit board, route[..i], amount - passed) }
       }
 
@@ -98,6 +125,17 @@ fn Relay.supply(edit self, edit board: Board, district: Label, search_limit: Int
       if amount == 0 { break }
     }
   }
+}
+
+// The last of these hops has passed less than it was asked to.
+fn Relay.rule_out(edit self, hops: [Hop], is_full_load: Bool) {
+  last = hops[hops.size - 1]
+  was_passed_land = hops.get(hops.size - 2)?.to == last.from
+  if not @crosses_walls or (was_passed_land and is_full_load) { return @blocked.add(last) }
+
+  // A wall that a little land doesn't move may give way to more, from further back.
+  @dry.add(if was_passed_land { hops[0] } else { last })
+  if not was_passed_land { @thin.add(last) }
 }
 
 // Land that's held up goes back the way that it came, so that it doesn't swell a thin district.
@@ -108,38 +146,47 @@ fn Relay.hand_back(edit self, edit board: Board, hops: [Hop], amount: Int) {
   }
 }
 
-// Whether the search has reached a district that can start its route.
-fn Relay.can_give(self, board: Board, district: Label) -> Bool {
-  @surplus(board, district) > 0 and not @dry.has(Hop { from: district, to: @leads_to[district] })
-}
-
-// Returns the hops from the nearest district that can give, if it's among the `limit` nearest.
+// Returns the hops from the nearest part that can give a surplus, if it's among the `limit`
+// nearest.
 fn Relay.find_route(edit self, board: Board, end: Label, limit: Int) -> List<Hop>? {
-  var queue: List<Label> = [end], next = 0
-  @leads_to[end] = end
-  while next < min(queue.size, limit) and not @can_give(board, queue[next]) {
-    to = queue[next]
+  var queue = copy @parts.owned[end], next = 0, entered = Set<Label>()
+  for part in queue { @leads_to[part] = part }
+  while next < min(queue.size, limit) {
+    (to, owner) = (queue[next], @owner(queue[next]))
+    onward = Hop { from: to, to: @leads_to[to] }
+    is_border = @owner(onward.to) != owner
+    if is_border and @surplus(board, owner) > 0 and not @dry.has(onward) { break }
     next += 1
     for from in @neighbors[to] {
-      if @leads_to[from] != water or @blocked.has(Hop { from, to }) { continue }
+      if @leads_to[from] != no_part or @blocked.has(Hop { from, to }) { continue }
       @leads_to[from] = to
       queue.push(from)
     }
+
+    // What a district gives from one part may be made up to it in another.
+    if @parts.owned[owner].size == 1 or entered.has(owner) or @thin.has(onward) { continue }
+    entered.add(owner)
+    for other in @parts.owned[owner] {
+      if @leads_to[other] != no_part { continue }
+      @leads_to[other] = to
+      queue.push(other)
+    }
   }
 
-  // No surplus can reach these districts. Their marks stay, so that later searches skip them.
+  // No surplus can reach these parts. Their marks stay, so that later searches skip them.
   if next == queue.size { return none }
 
   route = if next < limit { some(@trace_route(queue[next], end)) } else { none }
-  for district in queue { @leads_to[district] = water }
+  for part in queue { @leads_to[part] = no_part }
   route
 }
 
-fn Relay.trace_route(self, start: Label, end: Label) -> List<Hop> {
+fn Relay.trace_route(self, start: Part, end: Label) -> List<Hop> {
   var route = List<Hop>(), from = start
-  while from != end {
-    route.push(Hop { from, to: @leads_to[from] })
-    from = @leads_to[from]
+  while @owner(from) != end {
+    to = @leads_to[from]
+    if @owner(to) != @owner(from) { route.push(Hop { from, to }) }
+    from = to
   }
 
   route
@@ -154,12 +201,7 @@ fn Relay.pass(edit self, edit board: Board, hop: Hop, amount: Int) -> Int {
     (before, limit) = (passed, min(amount, passed + offers.size.ceil_div(3)))
     for pixel in offers {
       if passed == limit { break }
-      if board.transfer([Move { pixel, to: hop.to }]) is not none { continue }
-      passed += 1
-      for neighbor in board.grid.beside(pixel) {
-        other = board.grid.labels[neighbor]
-        if other != hop.to and other != water { @note_side(board.grid, pixel, neighbor) }
-      }
+      if @give(edit board, pixel, hop.to) { passed += 1 }
     }
 
     if passed == before { break }
@@ -168,29 +210,47 @@ fn Relay.pass(edit self, edit board: Board, hop: Hop, amount: Int) -> Int {
   passed
 }
 
+// Returns whether the pixel could be given.
+fn Relay.give(edit self, edit board: Board, pixel: Int, to: Part) -> Bool {
+  sides = board.grid.beside(pixel)
+  if @keeps_pieces and sides.all(next => board.grid.labels[next] != board.grid.labels[pixel]) {
+    return false
+  }
+
+  if board.transfer([Move { pixel, to: @owner(to) }]) is not none { return false }
+  @parts.at[pixel] = to
+  for next in sides {
+    other = board.grid.labels[next]
+    if other != @owner(to) and other != water { @note_side(pixel, next) }
+  }
+
+  true
+}
+
 // Returns the pixels that a hop could move, starting with those that jut furthest into the taker.
 fn Relay.offers(edit self, grid: Grid, hop: Hop) -> List<u32> {
+  (giver, taker) = (@owner(hop.from), @owner(hop.to))
   edit front = @fronts.get(hop) else panic("neighbors have a front")
   front.retain(pixel => {
-    grid.labels[pixel] == hop.from and grid.beside(pixel).any(next => grid.labels[next] == hop.to)
+    @parts.at[pixel] == hop.from and grid.beside(pixel).any(next => @parts.at[next] == hop.to)
   })
 
   front.sort()
   front.dedup()
-  var ranked = front.map(pixel => (giver_lead(grid, pixel, hop), pixel))
+  var ranked = front.map(pixel => (giver_lead(grid, pixel, giver, taker), pixel))
   ranked.sort()
   ranked.map(((_, pixel)) => pixel)
 }
 
 // Returns how much more of the 7 by 7 pixels around this one is the giver's than the taker's.
 // Nearer pixels count for more.
-fn giver_lead(grid: Grid, pixel: Int, hop: Hop) -> Int {
+fn giver_lead(grid: Grid, pixel: Int, giver: Label, taker: Label) -> Int {
   weights = [1, 3, 6, 8, 6, 3, 1]
   var lead = 0
   for row, row_weight in weights {
     start = pixel + (row - 3) * grid.width - 3
     for column, label in grid.labels[start..start + 7] {
-      lead += row_weight * weights[column] * (Int(label == hop.from) - Int(label == hop.to))
+      lead += row_weight * weights[column] * (Int(label == giver) - Int(label == taker))
     }
   }
 

@@ -36,12 +36,19 @@ test "a blocked border is bypassed" {
 
 test "land can't cross water" { expect sketch.show(settled("AAA.B", [1, 3]).grid) == "AAA.B" }
 
+test "a wall gives land on an island, and is passed as much on the mainland to hand on" {
+  var board = Board.new(sketch.parse("ABCCC.CBBB ABCCC.CBBB"), 3)
+  settle_by_pieces(edit board, [0, 6, 4, 8])
+  expect sketch.show(board.grid) == "AAABC.CCCB AAABC.CCCB"
+}
+
 type Owner = Label where it <= 4
 
 test "settling keeps the rules, and never moves away from the goals" (
   scribbles: List<(u8, Owner)>,
   goals: [u8; 4],
   crosses_walls: Bool,
+  is_by_pieces: Bool,
 ) {
   var grid = sketch.parse("AAABBB AAABBB AAABBB CCCCDD CCCCDD CCCCDD")
   for (place, owner) in scribbles { grid.labels[grid.pixel_at(place % 6, place / 6 % 6)] = owner }
@@ -49,7 +56,12 @@ test "settling keeps the rules, and never moves away from the goals" (
   wanted = [0] + goals.map(goal => Int(goal % 20))
   var board = Board.new(grid, 4)
   before = board.distance_from(wanted)
-  settle(edit board, wanted, crosses_walls)
+  if is_by_pieces {
+    settle_by_pieces(edit board, wanted)
+  } else {
+    settle(edit board, wanted, crosses_walls)
+  }
+
   expect plain.keeps_the_rules(grid, board.grid, board.has_moved)
   expect board.distance_from(wanted) <= before
 }

@@ -30,7 +30,7 @@ pub fn spread(edit board: Board, quotas: [Int], max_distance: Int) {
 }
 
 fn deliver(edit board: Board, goals: [Int], quotas: [Int]) {
-  relay.settle(edit board, goals, crosses_walls: true)
+  relay.settle_by_pieces(edit board, goals)
   labels = List.filled_by(goals.size, label => Label(label))
   for _ in 0..max_pries {
     // Prying roughens the borders, so it's only for a district that's short by over a fortieth.
@@ -39,7 +39,7 @@ fn deliver(edit board: Board, goals: [Int], quotas: [Int]) {
     })
 
     if not pry(edit board, walled_in, goals, quotas) { return }
-    relay.settle(edit board, goals, crosses_walls: true)
+    relay.settle_by_pieces(edit board, goals)
   }
 }
 

@@ -1,10 +1,12 @@
 // Trades border pixels until the districts' areas are as near to their quotas as it can get them.
 import ./board { Board }
 import ./drift { Drift }
+import ./footholds
 import ./goals { reachable_goals }
 import ./grid { Grid, Label }
 import ./neighborhood
 import ./plump { plump }
+import ./pry { pry }
 import ./relay
 import ./shortfall
 import ./specks { Specks }
@@ -29,6 +31,9 @@ const spit_allowance = 250_000
 // How often the districts are spread again when no more of a spit's stretch can be taken out.
 const max_stalls = 6
 
+// How often the districts that are short may take their last pixels from behind a wall.
+const max_loans = 3
+
 // The quotas are indexed by label.
 pub fn balance(grid: Grid, quotas: [Int]) -> Board {
   var board = Board.new(copy grid, quotas.size - 1)
@@ -44,6 +49,10 @@ pub fn balance(grid: Grid, quotas: [Int]) -> Board {
     if plain.distance_from(quotas) == 0 { return plain }
   }
 
+  if board.distance_from(goals) == 0 { return board }
+  settled = trade_across_water(board, grid, goals)
+  is_nearer = settled.distance_from(goals) < board.distance_from(goals)
+  if is_nearer and settled.distance_from(quotas) <= first_distance { board = settled }
   if board.distance_from(goals) > 0 { shortfall.spread(edit board, quotas, first_distance) }
   board
 }
@@ -90,6 +99,33 @@ fn finish(edit board: Board, goals: [Int], specks: Specks) {
 
   // Thin districts have now given what they can, but may still be holding up the land behind them.
   if board.distance_from(goals) > 0 { relay.settle(edit board, goals, crosses_walls: true) }
+}
+
+// Neighbors that share several bodies of land may have to trade one way on one, and back on
+// another.
+fn trade_across_water(take board: Board, first: Grid, goals: [Int]) -> Board {
+  settle_past_walls(edit board, goals)
+  if board.distance_from(goals) == 0 { return board }
+  var restored = footholds.restore(board, first, goals) else return board
+  settle_past_walls(edit restored, goals)
+  if restored.distance_from(goals) < board.distance_from(goals) { restored } else { board }
+}
+
+// The last few pixels are too few to move a wall. So the districts that are short take them from
+// behind it, in case the relay can make that up to the others by another way.
+fn settle_past_walls(edit board: Board, goals: [Int]) {
+  relay.settle_by_pieces(edit board, goals)
+  for _ in 0..max_loans {
+    short = List
+      .filled_by(goals.size, label => Label(label))
+      .filter(label => board.areas[label] < goals[label])
+    var trial = copy board, claims = List.filled(goals.size, 0)
+    for label in short { claims[label] = goals[label] }
+    if not pry(edit trial, short, goals, claims) { return }
+    relay.settle_by_pieces(edit trial, goals)
+    if trial.distance_from(goals) >= board.distance_from(goals) { return }
+    board = trial
+  }
 }
 
 // A ragged coast can hold specks so that they stay tiny or trail threads. Then this starts again
