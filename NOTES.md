@@ -4,13 +4,8 @@
 - **Should a real islet that's within a pixel of the coast be kept off it?** We take "stays an
   islet" to mean that it isn't moved to the land. So if its own pixel is beside the coast, it touches
   the coast, and trades like any other district.
-- **Should the other wards share the land that an island can't take?** Linked districts share their
-  land in proportion, so a crowded island can put every ward on the mainland more than a tenth
-  *over* its quota, against the letter of rule 7. We keep the proportions, since they make the areas
-  comparable, and take the tenth from that larger share.
-- **Does rule 7 cover a city on a spit,** which has the sea around it and the countryside only beyond
-  a neck of a few pixels? We aim for it there too, but don't always meet it, nor on every ragged
-  coast. README.md says how often.
+- **Should a chain of tiny districts between two islands stay together?** We put each link with
+  whichever of the two its search finds first, so two links that meet may end on different islands.
 
 ## Rules that must always hold
 1. The quotas add up exactly to the number of land pixels, and each is within one pixel of the
@@ -24,7 +19,9 @@
 6. Land stays land, and water stays water.
 7. A crowded ward isn't left a speck just because it started small. In a city of up to 100 wards,
    with quotas of 100 or more and countryside around it that has the land to give, each ward ends as
-   a visible patch, within a tenth of its quota. Rules 2 to 6 come first.
+   a visible patch, within a tenth of its quota. If the mainland shares land that an island can't
+   take, the tenth is of that larger share. Rules 2 to 6 come first. While the coast is fixed, this
+   doesn't cover a city behind a narrow neck, and may miss on a ragged coast.
 8. A district that's too small to cover a pixel's center is never cut off by water from all the land
    that it really borders. Two districts meet if, in the input, they touch, overlap or come within a
    hundredth of a pixel. If it meets a district that covers a center, directly or through a chain of
@@ -47,9 +44,9 @@
 - Pixels that are left over from rounding the quotas go to the largest remainders, and to the
   earlier district in a tie.
 - Districts that are linked by borders share their land in proportion to their quotas. So all the
-  districts on a crowded island fall short alike. A district that's on several bodies of land takes
-  its share where there's most to spare. If its islands are already more than that, it keeps only a
-  sliver of the mainland.
+  districts on a crowded island fall short alike, and the mainland shares the land that the island
+  can't take. A district that's on several bodies of land takes its share where there's most to
+  spare. If its islands are already more than that, it keeps only a sliver of the mainland.
 - A surplus that can't be avoided is spread in the same way: the other linked districts share the
   land that's left in proportion to their quotas, even if that leaves none of them exact.
 - A district that starts under 25 pixels, and has to more than double to 25 or more, is rounded into

@@ -33,26 +33,28 @@ a wrong command line or a file that can't be read or saved.
 The coast doesn't move, so an island keeps its size. Nor do lakes, and if much land has to flow past
 a large one, the districts on its shore are drawn out into a dark streak. To avoid that, use
 boundaries that run through the lake. A district that needs more pixels than its quota just to reach
-all of its neighbors keeps a surplus, and the small districts near it may fall well short. The
-trading is a heuristic, so it may also leave a surplus that could have been avoided, as when two
-neighbors both have land on the same two islands.
+all of its neighbors keeps a surplus. The other linked districts share the land that's left in
+proportion to their quotas, so on such a map few are exact. One that's held on a ragged cape, behind
+several thin districts, may still fall well short. The trading is a heuristic, so it may also leave
+a surplus that could have been avoided.
 
 The wards of a crowded city grow into rounded patches, even if they start at one pixel or cover no
 pixel's center. The districts around a large city are pressed into thin arcs. In about one in a
 hundred invented cities on a ragged or slanting coast, a ward still ends far from its quota or as a
-thread. At the end of a spit, behind a neck of a few pixels, it's about one in five, and now and
-then the whole city stays tiny. The table shows a missed quota, and a lower `--people-per-pixel`
-usually mends it. A city that the coast holds fast is traded again up to four times, and many tiny
-wards on a maze of islands can take tens of times as long.
+thread. **A city behind a narrow neck usually misses its quotas.** Behind a neck of 2 pixels, every
+ward missed by over a tenth in 14 of 20 cities. Behind one of 8 pixels, none missed. The table shows
+a missed quota, and a lower `--people-per-pixel` widens the neck. A city that the coast holds fast
+is traded again up to four times, and many tiny wards on a maze of islands can take tens of times as
+long.
 
 **Around districts of about a pixel, the contacts can differ from the real borders.** The contacts
 that are kept are those of the `--no-trade` picture, where a corner doesn't count. A border that's
 shorter than a pixel may be missing there, and so may an isthmus that's narrower than one. A ward
-that covers no pixel's center is put on a spare pixel nearby, beside whoever is there. On the coast
-that may even be an island of one pixel, which can't grow. So run `--no-trade` first, and look in
-its table for districts of only a few pixels. If their neighbors matter, lower `--people-per-pixel`
-until each is several pixels across (a quarter of the number makes them twice as wide), or merge the
-smallest wards in the input.
+that covers no pixel's center is put on a spare pixel nearby, on land that it really borders, and
+beside whoever is there. A real islet stays an islet, unless its pixel is beside the coast. So run
+`--no-trade` first, and look in its table for districts of only a few pixels. If their neighbors
+matter, lower `--people-per-pixel` until each is several pixels across (a quarter of the number
+makes them twice as wide), or merge the smallest wards in the input.
 
 | Invented country | Land pixels | Time | Left as surplus |
 |-|-:|-:|-:|
@@ -64,13 +66,16 @@ smallest wards in the input.
 | In src/ | |
 |-|-|
 | geojson, raster, quota | Read the districts, fill them into a grid of labels, and share out the land |
-| goals | Work out how near to its quota each district can get, since land can't cross water |
+| meetings, shores | Keep a district that's too small for a pixel with the land that it borders |
+| bodies, goals | Work out how near to its quota each district can get, since land can't cross water |
 | board, neighborhood, border_changes | Make every transfer, and refuse those that would break a rule |
 | pressure, current | Find a smooth current from the undersized districts to the oversized ones |
 | drift, handover | Move border pixels with that current, which does most of the work and keeps the shapes |
 | specks, shove, plump | Find the districts that start tiny, let them push whole rows of others aside, and round them |
 | stretch | Widen a ragged coast for a while, where it holds specks fast |
-| relay | Pass exact numbers of pixels along chains of neighbors, to finish |
+| relay, parts | Pass exact numbers of pixels along chains of neighbors, to finish |
+| footholds | Put a district back on an island that it lost and turns out to need |
+| shortfall, pry | Spread the cost of a surplus that remains, even to districts that are walled in |
 | trade, audit, pieces | Run those stages, and check the result |
 | picture, png, cartogram | Write the picture and the table |
 | rules, links, heirs | State the rules for the claims, and prove that no transfer splits a district |
@@ -95,15 +100,16 @@ always water is only tested.
 
 **Checked on every run,** before a traded map is saved: the whole map keeps those same rules,
 compared with the `--no-trade` one. It's proved that the check passes no map that breaks them, and
-that it can't be skipped. This is what guards a stretch, which isn't proved by itself. One piece of
-a district may drift onto the old ground of another, which looks like a split. So the check counts
-the pieces, and looks for a split among the pixels that never changed hands. The record of those is
-proved for a transfer, and only tested through a stretch.
+that it can't be skipped. This is what guards a stretch, and putting a district back on an island
+that it lost, neither of which is proved by itself. One piece of a district may drift onto the old
+ground of another, which looks like a split. So the check counts the pieces, and looks for a split
+among the pixels that never changed hands. The record of those is proved for a transfer, and only
+tested through those two.
 
 **Only tested:** that the check passes every map that the trading makes, reading and filling the
-polygons, the scale, who gets the pixels left over from rounding, how islands are shared, how near
-the areas come to the quotas, and that a city's wards become patches within a tenth of theirs. That
-last is tried on some 400 cities, with straight and ragged coasts and up to 25 rural districts, but
-on only a few that are on a spit. The tests named "known fault" hold cities where it fails. The
-scripts in test/ and slow/ find areas, pieces, splits and contacts again from the saved picture,
-with code of their own.
+polygons, the scale, that a tiny district is put on land that it borders, who gets the pixels left
+over from rounding, how islands are shared, how a surplus is spread, how near the areas come to the
+quotas, and that a city's wards become patches within a tenth of theirs. That last is tried on some
+400 cities, with straight and ragged coasts and up to 25 rural districts, but on only a few that are
+on a spit. The tests named "known fault" hold cities where it fails. The scripts in test/ and slow/
+find areas, pieces, splits and contacts again from the saved picture, with code of their own.

@@ -219,7 +219,7 @@ test "a city at the end of a spit gets out through its neck" {
   )
 }
 
-// The next two show where rule 7 isn't met yet. They keep the other rules, and mustn't get worse.
+// The next two show the limits of rule 7. They keep the other rules, and mustn't get worse.
 test "known fault: a ward on a rough coast may end as a thread" {
   set_time_limit(300s)
   expect on_a_spit(6, 5, 14, 0, 99).failed_wards() == [9, 14]
