@@ -49,6 +49,7 @@
   spare. If its islands are already more than that, it keeps only a sliver of the mainland.
 - A surplus that can't be avoided is spread in the same way: the other linked districts share the
   land that's left in proportion to their quotas, even if that leaves none of them exact.
+  On a map of over 1,000 districts, each may pay a pixel more, so that the furthest pay less.
 - A district that starts under 25 pixels, and has to more than double to 25 or more, is rounded into
   a patch and doesn't keep its shape. But if the map only comes out exact without that, it's left out.
 - A district with no people has a quota of 0, and keeps at least one pixel as a surplus. It gets no

@@ -13,14 +13,21 @@ const max_sharings = 8
 // A district that's pried open may leave a neighbor short, which needs prying in its turn.
 const max_pries = 4
 
+// With more districts than this, each may end a pixel below its goal. Then there's always land to
+// spare nearby, where rounding would have single pixels hauled across the whole map.
+const max_exact_districts = 1000
+
 // The quotas are indexed by label. The total of the surpluses and shortfalls stays within
 // `max_distance`, unless that would leave a district badly short.
 pub fn spread(edit board: Board, quotas: [Int], max_distance: Int) {
   var even = copy board, sharing = Sharing.new(board, quotas)
+  slack = if quotas.size - 1 > max_exact_districts { 1 } else { 0 }
   for _ in 0..max_sharings {
     sharing.write_off_surpluses(even)
-    if even.distance_from(sharing.goals) == 0 { break }
-    deliver(edit even, sharing.goals, quotas)
+    targets = sharing.goals.map(goal => goal - slack)
+    spares = List.filled_by(targets.size, label => even.areas[label] - targets[label])
+    if spares.all(spare => spare >= 0) { break }
+    deliver(edit even, targets, quotas)
   }
 
   // A thin district gets a little longer as land is passed through it.
