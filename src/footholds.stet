@@ -41,6 +41,7 @@ pub fn restore(board: Board, first: Grid, goals: [Int]) -> Board? {
 // Whether a district that takes the pixel touches just its owner, and leaves that one whole.
 fn is_spare(grid: Grid, pixel: Int) -> Bool {
   (owner, sides) = (grid.labels[pixel], grid.beside(pixel))
-  sides.all(next => grid.labels[next] == owner or grid.labels[next] == water)
+  owner != water
+    and sides.all(next => grid.labels[next] == owner or grid.labels[next] == water)
     and neighborhood.has_detour(grid, pixel)
 }
