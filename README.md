@@ -61,6 +61,7 @@ makes them twice as wide), or merge the smallest wards in the input.
 | 60 million people, 400 districts | 600,000 | 1 s | none |
 | 330 million, 3,000 districts | 3,300,000 | 20 s | under 0.1% |
 | 1.4 billion, 700 districts | 14,000,000 | 40 s | none |
+| 150 million, 65,535 districts, 1,300 of them empty | 1,500,000 | 40 s | 0.6% |
 
 ## How it works
 | In src/ | |
@@ -110,6 +111,7 @@ tested through those two.
 polygons, the scale, that a tiny district is put on land that it borders, who gets the pixels left
 over from rounding, how islands are shared, how a surplus is spread, how near the areas come to the
 quotas, and that a city's wards become patches within a tenth of theirs. That last is tried on some
-400 cities, with straight and ragged coasts and up to 25 rural districts, but on only a few that are
-on a spit. The tests named "known fault" hold cities where it fails. The scripts in test/ and slow/
-find areas, pieces, splits and contacts again from the saved picture, with code of their own.
+200 cities with straight coasts and 30 with ragged ones, and up to 25 rural districts, but on only a
+few that are on a spit. The tests named "known fault" hold cities where it fails. The scripts in
+test/ and slow/ find areas, pieces, splits and contacts again from the saved picture, with code of
+their own.
