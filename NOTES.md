@@ -1,11 +1,8 @@
 # Notes
 
 ## Open questions
-- **Should a real islet that's within a pixel of the coast be kept off it?** We take "stays an
-  islet" to mean that it isn't moved to the land. So if its own pixel is beside the coast, it touches
-  the coast, and trades like any other district.
-- **Should a chain of tiny districts between two islands stay together?** We put each link with
-  whichever of the two its search finds first, so two links that meet may end on different islands.
+- **What's a "character" in a label?** We count Unicode code points. So a letter with a separate
+  accent counts twice, and a Chinese character is squeezed to the width of a Latin one.
 
 ## Rules that must always hold
 1. The quotas add up exactly to the number of land pixels, and each is within one pixel of the
@@ -28,7 +25,11 @@
    others that cover none, it's on the same body of land as one of those, whatever the input's order.
 9. Nobody pays much more than their part of another district's surplus. A district whose share of
    the land that's left is 50 pixels or more ends no more than a twentieth below it, unless the coast
-   or the contacts prevent that.
+   or the contacts prevent that. This comes before keeping the total of surpluses and shortfalls low.
+10. The sheet shows the same map as the picture. Each district's shape covers exactly its own pixels,
+    so its area is the table's.
+11. The shading never misleads. A district has the color of the one class whose range in the key
+    holds its value, and the key's people add up to the whole population.
 
 ## Other rules
 - Where polygons overlap, the smaller district gets the pixel. If overlaps or crossed rings put the
@@ -39,8 +40,10 @@
   beside that pixel. One whose pixels all go to smaller districts is placed in the same way.
 - Rule 8 puts a district with the very polygons that it meets, and not on another island of their
   district's, unless none of them has a pixel.
-- A real islet, which meets no district that covers a center, stays where it is. A district that
-  rule 8 places keeps off the water beside it, unless there's no other room.
+- A chain of tiny districts between two islands may be divided between them.
+- A real islet, which meets no district that covers a center, stays where it is. If its pixel is
+  beside the coast, it joins the coast and trades like any other district. A district that rule 8
+  places keeps off the water beside it, unless there's no other room.
 - Pixels that are left over from rounding the quotas go to the largest remainders, and to the
   earlier district in a tie.
 - Districts that are linked by borders share their land in proportion to their quotas. So all the
@@ -68,3 +71,21 @@
 - These are refused: a district with no area, a map where nobody lives, a scale that leaves no room
   for some district, a latitude beyond a pole under `--degrees`, and a picture that would overwrite
   the input.
+- On the sheet, each district is one path, in the table's order, and one unit is one pixel. No name
+  can add markup, and a character that XML forbids is shown as U+FFFD.
+- A district's class is 1 plus the number of breaks at or below its value. The key has every class,
+  even an empty one, and never rounds a break. Values and breaks are read as 64-bit floats, so one
+  that's too large for that is refused.
+- Without `--breaks`, only districts with a value count. For each of one to four fifths of their
+  people, the break is the value, other than the lowest, with nearest to that many people below it.
+  The lower wins a tie, and repeats are dropped.
+- A label's box lies wholly on its district, is at least a hundredth of the picture's longer side
+  high, and is 0.6 of its height wide per character. It goes where there's most room, and grows to
+  at most a fortieth of that side. It's black or white, whichever is easier to read.
+- A district whose name is blank or fits nowhere gets its row number, in italics, since a name may be
+  a number too. The note on districts with no label is left out if there are none.
+- The key, the note and the list are below the map. The key's square stands for 1, 2 or 5 times a
+  power of ten: the most that's within a fiftieth of all the people, or else one person.
+- A district that's off its quota by over a tenth, and by over a pixel, is hatched. Under
+  `--no-trade` there's no hatching and no square.
+- The sheet is saved before the picture, so if it can't be saved, nothing is.
