@@ -1,13 +1,14 @@
-// Turns districts into a picture and a table of its areas.
+// Turns districts into a picture, a sheet and a table of its areas.
 import csv
 import ./audit
 import ./district { District }
 import ./grid { Grid, Label, max_districts }
 import ./picture { Paint }
-import ./png { Color }
 import ./quota
 import ./raster
 import ./rules
+import ./sheet
+import ./svg { css }
 import ./trade
 
 pub type PeoplePerPixel = F64 where it > 0.0 and it.is_finite(), "must be a number above 0"
@@ -82,6 +83,12 @@ pub fn Cartogram.png(self) -> List<u8> {
   picture.draw(@grid, @paints)
 }
 
+pub fn Cartogram.svg(self, districts: [District]) -> Text {
+  require districts.size == @quotas.size - 1
+
+  sheet.draw(@grid, districts, @paints)
+}
+
 // The quotas add up to the number of pixels in the picture that aren't white.
 pub proof fn quotas_fill_the_picture(map: Cartogram) {
   claim map.quotas[1..].sum()
@@ -148,5 +155,3 @@ fn write_line(edit writer: csv.Writer, cells: [Text]) {
   for cell in cells { writer.write_cell(cell) }
   writer.end_row()
 }
-
-fn css(color: Color) -> Text { "#{Int(color).hex(6)}" }

@@ -5,6 +5,7 @@ import server/scenarios { CommandResult, check_all_or_nothing, read_file_bytes, 
 import ./grid { Grid, Label, water }
 import ./plain
 import ./png_reader
+import ./svg_reader
 
 // A district that's a rectangle from `west` to `east`, and 10 units high.
 fn strip(name: Str, population: Int, west: Int, east: Int) -> Text {
@@ -451,4 +452,63 @@ test "so do neighbors that have half of an island each" with scenarios {
       `C,150000,1500,1500,0,0,"#e0c181","#806141"`,
     ],
   )
+}
+
+fn saved_sheet() -> Text {
+  scenarios.read_file("sheet") else panic("no sheet was saved")
+}
+
+// Checks the table's lines after its header, and that the picture is the one that's saved without a
+// sheet. Returns the sheet.
+fn expect_sheet(features: [Text], options: Str, lines: [Text]) -> Text {
+  var sheet = ""
+  with_input(collection(features), () => {
+    run = run_command("in out --sheet sheet {options}")
+    expect run.exit_code == 0 and run.stdout.lines()[1..].join("\n") == lines.join("\n")
+    _ = run_command(if options.contains("--no-trade") { "in bare --no-trade" } else { "in bare" })
+    expect read_file_bytes("out") == read_file_bytes("bare")
+    sheet = saved_sheet()
+  })
+
+  sheet
+}
+
+fn expect_refusal(districts: Str, options: Str, exit_code: u8, message: Str) {
+  with_input(districts, () => {
+    expect run_command("in out {options}") == refusal(exit_code, message)
+    expect read_file_bytes("out") is none and read_file_bytes("sheet") is none
+    expect scenarios.read_file("in") == districts
+  })
+}
+
+test "a sheet has a path for each district, with its pieces and holes" with scenarios {
+  ayr = rectangles("Ayr & <Bute>", 700_000, [[0.0, 0.0, 90.0, 100.0], [95.0, 0.0, 105.0, 100.0]])
+  sheet = expect_sheet(
+    [
+      ayr.replace("[0,100],[0,0]]", "[0,100],[0,0]],[{square(40.0, 40.0, 10.0)}]"),
+      rectangles("Århus", 300_000, [[40.0, 40.0, 50.0, 50.0]]),
+    ],
+    "",
+    [
+      `Ayr & <Bute>,700000,7000,7000,0,0,"#e0a081","#804041"`,
+      `Århus,300000,3000,3000,0,0,"#80c1c0","#206180"`,
+    ],
+  )
+
+  expect svg_reader.elements(sheet, "districts", "path").map(path => path.at("d").count("M"))
+    == [3, 1]
+  expect svg_reader.fills(sheet, "districts", "path") == ["#e0a081", "#80c1c0"]
+  expect svg_reader.tooltips(sheet)
+    == ["Ayr &amp; &lt;Bute&gt;: 700,000 people", "Århus: 300,000 people"]
+}
+
+test "a sheet that's another file, or can't be saved, is refused" with scenarios {
+  (path, message) = each(
+    ("in", "--sheet would overwrite the districts"),
+    ("out", "--sheet would overwrite the picture"),
+    ("./out", "--sheet would overwrite the picture"),
+    ("x/sheet", `"x/sheet": no such file or folder`),
+  )
+
+  expect_refusal(town_and_moor(), "--sheet {path}", 2, message)
 }
