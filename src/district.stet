@@ -1,4 +1,4 @@
-// The districts as they're given: a name, a population and some polygons.
+// The districts as they're given: a name, a population, some polygons and perhaps a value.
 
 // Coordinates are on a plane, where x grows to the east and y to the north.
 pub data Point { x: F64, y: F64 }
@@ -8,7 +8,10 @@ pub type Ring = List<Point>
 
 pub data Polygon { outline: Ring, holes: List<Ring> = [] }
 
-pub data District { name: Text, population: Size, polygons: List<Polygon> }
+// A figure that a sheet is shaded by, such as the rate of unemployment.
+pub type Value = F64 where it.is_finite()
+
+pub data District { name: Text, population: Size, polygons: List<Polygon>, value: Value? = none }
 
 pub fn District.area(self) -> F64 { @polygons.sum(polygon => polygon.area()) }
 
