@@ -1,0 +1,74 @@
+// Sorts the districts into classes by their values, and gives each class a color.
+import ./breaks { Breaks, max_breaks }
+import ./district { District, Value }
+import ./png { Color }
+
+// What the key says of a class. A range includes its lower end, and not its upper one.
+pub type Range = only(Value) | under(Value) | between(Value, Value) | at_least(Value) | no_data
+
+pub fn Range.holds(self, value: Value?) -> Bool {
+  number = value else return self is :no_data
+  match self {
+    :only(single) => number == single
+    :under(high) => number < high
+    :between(low, high) => low <= number < high
+    :at_least(low) => low <= number
+    :no_data => false
+  }
+}
+
+pub data Class { range: Range, color: Color, people: i128 }
+
+// The classes run from low to high, and then "no data" if any district has none. `class_of` gives
+// each district's position among them.
+pub type Shading {
+  pub readonly property: Text,
+  pub readonly classes: List<Class>,
+  pub readonly class_of: List<Size>,
+}
+
+pub type NoValues { pub property: Text }
+
+const no_data_color: Color = 0xbebebe
+
+// With no breaks given, the classes hold about equal numbers of people.
+pub fn Shading.new(property: Str, districts: [District], given: Breaks?) -> Shading {
+  some_value = districts.filter_map(district => district.value).first()
+    else fail NoValues { property }
+  breaks = given else Breaks.by_people(districts)
+  count = breaks.values.size + 1
+  var classes = List.filled_by(count, i => {
+    Class { range: range(breaks, i, some_value), color: blue(i, count), people: 0 }
+  })
+
+  if districts.any(district => district.value is none) {
+    classes.push(Class { range: :no_data, color: no_data_color, people: 0 })
+  }
+
+  class_of = districts.map(district => position(breaks, district.value))
+  for i, district in districts { classes[class_of[i]].people += district.population }
+  Shading { property, classes, class_of }
+}
+
+fn position(breaks: Breaks, value: Value?) -> Size {
+  number = value else return breaks.values.size + 1
+  breaks.values.count(each => each <= number)
+}
+
+// There are no breaks only if every district that has a value has the same one.
+fn range(breaks: Breaks, position: Int, some_value: Value) -> Range {
+  match (breaks.values.get(position - 1), breaks.values.get(position)) {
+    (none, none) => :only(some_value)
+    (none, some(high)) => :under(high)
+    (some(low), some(high)) => :between(low, high)
+    (some(low), none) => :at_least(low)
+  }
+}
+
+// Green stays halfway between red and blue, so the hue doesn't change. A lone class is a mid blue.
+fn blue(position: Int, count: Int) -> Color {
+  require 0 <= position < count <= max_breaks + 1
+
+  step = if count == 1 { 8 } else { 24 * position / (count - 1) }
+  Color(0xd2e6fa - step * 0x080604)
+}
