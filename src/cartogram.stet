@@ -7,6 +7,7 @@ import ./picture { Paint }
 import ./quota
 import ./raster
 import ./rules
+import ./shading { Shading }
 import ./sheet
 import ./svg { css }
 import ./trade
@@ -83,10 +84,10 @@ pub fn Cartogram.png(self) -> List<u8> {
   picture.draw(@grid, @paints)
 }
 
-pub fn Cartogram.svg(self, districts: [District]) -> Text {
+pub fn Cartogram.svg(self, districts: [District], shading: Shading?) -> Text {
   require districts.size == @quotas.size - 1
 
-  sheet.draw(@grid, districts, @paints)
+  sheet.draw(@grid, districts, @paints, shading)
 }
 
 // The quotas add up to the number of pixels in the picture that aren't white.
@@ -98,40 +99,46 @@ pub proof fn quotas_fill_the_picture(map: Cartogram) {
 }
 
 // The areas are counted afresh from the grid that the picture is drawn from.
-pub fn Cartogram.csv(self, districts: [District]) -> Text {
+pub fn Cartogram.csv(self, districts: [District], shading: Shading? = none) -> Text {
   require districts.size == @quotas.size - 1
 
   // After the header, each district has one line, in order.
   claim write_line.calls.size == districts.size + 1
-  claim before write_line(_, cells) {
+  claim before write_line(_, cells, _) {
     label = write_line.calls.size
     label == 0 or (label <= districts.size and @is_row(cells, districts[label - 1], label))
   }
 
   areas = @grid.count_areas(districts.size)
-  var writer = csv.Writer.for_people(',', line_ending: :lf)
-  write_line(edit writer, [
-    "district", "population", "quota", "pixels", "surplus", "shortfall", "fill", "outline",
-  ])
+  var table = ""
+  write_line(
+    edit table,
+    ["district", "population", "quota", "pixels", "surplus", "shortfall", "fill", "outline"],
+    shading.map(_ => "class"),
+  )
 
   for i, district in districts {
     invariant write_line.calls.size == i + 1
 
     (area, quota, paint) = (areas[i + 1], @quotas[i + 1], @paints[i + 1])
     proof picture.shows_the_area(@grid, @paints, i + 1)
-    write_line(edit writer, [
-      district.name,
-      "{district.population}",
-      "{quota}",
-      "{area}",
-      "{max(area - quota, 0)}",
-      "{max(quota - area, 0)}",
-      css(paint.fill),
-      css(paint.outline),
-    ])
+    write_line(
+      edit table,
+      [
+        district.name,
+        "{district.population}",
+        "{quota}",
+        "{area}",
+        "{max(area - quota, 0)}",
+        "{max(quota - area, 0)}",
+        css(paint.fill),
+        css(paint.outline),
+      ],
+      shading.map(shaded => shaded.cell(i)),
+    )
   }
 
-  writer.take_text()
+  table
 }
 
 // Whether the cells are true of a district, going by the colors of the picture.
@@ -151,7 +158,11 @@ spec fn Cartogram.is_row(self, cells: [Text], district: District, label: Int) ->
     and cells[7] == css(outline)
 }
 
-fn write_line(edit writer: csv.Writer, cells: [Text]) {
+// The class goes in by hand, since the writer would quote it, as it does every cell after a color.
+fn write_line(edit table: Text, cells: [Text], class: Text?) {
+  var writer = csv.Writer.for_people(',', line_ending: :lf)
   for cell in cells { writer.write_cell(cell) }
   writer.end_row()
+  line = writer.take_text()
+  table.add(if class is some(last) { "{line.trim_suffix("\n")},{last}\n" } else { line })
 }

@@ -1,20 +1,24 @@
 // Reads districts from a GeoJSON FeatureCollection (RFC 7946).
 import json
-import ./district { District, Point, Polygon, Ring }
+import ./district { District, Point, Polygon, Ring, Value }
 
-// The names of the properties that hold a district's name and its population.
-pub data Fields { name: Text = "name", population: Text = "population" }
+// The names of the properties that hold a district's name, its population and any value.
+pub data Fields { name: Text = "name", population: Text = "population", value: Text? = none }
+
+pub type BadValue { pub district: Text, pub property: Text }
 
 pub fn read_districts(source: [u8], fields: Fields) -> List<District> {
   document = json.parse(source)
-  document.at("features").list(f: feature => read_district(feature, fields))
+  var districts = List<District>()
+  for feature in document.at("features").items() { districts.push(read_district(feature, fields)) }
+  districts
 }
 
 fn read_district(feature: json.Node, fields: Fields) -> District {
   properties = feature.at("properties")
   name = properties.at(fields.name)
   geometry = feature.at("geometry")
-  district = District {
+  var district = District {
     name: if name.as_int() is some(code) { "{code}" } else { name.text() },
     population: read_population(properties.at(fields.population)),
     polygons: read_polygons(geometry),
@@ -23,6 +27,12 @@ fn read_district(feature: json.Node, fields: Fields) -> District {
   area = district.area()
   if not area.is_finite() { fail geometry.error("is too large to measure") }
   if area <= 0.0 { fail geometry.error("has no area") }
+  if fields.value is some(property) and properties.at(property).has_value() {
+    number = properties.at(property).as_float()
+      else fail BadValue { district: district.name, property }
+    district.value = Value(number)
+  }
+
   district
 }
 

@@ -10,7 +10,7 @@ fn read_one(properties: Str, geometry: Str, fields: Fields = Fields {}) -> Distr
 }
 
 fn complaint(properties: Str, geometry: Str) -> Text {
-  _ = read_one(properties, geometry) catch e { return "{e}" }
+  _ = read_one(properties, geometry) catch json.Error(e) { return "{e}" }
   "accepted"
 }
 
@@ -47,4 +47,16 @@ test "a mistake is reported with its place" {
     == `"features[0].geometry.coordinates[0][2][1]": is needed`
   expect complaint(ashby, polygon("[[0,0],[1e300,0],[0,1e300]]"))
     == `"features[0].geometry": is too large to measure`
+}
+
+fn value_of(rate: Str) -> Value? {
+  properties = `{"name":"Ashby","population":700,` + rate + "}"
+  read_one(properties, polygon(square), Fields { value: "rate" }).value
+}
+
+test "a value is a number, or else null or missing" {
+  expect value_of(`"rate":-3.5`) == -3.5 and value_of(`"rate":0`) == 0.0
+  expect value_of(`"rate":null`) is none and value_of(`"other":"x"`) is none
+  wrong = each(`"4.5"`, `""`, `"NaN"`, "true", "[1]", "\{}", "1e999")
+  expect value_of(`"rate":` + wrong) fails BadValue { district: "Ashby", .. }
 }

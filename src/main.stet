@@ -6,9 +6,11 @@ import file_details
 import io
 import json
 import system
+import ./breaks { Breaks }
 import ./cartogram { Cartogram, PeoplePerPixel }
 import ./district
 import ./geojson
+import ./shading { NoValues, Shading }
 
 // Reads DISTRICTS as GeoJSON, saves PICTURE as a PNG map in which area stands for people, and
 // prints each district's surplus or shortfall as CSV.
@@ -21,6 +23,8 @@ data Options {
   degrees: Bool,                             // the coordinates are longitudes and latitudes
   no_trade: Bool,                            // draw the districts in their real shapes
   sheet: cli.File?,                          // also save the map as an SVG sheet
+  shade: Text?,                              // color the sheet by this property
+  breaks: Text?,                             // the classes' breaks, such as -2,0,4.5
 }
 
 Options is cli.Cli {
@@ -30,44 +34,64 @@ Options is cli.Cli {
   name as "--name PROPERTY"
   population as "--population PROPERTY"
   sheet as "--sheet MAP.svg"
+  shade as "--shade PROPERTY"
+  breaks as "--breaks NUMBERS"
 }
 
-table Clash        | message: LogLine {
+table Misuse       | message: LogLine {
   picture_is_input | "the picture would overwrite the districts"
   sheet_is_input   | "--sheet would overwrite the districts"
   sheet_is_picture | "--sheet would overwrite the picture"
+  shade_alone      | "--shade needs --sheet"
+  breaks_alone     | "--breaks needs --shade"
+  bad_breaks       | "--breaks has to be one to eight strictly rising numbers, such as -2,0,4.5"
 }
 
 fn run(options: Options) {
   // The table that's printed is of the same map as the picture that has been saved.
   claim before io.write_stdout(printed) {
     last Cartogram.png(drawn) returned file
-      and last Cartogram.csv(counted, _) returned table
+      and last Cartogram.csv(counted, _, _) returned table
       and last io.save(_, saved, _) returned _
       and identical(drawn, counted)
       and saved == file
       and printed == table.bytes
   }
 
+  breaks = read_breaks(options)
+  if options.shade is not none and options.sheet is none { fail Misuse.shade_alone }
+
   (input, output) = (options.districts.path(), options.picture.path())
   source = io.read(input)
-  if io.is_same_file(input, output) { fail Clash.picture_is_input }
+  if io.is_same_file(input, output) { fail Misuse.picture_is_input }
   sheet = options.sheet?.path()
   if sheet is some(path) {
-    if io.is_same_file(path, input) { fail Clash.sheet_is_input }
-    if are_same_output(path, output) { fail Clash.sheet_is_picture }
+    if io.is_same_file(path, input) { fail Misuse.sheet_is_input }
+    if are_same_output(path, output) { fail Misuse.sheet_is_picture }
   }
 
-  fields = geojson.Fields { name: options.name, population: options.population }
+  fields = geojson.Fields {
+    name: options.name,
+    population: options.population,
+    value: options.shade,
+  }
+
   var districts = geojson.read_districts(source, fields)
   if options.degrees { district.flatten_degrees(edit districts) }
+  shading = options.shade.map(property => Shading.new(property, districts, breaks))
   var map = Cartogram.new(districts, options.people_per_pixel)
   if not options.no_trade { map.balance() }
 
   // The table comes last, so that there's never one for a map that wasn't saved.
-  if sheet is some(path) { io.save(path, map.svg(districts)) }
+  if sheet is some(path) { io.save(path, map.svg(districts, shading)) }
   io.save(output, map.png())
-  io.write_stdout(map.csv(districts))
+  io.write_stdout(map.csv(districts, shading))
+}
+
+fn read_breaks(options: Options) -> Breaks? {
+  text = try options.breaks
+  if options.shade is none { fail Misuse.breaks_alone }
+  Breaks.parse(text) else fail Misuse.bad_breaks
 }
 
 // Whether two saves would go to one file, which needn't exist yet, even if a link leads to it.
@@ -81,9 +105,12 @@ fn main() -> u8 {
   run(options) catch e {
     return match e {
       json.Error(mistake) => report(1, "{mistake}")
+      geojson.BadValue(bad) =>
+        report(1, "the {bad.property} of {bad.district} has to be a number or null")
+      NoValues(missing) => report(1, "no district has a value for {missing.property}")
       cartogram.Problem(problem) => report(1, "{problem.message}")
       district.NotDegrees(_) => report(1, "a latitude is beyond a pole: leave out --degrees")
-      Clash(clash) => report(2, "{clash.message}")
+      Misuse(misuse) => report(2, "{misuse.message}")
       io.Error(failure) => report(2, "{failure}")
     }
   }

@@ -512,3 +512,134 @@ test "a sheet that's another file, or can't be saved, is refused" with scenarios
 
   expect_refusal(town_and_moor(), "--sheet {path}", 2, message)
 }
+
+// Each row is a name, a population, the west and east of a band 100 units high, and the JSON of a
+// rate, or "" to leave that out.
+fn bands(rows: [(Str, Int, Int, Int, Str)]) -> List<Text> {
+  rows.map(((name, population, west, east, rate)) => {
+    band = rectangles(name, population, [[F64(west), 0.0, F64(east), 100.0]])
+    if rate == "" {
+      band
+    } else {
+      band.replace(`"population"`, `"rate":` + rate + `,"population"`)
+    }
+  })
+}
+
+test "given breaks sort the districts into classes" with scenarios {
+  sheet = expect_sheet(
+    bands([
+      ("Fell", 100_000, 0, 20, "-3.5"),
+      ("Moor", 150_000, 20, 30, "-2"),
+      ("Vale", 250_000, 30, 50, "4.49"),
+      ("Port", 200_000, 50, 60, "4.5"),
+      ("Fen", 200_000, 60, 80, "null"),
+      ("Wold", 100_000, 80, 100, ""),
+    ]),
+    "--shade rate --breaks -2,0,4.5",
+    [
+      `Fell,100000,1000,1000,0,0,"#e0a081","#804041",1`,
+      `Moor,150000,1500,1500,0,0,"#80c1c0","#206180",2`,
+      `Vale,250000,2500,2500,0,0,"#e0c181","#806141",3`,
+      `Port,200000,2000,2000,0,0,"#a1a0c0","#414080",4`,
+      `Fen,200000,2000,2000,0,0,"#a1c081","#416041",`,
+      `Wold,100000,1000,1000,0,0,"#e1a1c0","#814180",`,
+    ],
+  )
+
+  expect svg_reader.fills(sheet, "districts", "path")
+    == ["#d2e6fa", "#92b6da", "#5286ba", "#12569a", "#bebebe", "#bebebe"]
+  expect svg_reader.tooltips(sheet)[2] == "Vale: 250,000 people, rate: 4.49"
+  expect svg_reader.tooltips(sheet)[4] == "Fen: 200,000 people, rate: no data"
+}
+
+test "without breaks, classes hold about equal numbers of people" with scenarios {
+  _ = expect_sheet(
+    bands([
+      ("A", 250_000, 0, 20, "10"),
+      ("B", 60_000, 20, 30, "3.25"),
+      ("C", 120_000, 30, 40, "1.5"),
+      ("D", 200_000, 40, 60, "null"),
+      ("E", 180_000, 60, 70, "12"),
+      ("F", 80_000, 70, 80, "2"),
+      ("G", 40_000, 80, 90, "7"),
+      ("H", 70_000, 90, 100, "3.25"),
+    ]),
+    "--shade rate",
+    [
+      `A,250000,2500,2500,0,0,"#e0a081","#804041",4`,
+      `B,60000,600,600,0,0,"#80c1c0","#206180",2`,
+      `C,120000,1200,1200,0,0,"#e0c181","#806141",1`,
+      `D,200000,2000,2000,0,0,"#a1a0c0","#414080",`,
+      `E,180000,1800,1800,0,0,"#a1c081","#416041",5`,
+      `F,80000,800,800,0,0,"#e1a1c0","#814180",2`,
+      `G,40000,400,400,0,0,"#c1e181","#618141",3`,
+      `H,70000,700,700,0,0,"#80a0c2","#204082",2`,
+    ],
+  )
+}
+
+test "a city with most of the people leaves two classes, under --no-trade" with scenarios {
+  _ = expect_sheet(
+    bands([
+      ("Fell", 50_000, 0, 25, "1"),
+      ("Moor", 50_000, 25, 50, "2"),
+      ("Vale", 50_000, 50, 75, "3"),
+      ("City", 850_000, 75, 100, "4"),
+    ]),
+    "--shade rate --no-trade",
+    [
+      `Fell,50000,500,2500,2000,0,"#e0a081","#804041",1`,
+      `Moor,50000,500,2500,2000,0,"#80c1c0","#206180",1`,
+      `Vale,50000,500,2500,2000,0,"#e0c181","#806141",1`,
+      `City,850000,8500,2500,0,6000,"#a1a0c0","#414080",2`,
+    ],
+  )
+}
+
+test "a mainland and a crowded isle with the same value are one class" with scenarios {
+  _ = expect_sheet(
+    bands([("Mainland", 850_000, 0, 90, "6"), ("Isle", 150_000, 100, 110, "6.0")]),
+    "--shade rate",
+    [
+      `Mainland,850000,8500,9000,500,0,"#e0a081","#804041",1`,
+      `Isle,150000,1500,1000,0,500,"#80c1c0","#206180",1`,
+    ],
+  )
+}
+
+fn vale_and_moor(rate: Str) -> Text {
+  collection(bands([("Vale", 600_000, 0, 50, "3"), ("Moor", 400_000, 50, 100, rate)]))
+}
+
+test "the table has a last column only under --shade, and no other value is read" with scenarios {
+  header = "district,population,quota,pixels,surplus,shortfall,fill,outline"
+  with_input(vale_and_moor(`"high"`), () => {
+    expect run_command("in out --sheet sheet").stdout.lines()[0] == header
+    expect run_command("in out --sheet sheet --shade population").stdout.lines()[0]
+      == header + ",class"
+  })
+}
+
+test "values that can't be shaded are refused" with scenarios {
+  (rate, property, message) = each(
+    (`"4.5"`, "rate", "the rate of Moor has to be a number or null"),
+    ("5", "rat", "no district has a value for rat"),
+  )
+
+  expect_refusal(vale_and_moor(rate), "--sheet sheet --shade {property}", 1, message)
+}
+
+test "options that don't go together are refused, and so are bad breaks" with scenarios {
+  (options, message) = each(
+    ("--shade rate", "--shade needs --sheet"),
+    ("--breaks 1", "--breaks needs --shade"),
+    ("--sheet sheet --breaks 1", "--breaks needs --shade"),
+    (
+      "--sheet sheet --shade rate --breaks 2,4,4",
+      "--breaks has to be one to eight strictly rising numbers, such as -2,0,4.5",
+    ),
+  )
+
+  expect_refusal(vale_and_moor("5"), options, 2, message)
+}

@@ -50,6 +50,12 @@ pub fn Shading.new(property: Str, districts: [District], given: Breaks?) -> Shad
   Shading { property, classes, class_of }
 }
 
+// Returns a district's class as the table gives it: counted from 1, and empty for no data.
+pub fn Shading.cell(self, district: Int) -> Text {
+  at = @class_of[district]
+  if @classes[at].range is :no_data { "" } else { "{at + 1}" }
+}
+
 fn position(breaks: Breaks, value: Value?) -> Size {
   number = value else return breaks.values.size + 1
   breaks.values.count(each => each <= number)

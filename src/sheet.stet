@@ -3,15 +3,25 @@ import markup
 import ./district { District }
 import ./grid { Grid }
 import ./picture { Paint }
+import ./png { Color }
+import ./shading { Shading }
 import ./shapes { Shape }
 import ./svg { css }
 
-// The paints are indexed by label.
-pub fn draw(grid: Grid, districts: [District], paints: [Paint]) -> Text {
+const shaded_outline: Color = 0x101820
+
+// The paints are the picture's, and are indexed by label.
+pub fn draw(grid: Grid, districts: [District], paints: [Paint], shading: Shading?) -> Text {
   traced = shapes.trace(grid, districts.size)
   var paths = List<Html>()
   for i, district in districts {
-    paths.push(path(traced[i + 1], paints[i + 1], tooltip(district)))
+    paint = if shading is some(shaded) {
+      Paint { fill: shaded.classes[shaded.class_of[i]].color, outline: shaded_outline }
+    } else {
+      paints[i + 1]
+    }
+
+    paths.push(path(traced[i + 1], paint, tooltip(district, shading)))
   }
 
   // An outline stays under a pixel wide, so that the thinnest district still shows its color.
@@ -28,7 +38,11 @@ fn path(shape: Shape, paint: Paint, tooltip: Str) -> Html {
   "<path d=\"{data}\" fill=\"{fill}\" stroke=\"{outline}\"><title>{tooltip}</title></path>\n"
 }
 
-fn tooltip(district: District) -> Text { "{district.name}: {people(district.population)}" }
+fn tooltip(district: District, shading: Shading?) -> Text {
+  plain = "{district.name}: {people(district.population)}"
+  shaded = shading else return plain
+  "{plain}, {shaded.property}: {district.value.map(value => "{value}") else "no data"}"
+}
 
 fn people(count: i128) -> Text {
   if count == 1 { "1 person" } else { "{count.text().with_commas()} people" }
