@@ -32,6 +32,8 @@ pub fn Grid.columns(self) -> Int { @width - 2 * margin }
 
 pub fn Grid.rows(self) -> Int { @height - 2 * margin }
 
+pub fn Grid.longer_side(self) -> Length { max(@width, @height) }
+
 // Returns the four pixels that share a side with this one.
 pub inline fn Grid.beside(self, pixel: Int) -> [Int; 4] {
   [pixel - @width, pixel + 1, pixel + @width, pixel - 1]

@@ -551,6 +551,16 @@ test "given breaks sort the districts into classes" with scenarios {
     == ["#d2e6fa", "#92b6da", "#5286ba", "#12569a", "#bebebe", "#bebebe"]
   expect svg_reader.tooltips(sheet)[2] == "Vale: 250,000 people, rate: 4.49"
   expect svg_reader.tooltips(sheet)[4] == "Fen: 200,000 people, rate: no data"
+  expect svg_reader.fills(sheet, "key", "rect")
+    == ["#d2e6fa", "#92b6da", "#5286ba", "#12569a", "#bebebe"]
+  expect svg_reader.texts(sheet, "key") == [
+    "rate",
+    "under -2: 100,000 people",
+    "-2 to under 0: 150,000 people",
+    "0 to under 4.5: 250,000 people",
+    "4.5 or more: 200,000 people",
+    "no data: 300,000 people",
+  ]
 }
 
 test "without breaks, classes hold about equal numbers of people" with scenarios {

@@ -2,6 +2,7 @@
 import markup
 import ./district { District }
 import ./grid { Grid }
+import ./key { Key, people }
 import ./picture { Paint }
 import ./png { Color }
 import ./shading { Shading }
@@ -24,11 +25,16 @@ pub fn draw(grid: Grid, districts: [District], paints: [Paint], shading: Shading
     paths.push(path(traced[i + 1], paint, tooltip(district, shading)))
   }
 
+  var key = Key.below(grid)
+  if shading is some(shaded) { key.add_classes(shaded) }
+
   // An outline stays under a pixel wide, so that the thinnest district still shows its color.
-  thickness = min(F64(max(grid.width, grid.height)) / 1000.0, 0.8)
-  svg.document(F64(grid.width), F64(grid.height), """
+  thickness = min(F64(grid.longer_side()) / 1000.0, 0.8)
+  svg.document(key.right, key.bottom, """
     <g id="districts" stroke-width="{thickness}" stroke-linejoin="round">
     {paths}</g>
+    <g id="key">
+    {key.parts}</g>
 
     """)
 }
@@ -42,8 +48,4 @@ fn tooltip(district: District, shading: Shading?) -> Text {
   plain = "{district.name}: {people(district.population)}"
   shaded = shading else return plain
   "{plain}, {shaded.property}: {district.value.map(value => "{value}") else "no data"}"
-}
-
-fn people(count: i128) -> Text {
-  if count == 1 { "1 person" } else { "{count.text().with_commas()} people" }
 }

@@ -5,15 +5,40 @@ import ./png { Color }
 // A viewer is asked to show a small sheet enlarged, until its longer side is at least this long.
 const min_shown_side = 1000.0
 
-pub fn document(width: F64, height: F64, content: Html) -> Text {
+// A character of a monospace font is about this part of its height wide.
+pub const char_width = 0.6
+
+pub data Frame { left: F64, top: F64, width: F64, height: F64 }
+
+pub fn document(right: F64, bottom: F64, content: Html) -> Text {
+  (width, height) = (right.ceil(), bottom.ceil())
   zoom = (min_shown_side / max(width, height)).ceil()
   whole: Html = """
-    <svg xmlns="http://www.w3.org/2000/svg" width="{width * zoom}" height="{height * zoom}" viewBox="0 0 {width} {height}">
+    <svg xmlns="http://www.w3.org/2000/svg" width="{width * zoom}" height="{height * zoom}" viewBox="0 0 {width} {height}" font-family="monospace">
     <rect width="{width}" height="{height}" fill="#ffffff"/>
     {content}</svg>
 
     """
   whole.xml()
 }
+
+// Returns one line of text, which is fitted to the frame's width whatever the viewer's font.
+pub fn text(words: Str, frame: Frame, ink: Color) -> Html {
+  (x, baseline) = (short(frame.left), short(frame.top + 0.8 * frame.height))
+  line = words.replace("\n", " ").replace("\r", " ").replace("\t", " ")
+  """
+    <text x="{x}" y="{baseline}" font-size="{short(frame.height)}" textLength="{short(frame.width)}" lengthAdjust="spacingAndGlyphs" xml:space="preserve" fill="{css(ink)}">{line}</text>
+
+    """
+}
+
+pub fn square(left: F64, top: F64, side: F64, fill: Str, outline: F64) -> Html {
+  """
+    <rect x="{short(left)}" y="{short(top)}" width="{short(side)}" height="{short(side)}" fill="{fill}" stroke="#000000" stroke-width="{short(outline)}"/>
+
+    """
+}
+
+fn short(length: F64) -> F64 { length.round_to(5) }
 
 pub fn css(color: Color) -> Text { "#{Int(color).hex(6)}" }

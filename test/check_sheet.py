@@ -2,11 +2,12 @@
 import json
 import re
 import xml.etree.ElementTree as ElementTree
+from fractions import Fraction
 
 from check_map import Survey
 
 SVG = "{http://www.w3.org/2000/svg}"
-TAGS = {"svg", "g", "rect", "path", "title"}
+TAGS = {"svg", "g", "rect", "path", "title", "text"}
 
 
 def shown(name):
@@ -47,6 +48,35 @@ def fill_path(path):
     return covered
 
 
+def box(element):
+    """Returns the left, top, right and bottom of a rectangle or a line of text."""
+    x, y = Fraction(element.get("x")), Fraction(element.get("y"))
+    if element.tag == SVG + "rect":
+        return x, y, x + Fraction(element.get("width")), y + Fraction(element.get("height"))
+    height = Fraction(element.get("font-size"))
+    return x, y - height * 4 / 5, x + Fraction(element.get("textLength")), y + height / 5
+
+
+def holds(words, value):
+    """Whether a range in the key holds a value."""
+    if words == "no data" or value is None:
+        return words == "no data" and value is None
+    match words.split():
+        case ["exactly", only]:
+            return value == float(only)
+        case ["under", high]:
+            return value < float(high)
+        case [low, "to", "under", high]:
+            return float(low) <= value < float(high)
+        case [low, "or", "more"]:
+            return float(low) <= value
+    raise AssertionError(words)
+
+
+def count(words):
+    return int(re.search(r"([\d,]+) (people|person)$", words)[1].replace(",", ""))
+
+
 class Sheet(Survey):
     """One run's table, picture and sheet, which is checked as it's read."""
 
@@ -60,9 +90,18 @@ class Sheet(Survey):
             assert element.tag.removeprefix(SVG) in TAGS
             assert not any(name.startswith("on") or "href" in name for name in element.attrib)
 
-        self.paths = self.group("districts")
+        self.width, self.height = self.water[0][0][1], len(self.water)
+        self.paths, self.key = self.group("districts"), self.group("key")
+        self.samples = [
+            (sample, meaning.text)
+            for sample, meaning in zip(self.key, self.key[1:]) if sample.tag == SVG + "rect"
+        ]
         self.check_shapes()
-        self.check_colors()
+        self.check_layout()
+        if "--shade" in options:
+            self.check_shading(options[options.index("--shade") + 1])
+        else:
+            assert [path.get("fill") for path in self.paths] == [row["fill"] for row in self.rows]
 
     def group(self, name):
         return self.svg.findall(f"{SVG}g[@id='{name}']/*")
@@ -80,5 +119,31 @@ class Sheet(Survey):
             (tooltip,) = path
             assert tooltip.text.startswith(f"{shown(given['name'])}: {given['population']:,} pe")
 
-    def check_colors(self):
-        assert [path.get("fill") for path in self.paths] == [row["fill"] for row in self.rows]
+    def check_layout(self):
+        """The key is below the map and on the sheet, and no two of its parts overlap."""
+        *origin, width, height = map(int, self.svg.get("viewBox").split())
+        assert origin == [0, 0] and width >= self.width and height >= self.height
+        beside = []
+        for left, top, right, bottom in sorted(map(box, self.key), key=lambda each: each[1]):
+            assert 0 <= left < right <= width and self.height <= top < bottom <= height
+            beside = [other for other in beside if other[2] > top]
+            assert all(right <= other[0] or other[1] <= left for other in beside)
+            beside.append((left, right, bottom))
+
+    def check_shading(self, name):
+        assert self.key[0].text == name
+        classes = [
+            (sample.get("fill"), meaning.split(": ")[0], count(meaning))
+            for sample, meaning in self.samples if sample.get("fill").startswith("#")
+        ]
+        assert len({fill for fill, _, _ in classes}) == len(classes)
+        people = [0] * len(classes)
+        for path, given, row in zip(self.paths, self.given, self.rows):
+            value = given.get(name)
+            (at,) = [i for i, (_, words, _) in enumerate(classes) if holds(words, value)]
+            assert path.get("fill") == classes[at][0]
+            assert row["class"] == ("" if value is None else str(at + 1))
+            told = path[0].text.rsplit(": ", 1)[1]
+            assert told == "no data" if value is None else float(told) == value
+            people[at] += given["population"]
+        assert people == [held for _, _, held in classes]

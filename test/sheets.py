@@ -1,13 +1,33 @@
 #!/usr/bin/env python3
 """Checks the sheets that the built program saves. It runs in an empty folder."""
 import os
+import random
 import subprocess
 
 from check_sheet import Sheet
 from invent_country import checkerboard, invent
 
-Sheet(invent(400, 20_000_000, seed=2))
+rng = random.Random(1)
+
+
+def with_rates(districts, draw):
+    for feature in districts["features"]:
+        feature["properties"]["rate"] = None if rng.random() < 0.05 else draw()
+    return districts
+
+
 Sheet(invent(40, 2_000_000, seed=1, wards=30), "--no-trade")
+Sheet(with_rates(invent(400, 20_000_000, seed=2), lambda: rng.gauss(5, 3)), "--shade", "rate")
+
+# Rounding any of these in the key would mislead.
+CLOSE = [-1e300, -0.0, 5e-324, 0.3, 0.1 + 0.2, 1e21, 1.0000000000000001e21, 1.7e308]
+close = with_rates(checkerboard(3, 40, lambda x, y: 1000), lambda: rng.choice(CLOSE))
+Sheet(close, "--shade", "rate")
+Sheet(close, "--shade", "rate", "--breaks", ",".join(map(repr, CLOSE)))
+
+# These are more people than 64 bits can count.
+crowded = with_rates(checkerboard(140, 140, lambda x, y: 10**15), lambda: 1)
+Sheet(crowded, "--shade", "rate", "--people-per-pixel", "2.5e14", "--no-trade")
 
 NAMES = [
     "</title><script>alert(1)</script>", "]]><!-- &amp; &#0; <?x", '" onload="x', "'", "", "  ",
