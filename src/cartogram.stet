@@ -84,10 +84,10 @@ pub fn Cartogram.png(self) -> List<u8> {
   picture.draw(@grid, @paints)
 }
 
-pub fn Cartogram.svg(self, districts: [District], shading: Shading?) -> Text {
+pub fn Cartogram.svg(self, districts: [District], shading: Shading?, is_traded: Bool) -> Text {
   require districts.size == @quotas.size - 1
 
-  sheet.draw(@grid, districts, @paints, shading)
+  sheet.draw(@grid, districts, @paints, if is_traded { @quotas } else { none }, shading)
 }
 
 // The quotas add up to the number of pixels in the picture that aren't white.

@@ -2,6 +2,7 @@
 import markup
 import unicode
 import ./grid { Grid }
+import ./scale { Square }
 import ./shading { Class, Range, Shading }
 import ./svg { Frame, char_width, css }
 
@@ -24,6 +25,12 @@ pub fn Key.add_classes(edit self, shading: Shading) {
 
 fn Key.add_class(edit self, class: Class) {
   @add_sample(@em, css(class.color), "{words(class.range)}: {people(class.people)}")
+}
+
+pub fn Key.add_hatching(edit self) { @add_sample(@em, svg.hatched, "hatched: not to scale") }
+
+pub fn Key.add_square(edit self, square: Square) {
+  @add_sample(square.side, "none", "the area of {people(square.people)}")
 }
 
 // A break is never rounded, since that could put a value on the wrong side of it.

@@ -83,7 +83,10 @@ fn run(options: Options) {
   if not options.no_trade { map.balance() }
 
   // The table comes last, so that there's never one for a map that wasn't saved.
-  if sheet is some(path) { io.save(path, map.svg(districts, shading)) }
+  if sheet is some(path) {
+    io.save(path, map.svg(districts, shading, not options.no_trade))
+  }
+
   io.save(output, map.png())
   io.write_stdout(map.csv(districts, shading))
 }

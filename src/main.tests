@@ -552,7 +552,7 @@ test "given breaks sort the districts into classes" with scenarios {
   expect svg_reader.tooltips(sheet)[2] == "Vale: 250,000 people, rate: 4.49"
   expect svg_reader.tooltips(sheet)[4] == "Fen: 200,000 people, rate: no data"
   expect svg_reader.fills(sheet, "key", "rect")
-    == ["#d2e6fa", "#92b6da", "#5286ba", "#12569a", "#bebebe"]
+    == ["#d2e6fa", "#92b6da", "#5286ba", "#12569a", "#bebebe", "none"]
   expect svg_reader.texts(sheet, "key") == [
     "rate",
     "under -2: 100,000 people",
@@ -560,6 +560,7 @@ test "given breaks sort the districts into classes" with scenarios {
     "0 to under 4.5: 250,000 people",
     "4.5 or more: 200,000 people",
     "no data: 300,000 people",
+    "the area of 20,000 people",
   ]
 }
 
@@ -590,7 +591,7 @@ test "without breaks, classes hold about equal numbers of people" with scenarios
 }
 
 test "a city with most of the people leaves two classes, under --no-trade" with scenarios {
-  _ = expect_sheet(
+  sheet = expect_sheet(
     bands([
       ("Fell", 50_000, 0, 25, "1"),
       ("Moor", 50_000, 25, 50, "2"),
@@ -605,10 +606,14 @@ test "a city with most of the people leaves two classes, under --no-trade" with 
       `City,850000,8500,2500,0,6000,"#a1a0c0","#414080",2`,
     ],
   )
+
+  expect not sheet.contains("url(#hatch)")
+  expect svg_reader.texts(sheet, "key")
+    == ["rate", "under 4: 150,000 people", "4 or more: 850,000 people"]
 }
 
-test "a mainland and a crowded isle with the same value are one class" with scenarios {
-  _ = expect_sheet(
+test "a crowded isle is hatched, and equal values are one class" with scenarios {
+  sheet = expect_sheet(
     bands([("Mainland", 850_000, 0, 90, "6"), ("Isle", 150_000, 100, 110, "6.0")]),
     "--shade rate",
     [
@@ -616,6 +621,12 @@ test "a mainland and a crowded isle with the same value are one class" with scen
       `Isle,150000,1500,1000,0,500,"#80c1c0","#206180",1`,
     ],
   )
+
+  expect svg_reader.elements(sheet, "hatching", "path").map(path => path.at("d"))
+    == [svg_reader.elements(sheet, "districts", "path")[1].at("d")]
+  expect svg_reader.texts(sheet, "key")
+    == ["rate", "exactly 6: 1,000,000 people", "hatched: not to scale", "the area of 20,000 people"]
+  expect svg_reader.elements(sheet, "key", "rect")[2].at("width") == "14.14214"
 }
 
 fn vale_and_moor(rate: Str) -> Text {

@@ -5,14 +5,22 @@ import ./grid { Grid }
 import ./key { Key, people }
 import ./picture { Paint }
 import ./png { Color }
+import ./scale
 import ./shading { Shading }
 import ./shapes { Shape }
 import ./svg { css }
 
 const shaded_outline: Color = 0x101820
 
-// The paints are the picture's, and are indexed by label.
-pub fn draw(grid: Grid, districts: [District], paints: [Paint], shading: Shading?) -> Text {
+// The picture's paints and the quotas are indexed by label. A map that hasn't been traded isn't
+// meant to be to scale, and is drawn with no quotas.
+pub fn draw(
+  grid: Grid,
+  districts: [District],
+  paints: [Paint],
+  quotas: [Int]?,
+  shading: Shading?,
+) -> Text {
   traced = shapes.trace(grid, districts.size)
   var paths = List<Html>()
   for i, district in districts {
@@ -27,12 +35,26 @@ pub fn draw(grid: Grid, districts: [District], paints: [Paint], shading: Shading
 
   var key = Key.below(grid)
   if shading is some(shaded) { key.add_classes(shaded) }
+  var hatching = List<Html>()
+  if quotas is some(owed) {
+    areas = grid.count_areas(districts.size)
+    for label in 1..areas.size {
+      if scale.is_off(areas[label], owed[label]) { hatching.push(hatch(traced[label])) }
+    }
+
+    if not hatching.is_empty() { key.add_hatching() }
+    key.add_square(scale.square(districts.sum(each => i128(each.population)), areas[1..].sum()))
+  }
 
   // An outline stays under a pixel wide, so that the thinnest district still shows its color.
-  thickness = min(F64(grid.longer_side()) / 1000.0, 0.8)
+  side = F64(grid.longer_side())
+  thickness = min(side / 1000.0, 0.8)
+  pattern: Html = if hatching.is_empty() { "" } else { svg.hatch_pattern(side / 200.0) }
   svg.document(key.right, key.bottom, """
-    <g id="districts" stroke-width="{thickness}" stroke-linejoin="round">
+    {pattern}<g id="districts" stroke-width="{thickness}" stroke-linejoin="round">
     {paths}</g>
+    <g id="hatching" pointer-events="none">
+    {hatching}</g>
     <g id="key">
     {key.parts}</g>
 
@@ -42,6 +64,10 @@ pub fn draw(grid: Grid, districts: [District], paints: [Paint], shading: Shading
 fn path(shape: Shape, paint: Paint, tooltip: Str) -> Html {
   (data, fill, outline) = (shapes.path_data(shape), css(paint.fill), css(paint.outline))
   "<path d=\"{data}\" fill=\"{fill}\" stroke=\"{outline}\"><title>{tooltip}</title></path>\n"
+}
+
+fn hatch(shape: Shape) -> Html {
+  "<path d=\"{shapes.path_data(shape)}\" fill=\"{svg.hatched}\"/>\n"
 }
 
 fn tooltip(district: District, shading: Shading?) -> Text {

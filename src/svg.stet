@@ -39,6 +39,21 @@ pub fn square(left: F64, top: F64, side: F64, fill: Str, outline: F64) -> Html {
     """
 }
 
+pub const hatched = "url(#hatch)"
+
+// Defines the fill `hatched`. Each dark line has a light one beside it, so the hatching shows on
+// any color, and makes none look like another class's.
+pub fn hatch_pattern(spacing: F64) -> Html {
+  (side, line) = (short(spacing), short(spacing / 10.0))
+  """
+    <defs><pattern id="hatch" width="{side}" height="{side}" patternUnits="userSpaceOnUse" patternTransform="rotate(45)">
+    <rect width="{line}" height="{side}" fill="#000000" fill-opacity="0.4"/>
+    <rect x="{line}" width="{line}" height="{side}" fill="#ffffff" fill-opacity="0.4"/>
+    </pattern></defs>
+
+    """
+}
+
 fn short(length: F64) -> F64 { length.round_to(5) }
 
 pub fn css(color: Color) -> Text { "#{Int(color).hex(6)}" }

@@ -7,7 +7,7 @@ from fractions import Fraction
 from check_map import Survey
 
 SVG = "{http://www.w3.org/2000/svg}"
-TAGS = {"svg", "g", "rect", "path", "title", "text"}
+TAGS = {"svg", "g", "rect", "path", "title", "text", "defs", "pattern"}
 
 
 def shown(name):
@@ -98,6 +98,7 @@ class Sheet(Survey):
         ]
         self.check_shapes()
         self.check_layout()
+        self.check_scale("--no-trade" not in options)
         if "--shade" in options:
             self.check_shading(options[options.index("--shade") + 1])
         else:
@@ -129,6 +130,21 @@ class Sheet(Survey):
             beside = [other for other in beside if other[2] > top]
             assert all(right <= other[0] or other[1] <= left for other in beside)
             beside.append((left, right, bottom))
+
+    def check_scale(self, is_traded):
+        off = [
+            path.get("d") for path, area, quota in zip(self.paths, self.areas, self.column("quota"))
+            if is_traded and abs(area - quota) > max(Fraction(quota, 10), 1)
+        ]
+        assert [path.get("d") for path in self.group("hatching")] == off
+        assert any("not to scale" in meaning for _, meaning in self.samples) == bool(off)
+
+        squares = [each for each in self.samples if each[1].startswith("the area of")]
+        assert len(squares) == is_traded
+        for square, meaning in squares:
+            assert re.fullmatch("[125]0*", str(count(meaning)))
+            area = count(meaning) * sum(self.areas) / sum(self.column("population"))
+            assert abs(float(square.get("width")) * float(square.get("height")) / area - 1) < 0.001
 
     def check_shading(self, name):
         assert self.key[0].text == name

@@ -19,6 +19,13 @@ def with_rates(districts, draw):
 Sheet(invent(40, 2_000_000, seed=1, wards=30), "--no-trade")
 Sheet(with_rates(invent(400, 20_000_000, seed=2), lambda: rng.gauss(5, 3)), "--shade", "rate")
 
+# The empty districts keep a surplus, and are hatched.
+parks = checkerboard(12, 12, lambda x, y: 0 if (x + 2 * y) % 7 == 0 else 20_000)
+assert Sheet(parks).group("hatching")
+
+# The key's square is as large as all of the land.
+Sheet(checkerboard(1, 1, lambda x, y: 1), "--people-per-pixel", "0.0001")
+
 # Rounding any of these in the key would mislead.
 CLOSE = [-1e300, -0.0, 5e-324, 0.3, 0.1 + 0.2, 1e21, 1.0000000000000001e21, 1.7e308]
 close = with_rates(checkerboard(3, 40, lambda x, y: 1000), lambda: rng.choice(CLOSE))
