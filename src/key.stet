@@ -6,6 +6,12 @@ import ./scale { Square }
 import ./shading { Class, Range, Shading }
 import ./svg { Frame, char_width, css }
 
+// The list's text is this part of the key's in height.
+const list_scale = 0.7
+
+// The list's columns are no wider than this many letters. A longer entry takes up several.
+const max_list_column = 32
+
 // `em` is the height of the text. The sheet has to reach `right` and `bottom` to show all of it.
 pub type Key {
   em: F64,
@@ -31,6 +37,49 @@ pub fn Key.add_hatching(edit self) { @add_sample(@em, svg.hatched, "hatched: not
 
 pub fn Key.add_square(edit self, square: Square) {
   @add_sample(square.side, "none", "the area of {people(square.people)}")
+}
+
+pub fn Key.add_note(edit self, unlabeled: Int) {
+  districts = if unlabeled == 1 {
+    "1 district has"
+  } else {
+    "{unlabeled.with_commas()} districts have"
+  }
+
+  @add_line("{districts} no room for a label.")
+}
+
+// Explains each row number. The entries run across the sheet, and then down it.
+pub fn Key.add_list(edit self, names: [(Int, Text)]) {
+  @add_line("Numbers in italics:")
+  height = list_scale * @em
+  letter = char_width * height
+  room = ((@right - 2.0 * @em) / letter).to_int() else panic("the sheet's width is finite")
+  entries = names.flat_map(((number, name)) => wrap("{number} {name}", room))
+  widths = entries.map(entry => columns(entry))
+  column = (widths.filter(width => width <= max_list_column).max() else max_list_column) + 2
+  var top = @take_room(height), used = 0
+  for i, entry in entries {
+    if used + widths[i] > room { (top, used) = (@take_room(height), 0) }
+    @write(entry, @em + letter * F64(used), top, height)
+    used = (used + widths[i] + 2).round_up(column)
+  }
+}
+
+// Cuts text into lines that have at most this many letters' room.
+fn wrap(text: Str, room: Int) -> List<Text> {
+  var lines = List<Text>(), line = "", used = 0
+  for letter in unicode.graphemes(text) {
+    if used > 0 and used + columns(letter) > room {
+      lines.push(replace(edit line, ""))
+      used = 0
+    }
+
+    line.add(letter)
+    used += columns(letter)
+  }
+
+  lines + [line]
 }
 
 // A break is never rounded, since that could put a value on the wrong side of it.
@@ -71,7 +120,7 @@ fn Key.take_room(edit self, height: F64) -> F64 {
 
 fn Key.write(edit self, text: Str, left: F64, top: F64, height: F64) {
   width = char_width * height * F64(columns(text))
-  @parts.push(svg.text(text, Frame { left, top, width, height }, 0x000000))
+  @parts.push(svg.text(text, Frame { left, top, width, height }, svg.black))
   @right = max(@right, left + width + @em)
 }
 

@@ -500,6 +500,7 @@ test "a sheet has a path for each district, with its pieces and holes" with scen
   expect svg_reader.fills(sheet, "districts", "path") == ["#e0a081", "#80c1c0"]
   expect svg_reader.tooltips(sheet)
     == ["Ayr &amp; &lt;Bute&gt;: 700,000 people", "Århus: 300,000 people"]
+  expect svg_reader.texts(sheet, "labels") == ["Ayr &amp; &lt;Bute&gt;", "Århus"]
 }
 
 test "a sheet that's another file, or can't be saved, is refused" with scenarios {
@@ -551,6 +552,8 @@ test "given breaks sort the districts into classes" with scenarios {
     == ["#d2e6fa", "#92b6da", "#5286ba", "#12569a", "#bebebe", "#bebebe"]
   expect svg_reader.tooltips(sheet)[2] == "Vale: 250,000 people, rate: 4.49"
   expect svg_reader.tooltips(sheet)[4] == "Fen: 200,000 people, rate: no data"
+  expect svg_reader.fills(sheet, "labels", "text")
+    == ["#000000", "#000000", "#000000", "#ffffff", "#000000", "#000000"]
   expect svg_reader.fills(sheet, "key", "rect")
     == ["#d2e6fa", "#92b6da", "#5286ba", "#12569a", "#bebebe", "none"]
   expect svg_reader.texts(sheet, "key") == [
@@ -663,4 +666,26 @@ test "options that don't go together are refused, and so are bad breaks" with sc
   )
 
   expect_refusal(vale_and_moor("5"), options, 2, message)
+}
+
+test "a name that doesn't fit is listed by number, and a note counts the rest" with scenarios {
+  districts = bands([
+    ("Moor", 970_000, 0, 97, ""),
+    ("Long Thin Valley", 20_000, 97, 99, ""),
+    ("Ditch", 10_000, 99, 100, ""),
+  ])
+
+  rock = rectangles("Rock", 100, [[102.0, 0.0, 103.0, 1.0]])
+  with_input(collection(districts + [rock]), () => {
+    expect run_command("in out --sheet sheet --no-trade").exit_code == 0
+    labels = svg_reader.elements(saved_sheet(), "labels", "text")
+    expect labels.map(label => "{label.text} {label.at("font-style")}")
+      == ["Moor normal", "2 italic", "3 italic"]
+    expect svg_reader.texts(saved_sheet(), "key") == [
+      "1 district has no room for a label.",
+      "Numbers in italics:",
+      "2 Long Thin Valley",
+      "3 Ditch",
+    ]
+  })
 }

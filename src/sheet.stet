@@ -1,5 +1,6 @@
 // Draws the map as an SVG sheet, in which one unit is one pixel of the picture.
 import markup
+import ./captions { Caption }
 import ./district { District }
 import ./grid { Grid }
 import ./key { Key, people }
@@ -8,7 +9,7 @@ import ./png { Color }
 import ./scale
 import ./shading { Shading }
 import ./shapes { Shape }
-import ./svg { css }
+import ./svg { Frame, css }
 
 const shaded_outline: Color = 0x101820
 
@@ -21,8 +22,8 @@ pub fn draw(
   quotas: [Int]?,
   shading: Shading?,
 ) -> Text {
-  traced = shapes.trace(grid, districts.size)
-  var paths = List<Html>()
+  (traced, placed) = (shapes.trace(grid, districts.size), captions.place(grid, districts))
+  var paths = List<Html>(), labels = List<Html>(), numbered = List<(Int, Text)>()
   for i, district in districts {
     paint = if shading is some(shaded) {
       Paint { fill: shaded.classes[shaded.class_of[i]].color, outline: shaded_outline }
@@ -31,6 +32,9 @@ pub fn draw(
     }
 
     paths.push(path(traced[i + 1], paint, tooltip(district, shading)))
+    caption = placed[i] else continue
+    labels.push(lettering(caption, paint.fill))
+    if caption.is_number { numbered.push((i + 1, district.name)) }
   }
 
   var key = Key.below(grid)
@@ -46,6 +50,9 @@ pub fn draw(
     key.add_square(scale.square(districts.sum(each => i128(each.population)), areas[1..].sum()))
   }
 
+  if labels.size < districts.size { key.add_note(districts.size - labels.size) }
+  if not numbered.is_empty() { key.add_list(numbered) }
+
   // An outline stays under a pixel wide, so that the thinnest district still shows its color.
   side = F64(grid.longer_side())
   thickness = min(side / 1000.0, 0.8)
@@ -55,6 +62,8 @@ pub fn draw(
     {paths}</g>
     <g id="hatching" pointer-events="none">
     {hatching}</g>
+    <g id="labels" pointer-events="none">
+    {labels}</g>
     <g id="key">
     {key.parts}</g>
 
@@ -68,6 +77,19 @@ fn path(shape: Shape, paint: Paint, tooltip: Str) -> Html {
 
 fn hatch(shape: Shape) -> Html {
   "<path d=\"{shapes.path_data(shape)}\" fill=\"{svg.hatched}\"/>\n"
+}
+
+// A row number is in italics, since a name may be a number too.
+fn lettering(caption: Caption, fill: Color) -> Html {
+  (box, unit) = (caption.box, F64(captions.per_pixel))
+  frame = Frame {
+    left: F64(box.left) / unit,
+    top: F64(box.top) / unit,
+    width: F64(box.width) / unit,
+    height: F64(box.height) / unit,
+  }
+
+  svg.text(caption.text, frame, svg.ink_on(fill), is_italic: caption.is_number)
 }
 
 fn tooltip(district: District, shading: Shading?) -> Text {

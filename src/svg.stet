@@ -1,9 +1,14 @@
 // The pieces that a sheet is made of. They're built as Html, so outside text is always escaped.
+import arrays
+import colors
 import markup
 import ./png { Color }
 
 // A viewer is asked to show a small sheet enlarged, until its longer side is at least this long.
 const min_shown_side = 1000.0
+
+pub const black: Color = 0x000000
+pub const white: Color = 0xffffff
 
 // A character of a monospace font is about this part of its height wide.
 pub const char_width = 0.6
@@ -23,13 +28,22 @@ pub fn document(right: F64, bottom: F64, content: Html) -> Text {
 }
 
 // Returns one line of text, which is fitted to the frame's width whatever the viewer's font.
-pub fn text(words: Str, frame: Frame, ink: Color) -> Html {
+pub fn text(words: Str, frame: Frame, ink: Color, is_italic: Bool = false) -> Html {
   (x, baseline) = (short(frame.left), short(frame.top + 0.8 * frame.height))
+  style = if is_italic { "italic" } else { "normal" }
   line = words.replace("\n", " ").replace("\r", " ").replace("\t", " ")
   """
-    <text x="{x}" y="{baseline}" font-size="{short(frame.height)}" textLength="{short(frame.width)}" lengthAdjust="spacingAndGlyphs" xml:space="preserve" fill="{css(ink)}">{line}</text>
+    <text x="{x}" y="{baseline}" font-size="{short(frame.height)}" font-style="{style}" textLength="{short(frame.width)}" lengthAdjust="spacingAndGlyphs" xml:space="preserve" fill="{css(ink)}">{line}</text>
 
     """
+}
+
+// Returns black or white, whichever has more contrast with the color, as WCAG measures it.
+pub fn ink_on(color: Color) -> Color {
+  [_, red, green, blue] =
+    arrays.map(color.be_bytes(), part => colors.srgb_to_linear(F64(part) / 255.0))
+  light = 0.2126 * red + 0.7152 * green + 0.0722 * blue + 0.05
+  if light / 0.05 >= 1.05 / light { black } else { white }
 }
 
 pub fn square(left: F64, top: F64, side: F64, fill: Str, outline: F64) -> Html {

@@ -1,5 +1,6 @@
 """Runs the built program with --sheet, and checks the sheet against the picture and the table."""
 import json
+import math
 import re
 import xml.etree.ElementTree as ElementTree
 from fractions import Fraction
@@ -77,6 +78,28 @@ def count(words):
     return int(re.search(r"([\d,]+) (people|person)$", words)[1].replace(",", ""))
 
 
+def contrast(*colors):
+    def light(color):
+        parts = [part / 255 for part in bytes.fromhex(color[1:])]
+        parts = [part / 12.92 if part <= 0.04045 else ((part + 0.055) / 1.055) ** 2.4 for part in parts]
+        return 0.05 + 0.2126 * parts[0] + 0.7152 * parts[1] + 0.0722 * parts[2]
+
+    return max(map(light, colors)) / min(map(light, colors))
+
+
+def has_room(pixels, columns, rows):
+    """Whether some rectangle of this size lies within a district's runs."""
+    for top, common in pixels.items():
+        for row in range(top, top + rows):
+            common = [(max(a, c), min(b, d)) for a, b in common for c, d in pixels.get(row, [])]
+            common = [(start, end) for start, end in common if end - start >= columns]
+            if not common:
+                break
+        else:
+            return True
+    return False
+
+
 class Sheet(Survey):
     """One run's table, picture and sheet, which is checked as it's read."""
 
@@ -98,6 +121,7 @@ class Sheet(Survey):
         ]
         self.check_shapes()
         self.check_layout()
+        self.check_labels()
         self.check_scale("--no-trade" not in options)
         if "--shade" in options:
             self.check_shading(options[options.index("--shade") + 1])
@@ -130,6 +154,34 @@ class Sheet(Survey):
             beside = [other for other in beside if other[2] > top]
             assert all(right <= other[0] or other[1] <= left for other in beside)
             beside.append((left, right, bottom))
+
+    def check_labels(self):
+        least, wide = Fraction(max(self.width, self.height), 100), Fraction(3, 5)
+        labels, listed, unlabeled = self.group("labels")[::-1], "", 0
+        for i, (given, pixels) in enumerate(zip(self.given, self.pixels)):
+            name = re.sub("[\t\r\n]", " ", shown(given["name"]))
+            fitting = [
+                (text, style) for text, style in ((name, "normal"), (str(i + 1), "italic"))
+                if text.strip() and has_room(pixels, math.ceil(wide * least * len(text)), math.ceil(least))
+            ]
+            if not fitting:
+                unlabeled += 1
+                continue
+
+            label = labels.pop()
+            assert (label.text, label.get("font-style")) == fitting[0]
+            listed += f"{i + 1} {name}" if fitting[0][1] == "italic" else ""
+            left, top, right, bottom = box(label)
+            assert bottom - top >= least and right - left == wide * (bottom - top) * len(label.text)
+            for row in range(math.floor(top), math.ceil(bottom)):
+                assert any(start <= left and right <= end for start, end in pixels[row])
+            assert contrast(label.get("fill"), self.paths[i].get("fill")) >= 4.5
+
+        assert not labels
+        lines = [element.text for element in self.key if element.tag == SVG + "text"]
+        assert "".join(lines).partition("Numbers in italics:")[2] == listed
+        notes = [line.split()[0] for line in lines if line.endswith("no room for a label.")]
+        assert notes == ([f"{unlabeled:,}"] if unlabeled else [])
 
     def check_scale(self, is_traded):
         off = [
