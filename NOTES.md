@@ -81,7 +81,7 @@
   The lower wins a tie, and repeats are dropped.
 - A label's box lies wholly on its district, is at least a hundredth of the picture's longer side
   high, and is 0.6 of its height wide per character. It goes where there's most room, and grows to
-  at most a fortieth of that side. It's black or white, whichever is easier to read.
+  at most a sixtieth of that side. It's black or white, whichever is easier to read.
 - A district whose name is blank or fits nowhere gets its row number, in italics, since a name may be
   a number too. The note on districts with no label is left out if there are none.
 - The key, the note and the list are below the map. The key's square stands for 1, 2 or 5 times a

@@ -51,9 +51,9 @@ fn tallest_in(room: Rectangle, length: Int) -> Int {
 }
 
 // Returns a box for this many characters in the middle of a room. It keeps clear of the room's
-// edges if it can, and is from a hundredth to a fortieth of the picture's longer side high.
+// edges if it can, and is from a hundredth to a sixtieth of the picture's longer side high.
 fn fit(room: Rectangle, length: Int, longer_side: Length) -> Rectangle? {
-  (least, most) = (longer_side * per_pixel / 100, longer_side * per_pixel / 40)
+  (least, most) = (longer_side * per_pixel / 100, longer_side * per_pixel / 60)
   tallest = tallest_in(room, length)
   if tallest < least { return none }
 

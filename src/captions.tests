@@ -40,9 +40,9 @@ test "a label keeps off a hole, and a blank name gets its number" {
   expect texts(padded("AABB", 100), ["", " "]) == ["1", "2"]
 }
 
-test "a label with room to spare is in the middle, and no more than a fortieth high" {
-  expect place(sketch.enlarged("A", 24), named(["Vale"]))[0]?.box
-    == Rectangle { left: 18_800, top: 19_500, width: 2400, height: 1000 }
+test "a label with room to spare is in the middle, and no more than a sixtieth high" {
+  expect place(sketch.enlarged("A", 44), named(["Vale"]))[0]?.box
+    == Rectangle { left: 28_800, top: 29_500, width: 2400, height: 1000 }
 }
 
 fn is_on(grid: Grid, label: Int, box: Rectangle) -> Bool {

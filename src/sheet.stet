@@ -56,7 +56,7 @@ pub fn draw(
   // An outline stays under a pixel wide, so that the thinnest district still shows its color.
   side = F64(grid.longer_side())
   thickness = min(side / 1000.0, 0.8)
-  pattern: Html = if hatching.is_empty() { "" } else { svg.hatch_pattern(side / 200.0) }
+  pattern: Html = if hatching.is_empty() { "" } else { svg.hatch_pattern(side / 110.0) }
   svg.document(key.right, key.bottom, """
     {pattern}<g id="districts" stroke-width="{thickness}" stroke-linejoin="round">
     {paths}</g>

@@ -58,7 +58,7 @@ pub const hatched = "url(#hatch)"
 // Defines the fill `hatched`. Each dark line has a light one beside it, so the hatching shows on
 // any color, and makes none look like another class's.
 pub fn hatch_pattern(spacing: F64) -> Html {
-  (side, line) = (short(spacing), short(spacing / 10.0))
+  (side, line) = (short(spacing), short(spacing / 8.0))
   """
     <defs><pattern id="hatch" width="{side}" height="{side}" patternUnits="userSpaceOnUse" patternTransform="rotate(45)">
     <rect width="{line}" height="{side}" fill="#000000" fill-opacity="0.4"/>
