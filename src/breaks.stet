@@ -30,11 +30,19 @@ type Candidate { value: Value, people_below: i128 }
 // Returns the breaks that come nearest to putting a fifth of the people in each class. There are
 // none if all the values are equal.
 pub fn Breaks.by_people(districts: [District]) -> Breaks {
+  claim if result.values.size == 0 {
+    every a in districts {
+      every b in districts { a.value is none or b.value is none or a.value == b.value }
+    }
+  }
+
   ranked = districts
     .filter_map(district => district.value.map(value => (value, district.population)))
     .sorted_by(((value, _)) => value)
   var candidates = List<Candidate>(), people: i128 = 0
   for i, (value, population) in ranked {
+    invariant candidates.size > 0 or every earlier in ranked[..i] { earlier.0 == ranked[0].0 }
+
     if i > 0 and ranked[i - 1].0 < value {
       candidates.push(Candidate { value, people_below: people })
     }
@@ -42,8 +50,14 @@ pub fn Breaks.by_people(districts: [District]) -> Breaks {
     people += population
   }
 
+  prove every district in districts {
+    if district.value is some(value) { ranked.any(each => each.0 == value) }
+  }
+
   var values = List<Value>()
   for fifths in 1..5 {
+    invariant fifths == 1 or values.size > 0
+
     // In a tie this takes the first, which is the lower.
     nearest = candidates.min_by(each => (5 * each.people_below - fifths * people).abs()) else break
     if values.all(earlier => earlier < nearest.value) { values.push(nearest.value) }

@@ -27,12 +27,35 @@ pub type Shading {
   pub readonly class_of: List<Size>,
 }
 
+// Rule 11 of NOTES.md: just one class's range holds each district's value, and the district is in
+// that class. No two classes have one color, and each has the people that its range holds.
+pub spec fn Shading.is_true_of(self, districts: [District]) -> Bool {
+  @class_of.size == districts.size
+    and (every at in @class_of { at < @classes.size })
+    and (every i, district in districts {
+      every at, class in @classes { class.range.holds(district.value) == (at == @class_of[i]) }
+    })
+    and (every later in 0..@classes.size {
+      every earlier in 0..later { @classes[earlier].color != @classes[later].color }
+    })
+    and (every class in @classes { class.people == people_in(class.range, districts) })
+    and @classes.sum(class => class.people) == districts.sum(district => district.population)
+}
+
+spec fn people_in(range: Range, districts: [District]) -> Int {
+  districts.sum(district => if range.holds(district.value) { district.population } else { 0 })
+}
+
 pub type NoValues { pub property: Text }
 
 const no_data_color: Color = 0xbebebe
 
 // With no breaks given, the classes hold about equal numbers of people.
 pub fn Shading.new(property: Str, districts: [District], given: Breaks?) -> Shading {
+  require if given is some(chosen) { chosen.values.size > 0 }
+  claim fails == districts.all(district => district.value is none)
+  claim if succeeds { result.is_true_of(districts) }
+
   some_value = districts.filter_map(district => district.value).first()
     else fail NoValues { property }
   breaks = given else Breaks.by_people(districts)
@@ -46,7 +69,20 @@ pub fn Shading.new(property: Str, districts: [District], given: Breaks?) -> Shad
   }
 
   class_of = districts.map(district => position(breaks, district.value))
-  for i, district in districts { classes[class_of[i]].people += district.population }
+  spec unpeopled = classes
+  for i, district in districts {
+    invariant classes.size == unpeopled.size
+    invariant every at, class in classes {
+      class.range == unpeopled[at].range
+        and class.color == unpeopled[at].color
+        and class.people == people_in(unpeopled[at].range, districts[..i])
+    }
+
+    invariant classes.sum(class => class.people) == districts[..i].sum(each => each.population)
+
+    classes[class_of[i]].people += district.population
+  }
+
   Shading { property, classes, class_of }
 }
 
@@ -57,6 +93,11 @@ pub fn Shading.cell(self, district: Int) -> Text {
 }
 
 fn position(breaks: Breaks, value: Value?) -> Size {
+  claim (value is none) == (result == breaks.values.size + 1) and result <= breaks.values.size + 1
+  claim if value is some(number) {
+    every at, each in breaks.values { (each <= number) == (at < result) }
+  }
+
   number = value else return breaks.values.size + 1
   breaks.values.count(each => each <= number)
 }
