@@ -1,3 +1,4 @@
+import ./coverage
 import ./grid { Label }
 import ./sketch
 
@@ -35,6 +36,7 @@ test "each shape is closed, and winds once around just its own pixels" (
     grid.labels[grid.pixel_at(i % 7, i / 7)] = Label(min(owner, most))
   }
 
+  expect coverage.are_exact(trace(grid, 3), grid)
   for label, shape in trace(grid, 3) {
     for circuit in shape {
       for i, edge in circuit { expect edge.to_y == circuit[(i + 1) % circuit.size].from_y }

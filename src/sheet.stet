@@ -1,6 +1,7 @@
 // Draws the map as an SVG sheet, in which one unit is one pixel of the picture.
 import markup
 import ./captions { Caption }
+import ./coverage
 import ./district { District }
 import ./grid { Grid }
 import ./key { Key, people }
@@ -22,9 +23,18 @@ pub fn draw(
   quotas: [Int]?,
   shading: Shading?,
 ) -> Text {
-  (traced, placed) = (shapes.trace(grid, districts.size), captions.place(grid, districts))
+  // Each district has one path, in order. It's exact because that's checked here.
+  claim path.calls.size == districts.size
+  claim before path(shape, _, _) { coverage.is_exact(shape, grid, path.calls.size + 1) }
+
+  traced = shapes.trace(grid, districts.size)
+  if not coverage.are_exact(traced, grid) { panic("a shape isn't its district's pixels") }
+
+  placed = captions.place(grid, districts)
   var paths = List<Html>(), labels = List<Html>(), numbered = List<(Int, Text)>()
   for i, district in districts {
+    invariant path.calls.size == i
+
     paint = if shading is some(shaded) {
       Paint { fill: shaded.classes[shaded.class_of[i]].color, outline: shaded_outline }
     } else {
