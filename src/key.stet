@@ -25,8 +25,17 @@ pub fn Key.below(grid: Grid) -> Key {
 }
 
 pub fn Key.add_classes(edit self, shading: Shading) {
+  claim Key.add_class.calls.size == shading.classes.size
+  claim before Key.add_class(_, class) {
+    identical(shading.classes.get(Key.add_class.calls.size), some(class))
+  }
+
   @add_line(shading.property)
-  for class in shading.classes { @add_class(class) }
+  for i, class in shading.classes {
+    invariant Key.add_class.calls.size == i
+
+    @add_class(class)
+  }
 }
 
 fn Key.add_class(edit self, class: Class) {

@@ -58,6 +58,16 @@ fn run(options: Options) {
       and printed == table.bytes
   }
 
+  // So is the sheet, which has been saved too if one was asked for.
+  claim before io.write_stdout(_) {
+    options.sheet is none
+      or (last Cartogram.svg(drawn, _, shown, _) returned file
+        and last Cartogram.csv(counted, _, listed) returned _
+        and identical(drawn, counted)
+        and identical(shown, listed)
+        and any io.save(_, saved, _) returned _ { saved == file.bytes })
+  }
+
   breaks = read_breaks(options)
   if options.shade is not none and options.sheet is none { fail Misuse.shade_alone }
 

@@ -23,9 +23,29 @@ pub fn draw(
   quotas: [Int]?,
   shading: Shading?,
 ) -> Text {
+  proved require if shading is some(shaded) { shaded.is_true_of(districts) }
+
   // Each district has one path, in order. It's exact because that's checked here.
   claim path.calls.size == districts.size
   claim before path(shape, _, _) { coverage.is_exact(shape, grid, path.calls.size + 1) }
+
+  // A path has a class's color just if that class's range holds the district's value, and the key
+  // is given those same classes.
+  claim before path(_, paint, _) {
+    i = path.calls.size
+    i < districts.size
+      and if shading is some(shaded) {
+        shaded.classes.any(class => class.color == paint.fill) and every class in shaded.classes {
+          (class.color == paint.fill) == class.range.holds(districts[i].value)
+        }
+      } else {
+        paints.get(i + 1) == paint
+      }
+  }
+
+  claim if shading is some(shaded) {
+    last Key.add_classes(_, shown) returned _ and identical(shown, shaded)
+  }
 
   traced = shapes.trace(grid, districts.size)
   if not coverage.are_exact(traced, grid) { panic("a shape isn't its district's pixels") }
