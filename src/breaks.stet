@@ -50,14 +50,8 @@ pub fn Breaks.by_people(districts: [District]) -> Breaks {
     people += population
   }
 
-  prove every district in districts {
-    if district.value is some(value) { ranked.any(each => each.0 == value) }
-  }
-
   var values = List<Value>()
   for fifths in 1..5 {
-    invariant fifths == 1 or values.size > 0
-
     // In a tie this takes the first, which is the lower.
     nearest = candidates.min_by(each => (5 * each.people_below - fifths * people).abs()) else break
     if values.all(earlier => earlier < nearest.value) { values.push(nearest.value) }

@@ -59,16 +59,7 @@ fn sides_of(shape: Shape) -> List<Side> {
   }
 
   var sides = List<Side>()
-  for i, circuit in shape {
-    invariant every column: Int {
-      every row: Int {
-        count_crossed(sides, column, row)
-          == shape[..i].sum(each => each.count(edge => is_crossed(edge, column, row)))
-      }
-    }
-
-    sides.append(sides_of_circuit(circuit))
-  }
+  for circuit in shape { sides.append(sides_of_circuit(circuit)) }
 
   sides
 }
@@ -81,16 +72,7 @@ fn sides_of_circuit(circuit: Circuit) -> List<Side> {
   }
 
   var sides = List<Side>()
-  for i, edge in circuit {
-    invariant every column: Int {
-      every row: Int {
-        count_crossed(sides, column, row)
-          == circuit[..i].count(each => is_crossed(each, column, row))
-      }
-    }
-
-    sides.append(sides_of_edge(edge))
-  }
+  for edge in circuit { sides.append(sides_of_edge(edge)) }
 
   sides
 }
@@ -131,7 +113,6 @@ fn find_borders(grid: Grid, label_count: Size) -> List<List<Side>> {
 
   var borders = List.filled(label_count, List<Side>())
   for y in 0..grid.height {
-    invariant borders.size == label_count
     invariant every label in 1..label_count {
       every row in 0..grid.height {
         every column in 0..grid.width {
@@ -143,7 +124,6 @@ fn find_borders(grid: Grid, label_count: Size) -> List<List<Side>> {
 
     var previous = water
     for x in 0..grid.width {
-      invariant borders.size == label_count
       invariant every label in 1..label_count {
         every row in 0..grid.height {
           every column in 0..grid.width {

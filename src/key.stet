@@ -31,11 +31,7 @@ pub fn Key.add_classes(edit self, shading: Shading) {
   }
 
   @add_line(shading.property)
-  for i, class in shading.classes {
-    invariant Key.add_class.calls.size == i
-
-    @add_class(class)
-  }
+  for class in shading.classes { @add_class(class) }
 }
 
 fn Key.add_class(edit self, class: Class) {

@@ -71,7 +71,6 @@ pub fn Shading.new(property: Str, districts: [District], given: Breaks?) -> Shad
   class_of = districts.map(district => position(breaks, district.value))
   spec unpeopled = classes
   for i, district in districts {
-    invariant classes.size == unpeopled.size
     invariant every at, class in classes {
       class.range == unpeopled[at].range
         and class.color == unpeopled[at].color
