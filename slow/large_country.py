@@ -8,8 +8,12 @@ import sys
 
 sys.path.append(str(pathlib.Path(__file__).resolve().parent.parent / "test"))
 from check_map import check
+from check_sheet import Sheet
 from invent_country import invent
 
-surplus = check(invent(3000, 330_000_000, seed=3))
+country = invent(3000, 330_000_000, seed=3)
+surplus = check(country)
 print(f"{surplus:.4%} of the land is left as surplus")
 assert surplus < 0.001
+
+Sheet(country, "--shade", "population")

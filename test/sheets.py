@@ -36,6 +36,10 @@ Sheet(close, "--shade", "rate", "--breaks", ",".join(map(repr, CLOSE)))
 crowded = with_rates(checkerboard(140, 140, lambda x, y: 10**15), lambda: 1)
 Sheet(crowded, "--shade", "rate", "--people-per-pixel", "2.5e14", "--no-trade")
 
+# These are the most districts that there may be.
+most = with_rates(checkerboard(255, 257, lambda x, y: 400 + x), rng.random)
+Sheet(most, "--shade", "rate", "--no-trade")
+
 NAMES = [
     "</title><script>alert(1)</script>", "]]><!-- &amp; &#0; <?x", '" onload="x', "'", "", "  ",
     "nul\0 escape\x1b \ufffe\uffff", "two\nlines\r\nand\ta tab", "\u202eright to left", "東京都",
