@@ -1,5 +1,4 @@
 // The pieces that a sheet is made of. They're built as Html, so outside text is always escaped.
-import arrays
 import colors
 import markup
 import ./png { Color }
@@ -40,9 +39,8 @@ pub fn text(words: Str, frame: Frame, ink: Color, is_italic: Bool = false) -> Ht
 
 // Returns black or white, whichever has more contrast with the color, as WCAG measures it.
 pub fn ink_on(color: Color) -> Color {
-  [_, red, green, blue] =
-    arrays.map(color.be_bytes(), part => colors.srgb_to_linear(F64(part) / 255.0))
-  light = 0.2126 * red + 0.7152 * green + 0.0722 * blue + 0.05
+  parts = color.be_bytes().map(part => colors.srgb_to_linear(F64(part) / 255.0))
+  light = 0.2126 * parts[1] + 0.7152 * parts[2] + 0.0722 * parts[3] + 0.05
   if light / 0.05 >= 1.05 / light { black } else { white }
 }
 
