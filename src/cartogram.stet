@@ -87,8 +87,8 @@ pub fn Cartogram.png(self) -> List<u8> {
 pub fn Cartogram.svg(self, districts: [District], shading: Shading?, is_traded: Bool) -> Text {
   require districts.size == @quotas.size - 1
   proved require if shading is some(shaded) { shaded.is_true_of(districts) }
-  claim last sheet.draw(drawn, named, _, _, shown) returned file
-    and identical((drawn, named, shown), (@grid, districts, shading))
+  claim last sheet.draw(drawn, named, painted, _, shown) returned file
+    and identical((drawn, named, painted, shown), (@grid, districts, @paints[..], shading))
     and result == file
 
   sheet.draw(@grid, districts, @paints, if is_traded { @quotas } else { none }, shading)
