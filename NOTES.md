@@ -26,8 +26,8 @@
 9. Nobody pays much more than their part of another district's surplus. A district whose share of
    the land that's left is 50 pixels or more ends no more than a twentieth below it, unless the coast
    or the contacts prevent that. This comes before keeping the total of surpluses and shortfalls low.
-10. The sheet shows the same map as the picture. Each district's shape covers exactly its own pixels,
-    so its area is the table's.
+10. The sheet shows the same map as the picture. Each district's shape covers exactly its own
+    pixels, so its area is the table's.
 11. The shading never misleads. A district has the color of the one class whose range in the key
     holds its value, and the key's people add up to the whole population.
 
@@ -82,8 +82,8 @@
 - A label's box lies wholly on its district, is at least a hundredth of the picture's longer side
   high, and is 0.6 of its height wide per character. It goes where there's most room, and grows to
   at most a sixtieth of that side. It's black or white, whichever is easier to read.
-- A district whose name is blank or fits nowhere gets its row number, in italics, since a name may be
-  a number too. The note on districts with no label is left out if there are none.
+- A district whose name is blank or fits nowhere gets its row number, in italics, since a name may
+  be a number too. The note on districts with no label is left out if there are none.
 - The key, the note and the list are below the map. The key's square stands for 1, 2 or 5 times a
   power of ten: the most that's within a fiftieth of all the people, or else one person.
 - A district that's off its quota by over a tenth, and by over a pixel, is hatched. Under

@@ -8,6 +8,7 @@ without splitting a district, erasing one or changing which ones touch.
     python3 test/invent_country.py 400 60000000 > tmp/country.geojson
     tmp/cartogram tmp/country.geojson tmp/map.png > tmp/areas.csv
     tmp/cartogram tmp/country.geojson tmp/before.png --no-trade > tmp/before.csv
+    tmp/cartogram tmp/country.geojson tmp/map.png --sheet tmp/map.svg --shade population
 
 The input is a GeoJSON FeatureCollection of Polygons and MultiPolygons, each with a `name` and a
 `population` among its properties. There may be 65,535 districts, and 2^30 pixels in the picture.
@@ -18,6 +19,9 @@ The input is a GeoJSON FeatureCollection of Polygons and MultiPolygons, each wit
 | `--name PROPERTY`, `--population PROPERTY` | Reads other properties |
 | `--degrees` | Takes the coordinates as longitudes and latitudes, and not as a plane |
 | `--no-trade` | Draws the districts in their real shapes |
+| `--sheet MAP.svg` | Also saves the map as an SVG sheet, with labels, tooltips and a key |
+| `--shade PROPERTY` | Colors the sheet by the classes of that property, from light to dark blue |
+| `--breaks -2,0,4.5` | Begins a class at each of one to eight rising numbers |
 
 The table has a row for each district:
 
@@ -25,9 +29,27 @@ The table has a row for each district:
 
 No two districts share a color, and an outline is drawn on the district's own pixels. So `pixels` is
 the number of pixels in the picture that have the color `fill` or `outline`. Water is white.
+Under `--shade` there's a last column, `class`, which counts from 1 and is empty for no data.
 
-It exits with 0 even if some surplus remains, with 1 if the districts can't be drawn, and with 2 for
-a wrong command line or a file that can't be read or saved.
+It exits with 0 even if some surplus remains, with 1 if the districts can't be drawn or shaded, and
+with 2 for a wrong command line or a file that can't be read or saved.
+
+## The sheet
+The sheet is the picture's map, with one path for each district and one unit to a pixel. It needs no
+other file, and adds under a second for 3,000 districts.
+
+- **Classes.** A value that's on a break is in the class above it. Without `--breaks` there are up
+  to five classes, with about equal numbers of people. A missing or null value is "no data", in
+  gray. Any other that isn't a number is refused, even `"4.5"`. Without `--shade`, the fills are the
+  table's.
+- **Labels.** A district has its name if that fits, or else its row number, which a list explains. A
+  label is at least a hundredth of the picture's longer side high, so most of 3,000 districts get
+  none, and a note counts them. Every district has a tooltip.
+- **Scale.** A square shows the area of a round number of people. A district that's off its quota by
+  over a tenth, and by over a pixel, is hatched. Neither is drawn under `--no-trade`.
+
+The text is in the viewer's monospace font, and is fitted to its place by SVG's `textLength`. In a
+viewer that ignores that, a label in a wide script such as Chinese may spill over its border.
 
 ## What to expect
 The coast doesn't move, so an island keeps its size. Nor do lakes, and if much land has to flow past
@@ -79,6 +101,9 @@ makes them twice as wide), or merge the smallest wards in the input.
 | shortfall, pry | Spread the cost of a surplus that remains, even to districts that are walled in |
 | trade, audit, pieces | Run those stages, and check the result |
 | picture, png, cartogram | Write the picture and the table |
+| breaks, shading | Sort the districts into classes |
+| shapes, coverage | Trace the districts' edges, and check the result |
+| captions, scale, key, sheet, svg | Place the labels, lay out the key, and write the sheet |
 | rules, links, heirs | State the rules for the claims, and prove that no transfer splits a district |
 
 ## How sure it is
@@ -99,6 +124,15 @@ the CSV writer. Encoding those, the header row and spelling a color as `#rrggbb`
 The proofs take the end of one row of pixels to be beside the start of the next. That those are
 always water is only tested.
 
+Of the sheet, these are proved too:
+- It's drawn from the same map as the picture and the table, and is saved before the table is
+  printed.
+- Under `--shade`, just one class's range holds each district's value. The district has that class's
+  color, which no other class has. The key is given every class, each with the people that its range
+  holds, and those add up to the whole population. Without `--shade`, it has the table's colors.
+
+Those stop at the shapes, colors and classes that are given to the code that writes SVG.
+
 **Checked on every run,** before a traded map is saved: the whole map keeps those same rules,
 compared with the `--no-trade` one. It's proved that the check passes no map that breaks them, and
 that it can't be skipped. This is what guards a stretch, and putting a district back on an island
@@ -106,6 +140,9 @@ that it lost, neither of which is proved by itself. One piece of a district may 
 ground of another, which looks like a split. So the check counts the pieces, and looks for a split
 among the pixels that never changed hands. The record of those is proved for a transfer, and only
 tested through those two.
+
+Before a sheet is saved, each district's shape is checked to cover exactly its own pixels. It's
+proved that this check passes no other shape, and that it can't be skipped.
 
 **Only tested:** that the check passes every map that the trading makes, reading and filling the
 polygons, the scale, that a tiny district is put on land that it borders, who gets the pixels left
@@ -115,3 +152,8 @@ quotas, and that a city's wards become patches within a tenth of theirs. That la
 few that are on a spit. The tests named "known fault" hold cities where it fails. The scripts in
 test/ and slow/ find areas, pieces, splits and contacts again from the saved picture, with code of
 their own.
+
+For the sheet, these are only tested: reading the values, choosing the breaks, the `class` column,
+that the tracing always passes its check, the SVG's text and the key's words, that no name adds
+markup, the labels, the hatching, the square and the layout. test/sheets.py reads saved sheets with
+an XML parser, and compares them with the picture and the table.
