@@ -1,19 +1,22 @@
 # Notes
 
 ## Open questions
-- **What's a "character" in a label?** We count Unicode code points. So a letter with a separate
-  accent counts twice, and a Chinese character is squeezed to the width of a Latin one.
+- **What should `--min-island` do with a district that has only small islands?** Clearing them all
+  would erase it, so rule 3 comes first and an island of under N pixels stays, whole. We keep no
+  island that could go. The run could instead keep all of that district's islands, or be refused.
 
 ## Rules that must always hold
-1. The quotas add up exactly to the number of land pixels, and each is within one pixel of the
-   district's share of the people.
+1. The quotas add up exactly to the number of land pixels that are left in the picture, and each is
+   within one pixel of the district's share of the people.
 2. Trading never splits a district. It's in one piece when its pixels are linked side by side.
    Losing or joining another of its pieces doesn't make up for a split.
-3. No district is erased, however small it is and however few people live there.
+3. No district is erased, however small it is and however few people live there. That goes for
+   `--min-island` too.
 4. Districts that touch in the `--no-trade` picture still touch, and no others do. Two touch when
-   they have pixels that share a side, so a corner isn't a contact.
+   they have pixels that share a side, so a corner isn't a contact. Under `--min-island`, that's the
+   picture after the clearing.
 5. The areas in the table are the numbers of pixels in the picture, outlines included.
-6. Land stays land, and water stays water.
+6. Land stays land, but for the islands that `--min-island` clears, and water stays water.
 7. A crowded ward isn't left a speck just because it started small. In a city of up to 100 wards,
    with quotas of 100 or more and countryside around it that has the land to give, each ward ends as
    a visible patch, within a tenth of its quota. If the mainland shares land that an island can't
@@ -30,6 +33,9 @@
     pixels, so its area is the table's.
 11. The shading never misleads. A district has the color of the one class whose range in the key
     holds its value, and the key's people add up to the whole population.
+12. Under `--min-island N`, an island goes whole or stays whole, and one of N pixels or more always
+    stays, exactly where it was. An island is all the land that's linked side by side, whoever's it
+    is, in the `--no-trade` picture without the option.
 
 ## Other rules
 - Where polygons overlap, the smaller district gets the pixel. If overlaps or crossed rings put the
@@ -44,6 +50,12 @@
 - A real islet, which meets no district that covers a center, stays where it is. If its pixel is
   beside the coast, it joins the coast and trades like any other district. A district that rule 8
   places keeps off the water beside it, unless there's no other room.
+- `--min-island` takes the small islands in turn, from the smallest up, and clears each unless it's
+  the last that some district is on. Of two that are the same size, the later in reading order has
+  its turn first. The mainland is an island like any other.
+- Everything after the clearing goes by the land that's left, even the choice of colors. The picture
+  keeps its size and its scale, so a pixel then stands for more people than was asked for.
+- The N of `--min-island` is written in digits alone, so 10.0 and 1e3 are refused. It has no limit.
 - Pixels that are left over from rounding the quotas go to the largest remainders, and to the
   earlier district in a tie.
 - Districts that are linked by borders share their land in proportion to their quotas. So all the
@@ -81,7 +93,8 @@
   The lower wins a tie, and repeats are dropped.
 - A label's box lies wholly on its district, is at least a hundredth of the picture's longer side
   high, and is 0.6 of its height wide per character. It goes where there's most room, and grows to
-  at most a sixtieth of that side. It's black or white, whichever is easier to read.
+  at most a sixtieth of that side. It's black or white, whichever is easier to read. A character is
+  a Unicode code point.
 - A district whose name is blank or fits nowhere gets its row number, in italics, since a name may
   be a number too. The note on districts with no label is left out if there are none.
 - The key, the note and the list are below the map. The key's square stands for 1, 2 or 5 times a
