@@ -3,6 +3,7 @@ import csv
 import ./audit
 import ./district { District }
 import ./grid { Grid, Label, max_districts }
+import ./islands
 import ./picture { Paint }
 import ./quota
 import ./raster
@@ -34,8 +35,12 @@ pub type Cartogram { grid: Grid, quotas: List<Int>, paints: List<Paint> }
     any has_moved: List<Bool> { rules.are_kept(old @grid, @grid, has_moved) }
   }
 
-// Draws the districts in their real shapes, and works out their quotas.
-pub fn Cartogram.new(districts: [District], people_per_pixel: PeoplePerPixel) -> Cartogram {
+// Draws the districts in their real shapes, clears the small islands, and works out the quotas.
+pub fn Cartogram.new(
+  districts: [District],
+  people_per_pixel: PeoplePerPixel,
+  min_island: Int = 1,
+) -> Cartogram {
   claim if succeeds { result.quotas.size == districts.size + 1 }
   claim if succeeds {
     every i, district in districts {
@@ -52,12 +57,14 @@ pub fn Cartogram.new(districts: [District], people_per_pixel: PeoplePerPixel) ->
   if not populations.any(population => population > 0) { fail Problem.no_people }
 
   people = populations.sum(population => F64(population))
-  grid = raster.rasterize(districts, people / people_per_pixel) catch e {
+  var grid = raster.rasterize(districts, people / people_per_pixel) catch e {
     match e {
       :too_large => fail Problem.too_large
       :too_small => fail Problem.too_small
     }
   }
+
+  if min_island > 1 { islands.clear_small(edit grid, min_island, districts.size) }
 
   land = grid.count_areas(districts.size)[1..].sum()
   quotas = [0] + quota.apportion(land, populations)

@@ -22,6 +22,7 @@ data Options {
   population: Text = "population",           // the property that holds its population
   degrees: Bool,                             // the coordinates are longitudes and latitudes
   no_trade: Bool,                            // draw the districts in their real shapes
+  min_island: Text?,                         // turn islands of fewer than N pixels into water
   sheet: cli.File?,                          // also save the map as an SVG sheet
   shade: Text?,                              // color the sheet by this property
   breaks: Text?,                             // the classes' breaks, such as -2,0,4.5
@@ -33,6 +34,7 @@ Options is cli.Cli {
   people_per_pixel as "--people-per-pixel N"
   name as "--name PROPERTY"
   population as "--population PROPERTY"
+  min_island as "--min-island N"
   sheet as "--sheet MAP.svg"
   shade as "--shade PROPERTY"
   breaks as "--breaks NUMBERS"
@@ -45,6 +47,7 @@ table Misuse       | message: LogLine {
   shade_alone      | "--shade needs --sheet"
   breaks_alone     | "--breaks needs --shade"
   bad_breaks       | "--breaks has to be one to eight strictly rising numbers, such as -2,0,4.5"
+  bad_min_island   | "--min-island has to be a whole number, 1 or more"
 }
 
 fn run(options: Options) {
@@ -68,6 +71,7 @@ fn run(options: Options) {
         and any io.save(_, saved, _) returned _ { saved == file.bytes })
   }
 
+  min_island = read_min_island(options)
   breaks = read_breaks(options)
   if options.shade is not none and options.sheet is none { fail Misuse.shade_alone }
 
@@ -89,7 +93,7 @@ fn run(options: Options) {
   var districts = geojson.read_districts(source, fields)
   if options.degrees { district.flatten_degrees(edit districts) }
   shading = options.shade.map(property => Shading.new(property, districts, breaks))
-  var map = Cartogram.new(districts, options.people_per_pixel)
+  var map = Cartogram.new(districts, options.people_per_pixel, min_island)
   if not options.no_trade { map.balance() }
 
   // The table comes last, so that there's never one for a map that wasn't saved.
@@ -99,6 +103,15 @@ fn run(options: Options) {
 
   io.save(output, map.png())
   io.write_stdout(map.csv(districts, shading))
+}
+
+fn read_min_island(options: Options) -> Int {
+  text = options.min_island else return 1
+  is_valid = text.bytes.all(byte => byte.is_digit()) and text.bytes.any(byte => byte != '0')
+  if not is_valid { fail Misuse.bad_min_island }
+
+  // A number that's too long for an Int is above every island's size, and so is the largest Int.
+  text.to_int() else Int.max_value()
 }
 
 fn read_breaks(options: Options) -> Breaks? {

@@ -689,3 +689,149 @@ test "a name that doesn't fit is listed by number, and a note counts the rest" w
     ]
   })
 }
+
+// Vale has skerries of 1 and 4 pixels, and Moor has two of 9 and 10.
+fn skerries() -> List<Text> {
+  [
+    rectangles("Vale", 601_440, [
+      [0.0, 0.0, 50.0, 100.0],
+      [-4.0, 10.0, -3.0, 11.0],
+      [-6.0, 50.0, -4.0, 52.0],
+    ]),
+    rectangles("Moor", 400_960, [
+      [50.0, 0.0, 100.0, 100.0],
+      [103.0, 10.0, 106.0, 13.0],
+      [103.0, 50.0, 105.0, 55.0],
+    ]),
+  ]
+}
+
+// Checks the table's lines after its header, and that the picture has lost just this many pixels of
+// the land that it has without any option.
+fn expect_clearing(features: [Text], options: Str, cleared: Int, lines: [Text]) {
+  with_input(collection(features), () => {
+    expect run_command("in out {options}").stdout.lines()[1..].join("\n") == lines.join("\n")
+    (before, after) = (survey("--no-trade").1, survey(options).1)
+    expect (after.width, after.height) == (before.width, before.height)
+
+    var lost = 0
+    for pixel, label in before.labels {
+      if label == water { expect after.labels[pixel] == water }
+      if label != water and after.labels[pixel] == water { lost += 1 }
+    }
+
+    expect lost == cleared
+  })
+}
+
+test "--min-island clears the smaller islands before the quotas are worked out" with scenarios {
+  expect_clearing(skerries(), "--min-island 10 --no-trade", 14, [
+    `Vale,601440,6006,5000,0,1006,"#e0a081","#804041"`,
+    `Moor,400960,4004,5010,1006,0,"#80c1c0","#206180"`,
+  ])
+}
+
+test "the land that's left is traded" with scenarios {
+  expect_clearing(skerries(), "--min-island 10", 14, [
+    `Vale,601440,6006,6006,0,0,"#e0a081","#804041"`,
+    `Moor,400960,4004,4004,0,0,"#80c1c0","#206180"`,
+  ])
+}
+
+test "--min-island 1 clears nothing" with scenarios {
+  expect_clearing(skerries(), "--min-island 1 --no-trade", 0, [
+    `Vale,601440,6014,5005,0,1009,"#e0a081","#804041"`,
+    `Moor,400960,4010,5019,1009,0,"#80c1c0","#206180"`,
+  ])
+}
+
+fn with_hole(district: Str, hole: Str) -> Text { district.replace_first("]]]", "]],[{hole}]]") }
+
+test "a shared island is measured whole, and an exclave isn't an island" with scenarios {
+  vale = rectangles("Vale", 501_000, [
+    [0.0, 0.0, 50.0, 100.0],
+    [103.0, 10.0, 105.0, 13.0],
+    [103.0, 50.0, 105.0, 52.0],
+    [70.0, 70.0, 72.0, 72.0],
+  ])
+  moor = rectangles("Moor", 501_000, [
+    [50.0, 0.0, 100.0, 100.0],
+    [105.0, 10.0, 107.0, 13.0],
+    [105.0, 50.0, 107.0, 52.0],
+  ])
+  expect_clearing(
+    [vale, with_hole(moor, square(70.0, 70.0, 2.0))],
+    "--min-island 10 --no-trade",
+    8,
+    [
+      `Vale,501000,5006,5010,4,0,"#e0a081","#804041"`,
+      `Moor,501000,5006,5002,0,4,"#80c1c0","#206180"`,
+    ],
+  )
+}
+
+test "islands in a lake or at a corner are cleared, and a pier isn't" with scenarios {
+  vale = rectangles("Vale", 500_000, [
+    [0.0, 0.0, 50.0, 100.0],
+    [23.0, 23.0, 26.0, 26.0],
+    [-2.0, 40.0, 0.0, 41.0],
+  ])
+  moor = rectangles("Moor", 492_700, [
+    [50.0, 0.0, 100.0, 100.0],
+    [103.0, 10.0, 105.0, 13.0],
+    [105.0, 13.0, 107.0, 16.0],
+    [100.0, 100.0, 102.0, 102.0],
+  ])
+  expect_clearing(
+    [with_hole(vale, square(20.0, 20.0, 10.0)), moor],
+    "--min-island 10 --no-trade",
+    25,
+    [
+      `Vale,500000,4987,4902,0,85,"#e0a081","#804041"`,
+      `Moor,492700,4915,5000,85,0,"#80c1c0","#206180"`,
+    ],
+  )
+}
+
+test "the sheet goes by the land that's left" with scenarios {
+  vale = rectangles("Vale", 700_000, [[0.0, 0.0, 60.0, 80.0]]).replace(`"name"`, `"rate":3,"name"`)
+  moor = rectangles("Moor", 300_000, [
+    [60.0, 0.0, 100.0, 80.0],
+    [110.0, 0.0, 130.0, 50.0],
+    [110.0, 55.0, 150.0, 80.0],
+  ]).replace(`"name"`, `"rate":5,"name"`)
+  with_input(collection([vale, moor]), () => {
+    expect run_command("in out --min-island 1001 --sheet sheet --shade rate").stdout.lines()[1..]
+      == [
+        `Vale,700000,5600,5600,0,0,"#e0a081","#804041",1`,
+        `Moor,300000,2400,2400,0,0,"#80c1c0","#206180",2`,
+      ]
+
+    sheet = saved_sheet()
+    expect svg_reader.elements(sheet, "districts", "path").map(path => path.at("d").count("M"))
+      == [1, 1]
+    expect not sheet.contains("url(#hatch)")
+
+    // This is the side of a square of 160 pixels.
+    expect svg_reader.elements(sheet, "key", "rect")[2].at("width") == "12.64911"
+    expect svg_reader.texts(sheet, "key").last() == "the area of 20,000 people"
+  })
+}
+
+test "no district is erased, however large --min-island is" with scenarios {
+  country = rectangles("Country", 980_000, [[0.0, 0.0, 100.0, 100.0]])
+  rocks = rectangles("Rocks", 1000, [[103.0, 10.0, 105.0, 12.0], [103.0, 20.0, 105.0, 23.0]])
+  skerry = rectangles("Skerry", 20_000, [[103.0, 50.1, 105.0, 50.2]])
+  size = each("10", "010", "10001", "99999999999999999999999")
+  expect_clearing([country, rocks, skerry], "--min-island {size}", 4, [
+    `Country,980000,9797,10000,203,0,"#e0a081","#804041"`,
+    `Rocks,1000,10,6,0,4,"#80c1c0","#206180"`,
+    `Skerry,20000,200,1,0,199,"#e0c181","#806141"`,
+  ])
+}
+
+test "--min-island takes only a whole number, 1 or more" with scenarios {
+  size = each("0", "00", "-1", "-99999999999999999999999", "2.5", "10.0", "1e3", "ten", `""`)
+  message = "--min-island has to be a whole number, 1 or more"
+  expect_refusal(collection(skerries()), "--sheet sheet --min-island {size}", 2, message)
+}
