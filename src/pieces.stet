@@ -98,6 +98,10 @@ pub fn name_all(grid: Grid) -> List<u32> {
   require grid.labels.size <= max_pixels
   claim result.size == grid.labels.size
   claim every pixel, name in result { (name == pixel) == is_first(grid, pixel) }
+  claim every pixel, name in result {
+    grid.at(pixel) == water or (is_first(grid, name) and are_linked(grid, name, pixel))
+  }
+
   claim every a in 0..result.size {
     every b in 0..result.size {
       are_linked(grid, a, b) == (grid.at(a) != water and result[a] == result[b])
