@@ -41,6 +41,10 @@ pub fn Cartogram.new(
   people_per_pixel: PeoplePerPixel,
   min_island: Int = 1,
 ) -> Cartogram {
+  claim if succeeds {
+    last raster.rasterize returned drawn and islands.are_cleared(drawn, result.grid, min_island)
+  }
+
   claim if succeeds { result.quotas.size == districts.size + 1 }
   claim if succeeds {
     every i, district in districts {
@@ -64,7 +68,7 @@ pub fn Cartogram.new(
     }
   }
 
-  if min_island > 1 { islands.clear_small(edit grid, min_island, districts.size) }
+  islands.clear_small(edit grid, min_island, districts.size)
 
   land = grid.count_areas(districts.size)[1..].sum()
   quotas = [0] + quota.apportion(land, populations)
