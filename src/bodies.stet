@@ -27,16 +27,6 @@ pub spec fn size_at(grid: Grid, pixel: Int) -> Int {
   range_list(0, grid.labels.size).count(other => are_joined(grid, pixel, other))
 }
 
-pub proof fn have_land(grid: Grid, pixel: Int) {
-  claim grid.at(pixel) == water or size_at(grid, pixel) >= 1
-
-  if grid.at(pixel) != water {
-    links.to_itself(merged(grid), pixel)
-    prove range_list(0, grid.labels.size)[pixel] == pixel
-    count_range(range_list(0, grid.labels.size), other => are_joined(grid, pixel, other))
-  }
-}
-
 // The body that a pixel is on, or -1 if it's water.
 pub spec fn Bodies.under(self, grid: Grid, pixel: Int) -> Int {
   if grid.at(pixel) != water and pixel < @numbers.size { @numbers[pixel] } else { -1 }

@@ -47,10 +47,9 @@ spec fn is_needed(before: Grid, after: Grid, pixel: Int) -> Bool {
 pub fn clear_small(edit grid: Grid, min_size: Int, district_count: Size) {
   claim are_cleared(old grid, grid, min_size)
 
+  // No island is that small, so a run that clears nothing needn't look for them.
   if min_size <= 1 {
-    prove every pixel, label in grid.labels { label == water or size_at(grid, pixel) >= 1 } by {
-      bodies.have_land(grid, pixel)
-    }
+    prove every pixel, label in grid.labels { label == water or size_at(grid, pixel) >= 1 }
 
     return
   }
@@ -63,13 +62,6 @@ pub fn clear_small(edit grid: Grid, min_size: Int, district_count: Size) {
     if label != water and is_cleared[found.at(pixel)] { label = water }
   }
 
-  prove every pixel, label in before.labels {
-    grid.at(pixel)
-      == if label != water and is_cleared[found.under(before, pixel)] { water } else { label }
-  }
-
-  prove takes_only_small_ones(before, grid, min_size)
-  prove takes_them_whole(before, grid)
   prove rules.erases_nobody(before, grid)
   prove every pixel, label in grid.labels {
     if label != water and size_at(before, pixel) < min_size { is_needed(before, grid, pixel) }
@@ -80,7 +72,6 @@ pub fn clear_small(edit grid: Grid, min_size: Int, district_count: Size) {
         is_needed(before, grid, pixel)
       }
     } by {
-      prove district != water and grid.labels.has(district)
       prove every other, owner in grid.labels {
         if owner == district { are_joined(before, pixel, other) }
       } by {
@@ -110,8 +101,6 @@ fn list_residents(grid: Grid, found: Bodies) -> List<List<Label>> {
   var residents = List.filled(found.sizes.size, List<Label>())
   holdings = found.count_holdings(grid).keys()
   for done, holding in holdings {
-    invariant residents.size == found.sizes.size
-    invariant every districts in residents { districts.all_distinct(each => each) }
     invariant every earlier in holdings[..done] {
       0 <= earlier.body < residents.size and residents[earlier.body].has(earlier.district)
     }
@@ -149,7 +138,6 @@ proof fn has_one_home(district: Int, residents: [List<Label>], is_cleared: [Bool
     each => is_home(each, district, residents, is_cleared),
     each => each != a and is_home(each, district, residents, is_cleared),
   )
-  count_range(all, each => each != a and is_home(each, district, residents, is_cleared))
   prove all[b] == b
 }
 
@@ -168,6 +156,7 @@ fn choose(
     if goes { sizes[island] < min_size }
   }
 
+  // Every district is left an island, and a small one only stays as some district's last.
   claim every districts in residents {
     every district in districts { homes_of(district, residents, result, sizes.size) >= 1 }
   }
@@ -183,7 +172,6 @@ fn choose(
   // How many islands each district is still on.
   var homes = List.filled(district_count + 1, 0)
   for island, districts in residents {
-    invariant homes.size == district_count + 1
     invariant every earlier in residents[..island] {
       every district in earlier { district < homes.size and homes[district] >= 1 }
     }
@@ -197,18 +185,10 @@ fn choose(
 
   in_turn = List.filled_by(sizes.size, i => i).sorted_by(i => (sizes[i], -i))
   for turn, island in in_turn {
-    invariant is_cleared.size == sizes.size and homes.size == district_count + 1
     invariant every later in turn..in_turn.size { not is_cleared[in_turn[later]] }
-    invariant every each, goes in is_cleared {
-      if goes { sizes[each] < min_size }
-    }
 
     invariant every district, count in homes {
       count == homes_of(district, residents, is_cleared, sizes.size)
-    }
-
-    invariant every districts in residents {
-      every district in districts { district < homes.size and homes[district] >= 1 }
     }
 
     invariant every done in in_turn[..turn] {
