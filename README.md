@@ -19,6 +19,7 @@ The input is a GeoJSON FeatureCollection of Polygons and MultiPolygons, each wit
 | `--name PROPERTY`, `--population PROPERTY` | Reads other properties |
 | `--degrees` | Takes the coordinates as longitudes and latitudes, and not as a plane |
 | `--no-trade` | Draws the districts in their real shapes |
+| `--min-island N` | Turns islands of fewer than N pixels into water. N is a whole number, 1 or more |
 | `--sheet MAP.svg` | Also saves the map as an SVG sheet, with labels, tooltips and a key |
 | `--shade PROPERTY` | Colors the sheet by the classes of that property, from light to dark blue |
 | `--breaks -2,0,4.5` | Begins a class at each of one to eight rising numbers |
@@ -33,6 +34,21 @@ Under `--shade` there's a last column, `class`, which counts from 1 and is empty
 
 It exits with 0 even if some surplus remains, with 1 if the districts can't be drawn or shaded, and
 with 2 for a wrong command line or a file that can't be read or saved.
+
+## Small islands
+`--min-island N` clears the specks off the picture and the sheet. An island is all the land that's
+linked side by side, whichever districts it belongs to, and may be in a lake. A corner isn't a link.
+Islands are measured in the `--no-trade` picture without the option. One of exactly N pixels stays,
+so 1 clears nothing.
+
+The clearing comes first, even under `--no-trade`. The quotas, the trading, the contacts, the
+hatching and the key's square then go by the land that's left. The picture keeps its size and its
+scale, and the populations and classes don't change.
+
+**No district is erased, so a few specks may stay.** The islands go from the smallest up, and one
+that's the last that some district is on stays whole. So a district that has only skerries keeps one.
+
+The clearing adds about 20 s to the largest picture, and takes its memory from 2 GB to 10 GB.
 
 ## The sheet
 The sheet is the picture's map, with one path for each district and one unit to a pixel. It needs no
@@ -89,6 +105,7 @@ makes them twice as wide), or merge the smallest wards in the input.
 | In src/ | |
 |-|-|
 | geojson, raster, quota | Read the districts, fill them into a grid of labels, and share out the land |
+| islands | Clear the small islands |
 | meetings, shores | Keep a district that's too small for a pixel with the land that it borders |
 | bodies, goals | Work out how near to its quota each district can get, since land can't cross water |
 | board, neighborhood, border_changes | Make every transfer, and refuse those that would break a rule |
@@ -112,7 +129,11 @@ makes them twice as wide), or merge the smallest wards in the input.
   pixels that a piece keeps stay in one piece, even if its district loses or joins another, and no
   district gains a piece. A refused transfer leaves the map as it was. That a fair transfer is
   accepted is only tested.
-- Every district has at least one pixel, with or without `--no-trade`.
+- Every district has at least one pixel, with or without `--no-trade` or `--min-island`.
+- Under `--min-island N`, an island goes whole or stays whole, and one of N pixels or more stays
+  exactly where it was. A smaller one stays only if it has all the land that some district has left.
+  The clearing changes nothing else. Reading N, and which of its islands such a district keeps, are
+  only tested.
 - The quotas add up to exactly the number of pixels that aren't white, and each is less than a pixel
   from the district's share of them.
 - No two districts share a color, and none is white. Each district has a row, in order, in which
@@ -134,12 +155,12 @@ Of the sheet, these are proved too:
 Those stop at the shapes, colors and classes that are given to the code that writes SVG.
 
 **Checked on every run,** before a traded map is saved: the whole map keeps those same rules,
-compared with the `--no-trade` one. It's proved that the check passes no map that breaks them, and
-that it can't be skipped. This is what guards a stretch, and putting a district back on an island
-that it lost, neither of which is proved by itself. One piece of a district may drift onto the old
-ground of another, which looks like a split. So the check counts the pieces, and looks for a split
-among the pixels that never changed hands. The record of those is proved for a transfer, and only
-tested through those two.
+compared with the `--no-trade` one, after any clearing. It's proved that the check passes no map that
+breaks them, and that it can't be skipped. This is what guards a stretch, and putting a district back
+on an island that it lost, neither of which is proved by itself. One piece of a district may drift
+onto the old ground of another, which looks like a split. So the check counts the pieces, and looks
+for a split among the pixels that never changed hands. The record of those is proved for a transfer,
+and only tested through those two.
 
 Before a sheet is saved, each district's shape is checked to cover exactly its own pixels. It's
 proved that this check passes no other shape, and that it can't be skipped.
