@@ -125,47 +125,47 @@ makes them twice as wide), or merge the smallest wards in the input.
 
 ## How sure it is
 **Proved,** for every run that doesn't stop with an error:
-- A transfer never splits a district, erases one, changes which ones touch or moves the coast. The
-  pixels that a piece keeps stay in one piece, even if its district loses or joins another, and no
-  district gains a piece. A refused transfer leaves the map as it was. That a fair transfer is
-  accepted is only tested.
+- Handing pixels from one district to another never splits a district, gives it another piece, erases
+  it, changes which ones touch or moves the coast. A transfer that's refused changes nothing. That a
+  fair one is accepted is only tested. The finished map is checked as well, as described below.
 - Every district has at least one pixel, with or without `--no-trade` or `--min-island`.
 - Under `--min-island N`, an island goes whole or stays whole, and one of N pixels or more stays
   exactly where it was. A smaller one stays only if it has all the land that some district has left.
-  The clearing changes nothing else. Reading N, and which of its islands such a district keeps, are
-  only tested.
+  The clearing changes nothing else. Which of its islands such a district keeps is only tested.
 - The quotas add up to exactly the number of pixels that aren't white, and each is less than a pixel
   from the district's share of them.
 - No two districts share a color, and none is white. Each district has a row, in order, in which
   `pixels` is the number of pixels that have its two colors, and `surplus` and `shortfall` are how
-  far that is from its quota. The table is printed only after the picture of that same map is saved.
-
-The last two stop at the colors that are given to the PNG encoder, and the cells that are given to
-the CSV writer. Encoding those, the header row and spelling a color as `#rrggbb` are only tested.
-The proofs take the end of one row of pixels to be beside the start of the next. That those are
-always water is only tested.
-
-Of the sheet, these are proved too:
-- It's drawn from the same map as the picture and the table, and is saved before the table is
-  printed.
+  far that is from its quota.
+- The picture, the table and any sheet are of the same map. The table is printed only after the
+  others are saved.
 - Under `--shade`, just one class's range holds each district's value. The district has that class's
   color, which no other class has. The key is given every class, each with the people that its range
-  holds, and those add up to the whole population. Without `--shade`, it has the table's colors.
+  holds, and those add up to the whole population. Without `--shade`, the sheet has the table's colors.
 
-Those stop at the shapes, colors and classes that are given to the code that writes SVG.
+The proofs begin after the input is read, and end before the output is encoded. So these are only
+tested:
+- reading the names, populations, values and options, and that each option takes effect
+- writing the colors, cells and shapes as PNG, CSV and SVG, including the header row and `#rrggbb`
+- that each file is saved under the name that you gave, and never over the input
+- that the picture has water at its left and right edges, without which the proofs would count the
+  end of one row as touching the start of the next
 
-**Checked on every run,** before a traded map is saved: the whole map keeps those same rules,
-compared with the `--no-trade` one, after any clearing. It's proved that the check passes no map that
-breaks them, and that it can't be skipped. This is what guards a stretch, and putting a district back
-on an island that it lost, neither of which is proved by itself. One piece of a district may drift
-onto the old ground of another, which looks like a split. So the check counts the pieces, and looks
-for a split among the pixels that never changed hands. The record of those is proved for a transfer,
-and only tested through those two.
+**Checked on every run.** If either check fails, the run stops and saves nothing. It's proved that
+neither can be skipped.
+- **A traded map** is compared with the `--no-trade` one, after any clearing. This also covers the two
+  steps that aren't plain transfers: widening a coast for a while, and putting a district back on an
+  island. It's proved that a map passes only if the coast and the contacts are the same, and no
+  district is erased or has more pieces than before.
 
-Before a sheet is saved, each district's shape is checked to cover exactly its own pixels. It's
-proved that this check passes no other shape, and that it can't be skipped.
+  A district could be split and lose another piece, and so have as many as before. The check is
+  proved to catch that only if both halves have pixels that are recorded as never having changed
+  hands. That the record is right for the whole run is only tested.
+- **Each shape on a sheet** is compared with the picture. It's proved that a shape passes only if its
+  outline encloses exactly its district's pixels. That its holes are drawn so that a viewer leaves
+  them unfilled is only tested.
 
-**Only tested:** that the check passes every map that the trading makes, reading and filling the
+**Only tested:** that every map that the trading makes passes its check, reading and filling the
 polygons, the scale, that a tiny district is put on land that it borders, who gets the pixels left
 over from rounding, how islands are shared, how a surplus is spread, how near the areas come to the
 quotas, and that a city's wards become patches within a tenth of theirs. That last is tried on some
@@ -174,7 +174,7 @@ few that are on a spit. The tests named "known fault" hold cities where it fails
 test/ and slow/ find areas, pieces, splits and contacts again from the saved picture, with code of
 their own.
 
-For the sheet, these are only tested: reading the values, choosing the breaks, the `class` column,
-that the tracing always passes its check, the SVG's text and the key's words, that no name adds
-markup, the labels, the hatching, the square and the layout. test/sheets.py reads saved sheets with
-an XML parser, and compares them with the picture and the table.
+For the sheet, these are only tested: choosing the breaks, the `class` column, that every shape
+passes its check, the key's words, that no name adds markup, the labels, the hatching, the square and
+the layout. test/sheets.py reads saved sheets with an XML parser, and compares them with the picture
+and the table.
