@@ -75,3 +75,89 @@ In the first three, Land is as in bug 1.
   districts (4 s) and a picture of 970 million pixels (4 s).
 
 I read the code for `--degrees` but didn't run it, and didn't look at a sheet in a viewer.
+
+## 2027-01-09, at 2ae1b47: three more bugs
+This review looked where the one above didn't, and the program is the same. Rectangles are given in
+the same way.
+
+### Bugs, worst first
+**1. A city doesn't grow at all if its districts have quotas of under 25.** That's any file of
+census tracts with under 2,500 people each, at the default scale.
+- Input: a square from 0 to 160, cut into 40 by 40 rectangles of 1,600 people each. From west to
+  east, ten columns are 7 wide, twenty are 1 wide, and ten are 7 wide. The rows are cut alike.
+- Right answer: each district has its quota of 16, or nearly. Even squares of 4 by 4 pixels have
+  exactly the coast and the contacts of the `--no-trade` picture.
+- What it did: all 400 districts of the city stay at 1 pixel, so a quarter of the people have under
+  2% of the land. Another district ends at 85 pixels, and 24% of the land is left as surplus. It
+  exits with 0, and the table shows the shortfalls. With `--people-per-pixel 64`, which makes the
+  quotas 25, every district is exact.
+- It isn't only grids. I cut a square into 2,000 irregular cells, half of them in one city. With
+  2,400 people each, 828 end at 1 pixel, and 40% of the land is surplus. With 2,500 each, none does,
+  and 1% is surplus.
+- Why it's wrong: rules 7 and 9 don't cover such small quotas, and README.md allows for some surplus.
+  But it also says that "the wards of a crowded city grow into rounded patches, even if they start at
+  one pixel", and its table leaves 0.6% for districts of about this size. A map on which the city
+  stays a speck is the one that SPEC.md sets out to replace.
+
+**2. A country of 35,000 tracts with cities takes a quarter of an hour or more.**
+- Input: 187 by 187 rectangles of 1,600 people each. The lines between them, both ways, are at
+  sinh(3 × (2i / 187 − 1)) for i from 0 to 187, so the middle ones are a tenth as wide as the outer.
+- Right answer: about a minute. README.md gives 40 s for 65,535 districts on nearly three times the
+  land, and a checkerboard of that many took 30 s here. It warns of slowness only where the coast
+  holds a city, or on a maze of islands. This is a plain square, with the city in its middle.
+- What it did: 14.5 minutes, with nothing printed meanwhile, for a picture of 764 by 764. It then
+  left 34% of the land as surplus, as in bug 1, though even squares would again be exact.
+- Raising the quotas isn't a way around it: I stopped `--people-per-pixel 50` after 9 minutes.
+- Another: 35,000 uneven rectangles with 58 million people, 70% of them in twelve cities, took 25
+  minutes, and 21,590 ended at 1 pixel. The same people in 7,000 rectangles took 103 s.
+
+**3. Water appears along a slanting border, in the middle of solid land.**
+- Input: three districts that fill a square, with no gap between them.
+
+  | District | Corners | People |
+  |-|-|-:|
+  | A | (0, 100), (100, 0), (0, 0) | 500,000 |
+  | B | (0, 100), (81, 19), (81, 100) | 250,000 |
+  | C | (81, 19), (100, 0), (100, 100), (81, 100) | 250,000 |
+
+- Right answer: 10,000 land pixels, and quotas of 5,000, 2,500 and 2,500. That's what the program
+  gives if (81, 19) is also listed among A's corners, which doesn't change A's shape.
+- What it did: 7 pixels on the diagonal are white, with or without `--no-trade`, and the quotas are
+  4,997, 2,498 and 2,498. That breaks rule 6, "land stays land".
+- Worse: make the square 1 wide, and put that corner at (0.934, 0.066). Then 86 of the diagonal's
+  100 pixels are water, and the traded map has a white crack across it, even through one district.
+- How often: 73 of the 99 whole-number places for that corner gave some water. But the border has to
+  run through pixels' centers, so this is likely in a drawn or schematic map, and not a surveyed one.
+
+### More gaps that could hurt, for the owner to decide
+- **Two ponds can hold half of an inland city at 1 pixel each.** Land (0, 0, 100, 100) has 2,590,000
+  people, and a hole at (40, 40, 43.5, 43.5). That holds 7 by 7 square wards of 30,000, but the
+  second and sixth on the diagonal are left out as ponds. Then 23 of the 47 stay at 1 pixel, for a
+  quota of 300. The contacts seem to force it, so I don't count it against rule 7, but README.md
+  gives no warning of ponds or rivers. With `--people-per-pixel 25`, each is within a pixel. Wards
+  also stayed specks in 6 of 60 irregular cities with ponds, and at least 2 of 60 with a river.
+- **Under `--degrees`, one far rock changes the whole country's shape.** (6, 58, 14, 62), with a
+  million people, is drawn 100 by 100 pixels. Give it a rock at (3.3, -54.45, 3.4, -54.4), as Norway
+  has, and it's 141 by 71. That's under `--no-trade`, which promises "real shapes", and with
+  `--min-island 10`, which clears the rock.
+- **Under `--degrees`, northern islands are too large, and trading can't mend that.** The islands
+  (0, 59, 4, 61) and (0, 9, 2.03, 11) have the same real area. With 500,000 people each, they get
+  6,656 and 3,339 pixels.
+- **A district with many lakes can't shrink to its quota.** One at (0, 0, 80, 100), with 200,000
+  people and 64 evenly spread lakes of 3 by 3, is beside a city of 9,800,000 at (80, 0, 100, 100).
+  It keeps 4,425 pixels, for a quota of 2,001. With nine such lakes it's exact.
+- **The picture is saved over any file but the input.** So `cartogram *.geojson`, in a folder with
+  two of them, replaces the second with a PNG, and exits with 0.
+
+### What I tried, and found nothing else in
+- `--degrees` across the 180th meridian, with longitudes from 0 to 360, at a pole, and with overseas
+  territories that make a picture of 110 million pixels (9 s).
+- Rule 8, against a checker of my own, on 20,000 maps of slivers, chains and two-part wards.
+- Up to 2,000 maps of districts that share two to four islands, against the best possible shares. No
+  district was a tenth short, and trading never raised the total surplus.
+- Rule 7 on 300 inland cities without water, of grids, rings and irregular cells, some with parks or
+  very uneven wards, and on about 100 grids with a single pond. All were within the tenth.
+- Sheets with huge, tiny and negative-zero values, classes with no people, very long, right-to-left
+  and emoji names, and oddly written breaks. Also a byte order mark, and `-` as a file's name.
+
+There's no SVG viewer on this machine, so a sheet still hasn't been looked at in one.
