@@ -835,3 +835,20 @@ test "--min-island takes only a whole number, 1 or more" with scenarios {
   message = "--min-island has to be a whole number, 1 or more"
   expect_refusal(collection(skerries()), "--sheet sheet --min-island {size}", 2, message)
 }
+
+fn overwrite_refusal(name: Str) -> CommandResult {
+  refusal(2, "won't save a map as {name}, since that's a name for districts")
+}
+
+test "a second boundary file isn't taken for the picture" with scenarios {
+  north = vale_and_moor("")
+  south = collection(bands([("Fen", 300_000, 0, 50, ""), ("Wold", 700_000, 50, 100, "")]))
+  files = [("north.geojson", north.bytes), ("south.geojson", south.bytes)]
+  scenarios.run(main, autostart: false, files: files, () => {
+    expect run_command("north.geojson south.geojson") == overwrite_refusal("south.geojson")
+    expect run_command("south.geojson map.png").stdout.lines()[1..] == [
+      `Fen,300000,3000,3000,0,0,"#e0a081","#804041"`,
+      `Wold,700000,7000,7000,0,0,"#80c1c0","#206180"`,
+    ]
+  })
+}
