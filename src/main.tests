@@ -852,3 +852,36 @@ test "a second boundary file isn't taken for the picture" with scenarios {
     ]
   })
 }
+
+type Stem = Int where 0 <= it <= 4
+type Ending = Int where 0 <= it <= 6
+
+// Each bit of `capitals` is for one letter of the name's ending.
+test "a map is saved under any name but a boundary file's" (
+  stem: Stem,
+  ending: Ending,
+  capitals: u8,
+  is_sheet: Bool,
+  exists: Bool,
+) with scenarios {
+  is_kept = ending < 2
+  var name: Text = ["south", "", "a.png", "b.json", "Århus"][stem]
+  for i, letter in [
+    ".geojson", ".json", "json", ".json.png", ".jsonl", ".svg", ".png",
+  ][ending].bytes {
+    name.push_char(Char(if (capitals >> (i % 8)) & 1 == 1 { letter.upper_ascii() } else { letter }))
+  }
+
+  with_input(town_and_moor(), () => {
+    if exists { scenarios.write_file(name, "old") }
+    before = read_file_bytes(name)
+    run = run_command(if is_sheet { "in out --sheet {name}" } else { "in {name} --sheet sheet" })
+    after = read_file_bytes(name)
+    if is_kept {
+      expect run == overwrite_refusal(name) and after == before
+      expect read_file_bytes("out") is none and read_file_bytes("sheet") is none
+    } else {
+      expect run.exit_code == 0 and after != before
+    }
+  })
+}
