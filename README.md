@@ -35,6 +35,10 @@ Under `--shade` there's a last column, `class`, which counts from 1 and is empty
 It exits with 0 even if some surplus remains, with 1 if the districts can't be drawn or shaded, and
 with 2 for a wrong command line or a file that can't be read or saved.
 
+A picture or a sheet whose name ends in `.geojson` or `.json`, in capitals or not, is refused with 2,
+and nothing is saved. That goes by the name as you give it. **A file with any other name is saved
+over without warning,** unless it's the input.
+
 ## Small islands
 `--min-island N` clears the specks off the picture and the sheet. An island is all the land that's
 linked side by side, whichever districts it belongs to, and may be in a lake. A corner isn't a link.
@@ -147,7 +151,8 @@ The proofs begin after the input is read, and end before the output is encoded. 
 tested:
 - reading the names, populations, values and options, and that each option takes effect
 - writing the colors, cells and shapes as PNG, CSV and SVG, including the header row and `#rrggbb`
-- that each file is saved under the name that you gave, and never over the input
+- that each file is saved under the name that you gave, and never over the input or under a
+  boundary file's name
 - that the picture has water at its left and right edges, without which the proofs would count the
   end of one row as touching the start of the next
 

@@ -50,6 +50,9 @@ table Misuse       | message: LogLine {
   bad_min_island   | "--min-island has to be a whole number, 1 or more"
 }
 
+// A picture or a sheet was given a name that boundary files have.
+type BoundaryName { name: Text }
+
 fn run(options: Options) {
   // The table that's printed is of the same map as the picture that has been saved.
   claim before io.write_stdout(printed) {
@@ -75,10 +78,10 @@ fn run(options: Options) {
   breaks = read_breaks(options)
   if options.shade is not none and options.sheet is none { fail Misuse.shade_alone }
 
-  (input, output) = (options.districts.path(), options.picture.path())
+  (input, output) = (options.districts.path(), output_path(options.picture))
+  sheet = options.sheet.map(file => output_path(file))
   source = io.read(input)
   if io.is_same_file(input, output) { fail Misuse.picture_is_input }
-  sheet = options.sheet?.path()
   if sheet is some(path) {
     if io.is_same_file(path, input) { fail Misuse.sheet_is_input }
     if are_same_output(path, output) { fail Misuse.sheet_is_picture }
@@ -120,6 +123,16 @@ fn read_breaks(options: Options) -> Breaks? {
   Breaks.parse(text) else fail Misuse.bad_breaks
 }
 
+// A slip such as `cartogram *.geojson` would otherwise save a map over a boundary file.
+fn output_path(file: cli.File) -> Path {
+  name = file.text().lower_ascii()
+  if name.ends_with(".geojson") or name.ends_with(".json") {
+    fail BoundaryName { name: file.text() }
+  }
+
+  file.path()
+}
+
 // Whether two saves would go to one file, which needn't exist yet, even if a link leads to it.
 fn are_same_output(first: Path, second: Path) -> Bool {
   (a, b) = (file_details.resolve_link(first), file_details.resolve_link(second))
@@ -137,6 +150,8 @@ fn main() -> u8 {
       cartogram.Problem(problem) => report(1, "{problem.message}")
       district.NotDegrees(_) => report(1, "a latitude is beyond a pole: leave out --degrees")
       Misuse(misuse) => report(2, "{misuse.message}")
+      BoundaryName(bad) =>
+        report(2, "won't save a map as {bad.name}, since that's a name for districts")
       io.Error(failure) => report(2, "{failure}")
     }
   }
