@@ -885,3 +885,19 @@ test "a map is saved under any name but a boundary file's" (
     }
   })
 }
+
+test "a corner on a neighbor's slanting side leaves no water" with scenarios {
+  (side, x, y) = each(("100", "81", "19"), ("1", "0.934", "0.066"))
+  expect_table(
+    [
+      feature("A", 500_000, ["[0,{side}],[{side},0],[0,0]"]),
+      feature("B", 250_000, ["[0,{side}],[{x},{y}],[{x},{side}]"]),
+      feature("C", 250_000, ["[{x},{y}],[{side},0],[{side},{side}],[{x},{side}]"]),
+    ],
+    [
+      `A,500000,5000,5000,0,0,"#e0a081","#804041"`,
+      `B,250000,2500,2500,0,0,"#80c1c0","#206180"`,
+      `C,250000,2500,2500,0,0,"#e0c181","#806141"`,
+    ],
+  )
+}
