@@ -76,6 +76,66 @@ test "no pixel falls between neighbors" (top: Halves, bend: (Halves, Halves), bo
   expect not sketch.show(rasterize([left, right], 64.0)).has('.')
 }
 
+type Run = Int where -3 <= it <= 3
+type Thousandths = Int where 1 <= it <= 999
+
+// A straight border, through the center of a pixel in the middle of a map of 20 by 20.
+data Border { run: Run, rise: Run, unit: Thousandths } where run != 0 or rise != 0
+
+// Both distances are in pixels. A file may give only so many digits, here 7 after the point.
+fn Border.point(self, along: F64, across: F64, is_rounded: Bool) -> Point {
+  length = F64(@run).hypot(F64(@rise))
+  (dx, dy) = (F64(@run) / length, F64(@rise) / length)
+  [x, y] = [9.5 + along * dx - across * dy, 9.5 + along * dy + across * dx]
+  Point { x: @in_units(x, is_rounded), y: @in_units(y, is_rounded) }
+}
+
+fn Border.in_units(self, pixels: F64, is_rounded: Bool) -> F64 {
+  units = pixels * F64(@unit) / 1000.0
+  if is_rounded { (units * 1e7).round() / 1e7 } else { units }
+}
+
+// Cuts each side of the border into strips at its own places, and draws them with a gap between the
+// sides. Returns the water that's within 4 pixels of the middle, as offsets from that.
+fn Border.water(
+  self,
+  cuts: [[Thousandths; 3]; 2],
+  gap: F64,
+  is_rounded: Bool = false,
+) -> List<(Int, Int)> {
+  var districts = List<District>()
+  for i, side in [-1.0, 1.0] {
+    places = [-6.5] + cuts[i].map(cut => 0.013 * F64(cut - 500)).sorted_by(place => place) + [6.5]
+    for end in 1..places.size {
+      (from, to, near, far) = (places[end - 1], places[end], side * gap / 2.0, side * 6.5)
+      corners = [(from, near), (to, near), (to, far), (from, far)]
+      districts.push(shaped(corners.map(((along, across)) => @point(along, across, is_rounded))))
+    }
+  }
+
+  scale = 1000.0 / F64(@unit)
+  grid = draw(Frame { west: 0.0, north: 20.0 / scale, scale, columns: 20, rows: 20 }, districts)
+  offsets_near_middle().filter(((x, y)) => grid.labels[grid.pixel_at(9 + x, 10 - y)] == water)
+}
+
+fn offsets_near_middle() -> List<(Int, Int)> { List.filled_by(81, i => (i % 9 - 4, i / 9 - 4)) }
+
+test "districts that fill an area leave no water in it, whichever corners they list" (
+  border: Border,
+  cuts: [[Thousandths; 3]; 2],
+  is_rounded: Bool,
+) {
+  expect border.water(cuts, 0.0, is_rounded) == []
+}
+
+test "a gap of a hundredth of a pixel is water at every center that it holds" (
+  border: Border,
+  cuts: [[Thousandths; 3]; 2],
+) {
+  expect border.water(cuts, 0.01)
+    == offsets_near_middle().filter(((x, y)) => x * border.rise == y * border.run)
+}
+
 // Counts the edges that a ray crosses on its way west from the point.
 fn is_inside(corners: [Point], point: Point) -> Bool {
   var crossed = 0
