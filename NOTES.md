@@ -36,8 +36,11 @@
 12. Under `--min-island N`, an island goes whole or stays whole, and one of N pixels or more always
     stays, exactly where it was. An island is all the land that's linked side by side, whoever's it
     is, in the `--no-trade` picture without the option.
+13. Districts that fill an area between them leave no water in it, whichever corners each lists.
 
 ## Other rules
+- A pixel whose center is on a border between two polygons goes to either one. A gap of a hundredth
+  of a pixel or more is water where it holds a center, and a narrower one may be closed.
 - Where polygons overlap, the smaller district gets the pixel. If overlaps or crossed rings put the
   land off by over a twentieth and 100 pixels, the map is drawn again at a corrected scale.
 - A district that covers no pixel's center gets a pixel that's water or that another district can

@@ -14,6 +14,15 @@ const rounding_allowance = 100.0
 // Districts meet if they come within this part of a pixel.
 const meeting_gap = 0.01
 
+// Four places around a pixel's center, in pixels. They're under a hundredth of a pixel apart, so
+// they can't straddle a real gap, and at an odd slant, so that no drawn border runs along them.
+const probes = [
+  Point { x: 0.004, y: 0.002472 },
+  Point { x: -0.004, y: -0.002472 },
+  Point { x: 0.002472, y: -0.004 },
+  Point { x: -0.002472, y: 0.004 },
+]
+
 // Where the map lies on the grid. The scale is in pixels for each unit of the coordinates.
 type Frame { west: F64, north: F64, scale: F64, columns: Size, rows: Size }
 
@@ -49,7 +58,38 @@ fn draw(frame: Frame, districts: [District]) -> Grid {
     for polygon in districts[i].polygons { fill(edit grid, frame, polygon, Label(i + 1)) }
   }
 
+  for pixel, label in find_cracks(grid, frame, districts) { grid.labels[pixel] = label }
   grid
+}
+
+// If neighbors list different corners along a border, rounding may leave a center outside both.
+// Returns the pixels of water that have land at every probe, each with a district that's there.
+fn find_cracks(grid: Grid, frame: Frame, districts: [District]) -> Map<Int, Label> {
+  var cracks = probe_water(grid, frame, districts, probes[0])
+  for probe in probes[1..] {
+    if cracks.is_empty() { break }
+    ashore = probe_water(grid, frame, districts, probe)
+    cracks.retain((pixel, _) => ashore.has(pixel))
+  }
+
+  cracks
+}
+
+// Returns the pixels of water that have a district at this offset from their centers.
+fn probe_water(grid: Grid, frame: Frame, districts: [District], offset: Point) -> Map<Int, Label> {
+  var found = Map<Int, Label>()
+  for i, district in districts {
+    for polygon in district.polygons {
+      for (start, end) in find_runs(grid, frame, polygon, offset) {
+        if not grid.labels[start..end].has(water) { continue }
+        for pixel in start..end {
+          if grid.labels[pixel] == water { found[pixel] = Label(i + 1) }
+        }
+      }
+    }
+  }
+
+  found
 }
 
 // A small, crowded district may cover no pixel's center. It gets one pixel to grow from, on land
@@ -168,14 +208,22 @@ fn fill(edit grid: Grid, frame: Frame, polygon: Polygon, label: Label) {
 
 // Finds where the polygon's edges cross each row's center line. A row has an even number of
 // crossings, so in sorted order they pair up as the starts and ends of the runs that are inside.
-fn find_runs(grid: Grid, frame: Frame, polygon: Polygon) -> List<(Int, Int)> {
+// With an offset, each pixel is judged that far from its center.
+fn find_runs(
+  grid: Grid,
+  frame: Frame,
+  polygon: Polygon,
+  offset: Point = Point { x: 0.0, y: 0.0 },
+) -> List<(Int, Int)> {
   var crossings = List<Int>()
-  polygon.each_ring(
-    ring => for i, point in ring {
-      next = ring[(i + 1) % ring.size]
-      add_crossings(edit crossings, grid, frame.place(point), frame.place(next))
+  polygon.each_ring(ring => {
+    corners = ring
+      .map(point => frame.place(point))
+      .map(placed => Point { x: placed.x - offset.x, y: placed.y - offset.y })
+    for i, corner in corners {
+      add_crossings(edit crossings, grid, corner, corners[(i + 1) % corners.size])
     }
-  )
+  })
 
   crossings.sort_by_int(pixel => pixel)
   crossings.chunks(2).map(pair => (pair[0], pair[1]))

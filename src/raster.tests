@@ -136,6 +136,11 @@ test "a gap of a hundredth of a pixel is water at every center that it holds" (
     == offsets_near_middle().filter(((x, y)) => x * border.rise == y * border.run)
 }
 
+test "a lake keeps the pixel whose center is at its corner" {
+  lakeside = shaped(box(0.0, 0.0, 5.0, 5.0), [box(1.5, 1.5, 3.5, 3.5)])
+  expect sketch.show(at_full_size([lakeside])) == "AAAAA A..AA A..AA AAAAA AAAAA"
+}
+
 // Counts the edges that a ray crosses on its way west from the point.
 fn is_inside(corners: [Point], point: Point) -> Bool {
   var crossed = 0
