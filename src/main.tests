@@ -901,3 +901,34 @@ test "a corner on a neighbor's slanting side leaves no water" with scenarios {
     ],
   )
 }
+
+fn land_and_port() -> List<Text> {
+  [
+    rectangles("Land", 200_000, [[0.0, 0.0, 50.0, 50.0]]),
+    rectangles("Port", 50_000, [[50.0, 20.0, 50.4, 30.0], [55.4, 25.4, 55.6, 25.6]]),
+  ]
+}
+
+test "a rock doesn't put a coastal ward out at sea" with scenarios {
+  expect_table(land_and_port(), [
+    `Land,200000,2002,2002,0,0,"#e0a081","#804041"`,
+    `Port,50000,500,500,0,0,"#80c1c0","#206180"`,
+  ])
+
+  country = rectangles("Country", 980_000, [[0.0, 0.0, 100.0, 100.0]])
+  harbor = rectangles("Harbor", 20_000, [[100.0, 50.1, 100.3, 50.3], [104.0, 50.0, 105.0, 51.0]])
+  expect_table(
+    [country, harbor],
+    [
+      `Country,980000,9802,9802,0,0,"#e0a081","#804041"`,
+      `Harbor,20000,200,200,0,0,"#80c1c0","#206180"`,
+    ],
+  )
+}
+
+test "--min-island clears a coastal ward's rock" with scenarios {
+  expect_clearing(land_and_port(), "--min-island 10", 1, [
+    `Land,200000,2001,2001,0,0,"#e0a081","#804041"`,
+    `Port,50000,500,500,0,0,"#80c1c0","#206180"`,
+  ])
+}
