@@ -302,3 +302,50 @@ test "a ward doesn't join a real islet to the land, unless it has nowhere else t
   expect sketch.show(at_full_size([shaped(box(0.0, 0.0, 2.0, 1.0)), harbor, skerry])) == "AB.C"
   expect sketch.show(at_full_size([shaped(box(1.0, 0.0, 2.0, 1.0)), harbor, skerry])) == "ABC"
 }
+
+type Tenths = Int where 1 <= it <= 14
+type Berth = Int where 0 <= it <= 7
+type Rock = missing | off_center | on_center | large
+
+// A ward is on the east coast, or else on a pier from the end of the ward before it.
+data Ward { berth: Berth, width: Tenths, height: Tenths, is_on_pier: Bool, rock: Rock }
+
+fn Rock.lots(self, owner: Int, south: Int) -> List<Lot> {
+  (from, to) = match self {
+    :missing => return []
+    :off_center => (1, 3)
+    :on_center => (4, 6)
+    :large => (0, 20)
+  }
+
+  [Lot { owner, west: 400 + from, south: south + from, east: 400 + to, north: south + to }]
+}
+
+test "every coastal ward is on the mainland, whatever rocks it has, in any order" (
+  wards: [Ward; 6],
+  seed: u16,
+) {
+  var lots: List<Lot> = [Lot { owner: 0, west: 0, south: 0, east: 100, north: 250 }]
+  for i, ward in wards {
+    last = lots[i]
+    (west, south, height) = if ward.is_on_pier {
+      (last.east, last.south, 1)
+    } else {
+      (100, 101 + 5 * ward.berth, Int(ward.height))
+    }
+
+    // A pier is long, so that it ends near the rocks, and too thin to cover a center.
+    east = west + if ward.is_on_pier { 3 * ward.width } else { Int(ward.width) }
+    lots.push(Lot { owner: i + 1, west, south, east, north: south + height })
+  }
+
+  for i, ward in wards { lots.extend(ward.rock.lots(i + 1, 40 * i)) }
+  var order = List.filled_by(1 + wards.size, owner => owner), rng = random.new(seed)
+  rng.shuffle(edit order)
+  grid = at_full_size(order.map(owner => {
+    polygons = lots.filter(lot => lot.owner == owner).map(lot => lot.polygon())
+    District { name: "", population: 1, polygons }
+  }))
+
+  expect plain.districts_on_mainland(grid).size == order.size
+}
