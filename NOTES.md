@@ -37,6 +37,10 @@
     stays, exactly where it was. An island is all the land that's linked side by side, whoever's it
     is, in the `--no-trade` picture without the option.
 13. Districts that fill an area between them leave no water in it, whichever corners each lists.
+14. Giving a coastal ward a rock that's apart from all other land never takes it off the mainland.
+    Suppose that a district shares no body of land with any district that it meets, and one of its
+    polygons covers no pixel's center but meets a district that covers one, directly or through a
+    chain of such polygons. Then it also gets one pixel by that polygon.
 
 ## Other rules
 - A pixel whose center is on a border between two polygons goes to either one. A gap of a hundredth
@@ -49,6 +53,12 @@
   beside that pixel. One whose pixels all go to smaller districts is placed in the same way.
 - Rule 8 puts a district with the very polygons that it meets, and not on another island of their
   district's, unless none of them has a pixel.
+- Rule 14 is judged for every district at once, before any pixel is placed. A neighbor that has no
+  pixel yet shares a district's body if all the land that it borders is there. A polygon whose pixels
+  all go to smaller districts counts as covering no center. If several polygons would do, the pixel
+  is by the largest. It's placed before those of rule 8, and in the same way, and a district that
+  meets only that district's unseen polygons goes with it.
+- A district can't spare its last pixel on a body of land that it shares with another.
 - A chain of tiny districts between two islands may be divided between them.
 - A real islet, which meets no district that covers a center, stays where it is. If its pixel is
   beside the coast, it joins the coast and trades like any other district. A district that rule 8

@@ -18,11 +18,12 @@ pub fn District.area(self) -> F64 { @polygons.sum(polygon => polygon.area()) }
 // Returns the average of the corners of the largest polygon.
 pub fn District.middle(self) -> Point {
   largest = @polygons.max_by(polygon => polygon.area()) else panic("a district has a polygon")
-  count = F64(largest.outline.size)
-  Point {
-    x: largest.outline.sum(corner => corner.x / count),
-    y: largest.outline.sum(corner => corner.y / count),
-  }
+  largest.middle()
+}
+
+pub fn Polygon.middle(self) -> Point {
+  count = F64(@outline.size)
+  Point { x: @outline.sum(corner => corner.x / count), y: @outline.sum(corner => corner.y / count) }
 }
 
 pub fn Polygon.area(self) -> F64 { ring_area(@outline) - @holes.sum(hole => ring_area(hole)) }

@@ -6,9 +6,13 @@ import ./grid { Label }
 // One of a district's polygons, by its position among them.
 pub data Plot { district: Label, polygon: Int }
 
-// Districts with no pixel that are linked by meeting, and the plots of other districts that any of
-// them meets.
-pub data Chain { links: List<Label> = [], plots: Set<Plot> = Set() }
+pub fn Plot.shape(self, districts: [District]) -> read Polygon {
+  districts[@district - 1].polygons[@polygon]
+}
+
+// Districts or plots with no pixel that are linked by meeting, and the other plots that any of them
+// meets.
+pub data Chain<T> { links: List<T> = [], plots: Set<Plot> = Set() }
 
 type Bounds { west: F64, south: F64, east: F64, north: F64 }
 type Edge { a: Point, b: Point }
@@ -20,7 +24,69 @@ type Shape { plot: Plot, bounds: Bounds, sections: List<Section> }
 
 // Two districts meet if they touch, overlap or come within `gap` of each other. Every district
 // whose area is 0 is in one of the chains. The areas are in pixels, and indexed by label.
-pub fn find_chains(districts: [District], areas: [Int], gap: F64) -> List<Chain> {
+pub fn find_chains(districts: [District], areas: [Int], gap: F64) -> List<Chain<Label>> {
+  missed = List.filled_by(districts.size, i => Label(i + 1)).filter(label => areas[label] == 0)
+  link_up(districts, missed, gap, plot => plot.district)
+}
+
+// Puts each of these plots in a chain. Two plots of one district are only linked if they meet.
+pub fn link_plots(districts: [District], plots: [Plot], gap: F64) -> List<Chain<Plot>> {
+  link_up(districts, plots, gap, plot => plot)
+}
+
+// A plot is part of a link if `name` returns one of the links for it.
+fn link_up<T: Key + Plain>(
+  districts: [District],
+  links: [T],
+  gap: F64,
+  name: fn(Plot) -> T,
+) -> List<Chain<T>> {
+  if links.is_empty() { return [] }
+  shapes = lay_out(districts)
+  numbers = Map.of_pairs(List.filled_by(links.size, i => (links[i], i)))
+  link_at = shapes.map(shape => numbers.get(name(shape.plot)).map(number => Size(number)))
+  var linked = graph.UnionFind.new(), met = List<(Size, Plot)>()
+  each_near_pair(shapes, gap, (i, j) => {
+    (own, other) = if link_at[i] is none { (j, i) } else { (i, j) }
+    link = link_at[own] else return
+    if link_at[other] is some(next) {
+      if linked.find(link) != linked.find(next) and shapes[i].meets(shapes[j], gap) {
+        _ = linked.union(link, next)
+      }
+    } else if shapes[i].meets(shapes[j], gap) {
+      met.push((link, shapes[other].plot))
+    }
+  })
+
+  var chains = Map<Int, Chain<T>>()
+  for i, link in links {
+    chains.get_or_insert(linked.find(i), Chain {}).links.push(link)
+  }
+
+  for (link, plot) in met {
+    chains.get_or_insert(linked.find(link), Chain {}).plots.add(plot)
+  }
+
+  chains.values()
+}
+
+// Pairs each of the chosen districts with every other district that it meets.
+pub fn find_neighbors(districts: [District], chosen: Set<Label>, gap: F64) -> Set<(Label, Label)> {
+  shapes = lay_out(districts)
+  var found = Set<(Label, Label)>()
+  each_near_pair(shapes, gap, (i, j) => {
+    (a, b) = (shapes[i].plot.district, shapes[j].plot.district)
+    for pair in [(a, b), (b, a)] {
+      is_new = a != b and chosen.has(pair.0) and not found.has(pair)
+      if is_new and shapes[i].meets(shapes[j], gap) { found.add(pair) }
+    }
+  })
+
+  found
+}
+
+// Returns the shapes of all the polygons, from west to east.
+fn lay_out(districts: [District]) -> List<Shape> {
   var shapes = List<Shape>()
   for i, district in districts {
     for at, polygon in district.polygons {
@@ -29,38 +95,17 @@ pub fn find_chains(districts: [District], areas: [Int], gap: F64) -> List<Chain>
   }
 
   shapes.sort_by(shape => shape.bounds.west)
-  var linked = graph.UnionFind.new(), met = List<(Label, Plot)>()
-  for i, shape in shapes {
-    for other in shapes[i + 1..] {
-      if other.bounds.west > shape.bounds.east + gap { break }
-      if not shape.bounds.is_near(other.bounds, gap) { continue }
-      (link, plot) = if areas[shape.plot.district] == 0 {
-        (shape.plot.district, other.plot)
-      } else {
-        (other.plot.district, shape.plot)
-      }
+  shapes
+}
 
-      if areas[link] > 0 or linked.find(link) == linked.find(plot.district) { continue }
-      if not shape.meets(other, gap) { continue }
-      if areas[plot.district] == 0 {
-        _ = linked.union(link, plot.district)
-      } else {
-        met.push((link, plot))
-      }
+// Calls `visit` once with the positions of each two shapes whose bounds are near.
+fn each_near_pair(shapes: [Shape], gap: F64, visit: fn(Int, Int)) {
+  for i, shape in shapes {
+    for j in i + 1..shapes.size {
+      if shapes[j].bounds.west > shape.bounds.east + gap { break }
+      if shape.bounds.is_near(shapes[j].bounds, gap) { visit(i, j) }
     }
   }
-
-  var chains = Map<Int, Chain>()
-  for label in 1..areas.size {
-    if areas[label] > 0 { continue }
-    chains.get_or_insert(linked.find(label), Chain {}).links.push(Label(label))
-  }
-
-  for (link, plot) in met {
-    chains.get_or_insert(linked.find(link), Chain {}).plots.add(plot)
-  }
-
-  chains.values()
 }
 
 fn Shape.new(plot: Plot, polygon: Polygon) -> Shape {

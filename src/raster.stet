@@ -1,4 +1,5 @@
 // Fills the districts' polygons into a grid.
+import ./castaways
 import ./district { District, Point, Polygon }
 import ./grid { Grid, Label, margin, max_districts, max_pixels, water }
 import ./meetings { Chain, Plot }
@@ -92,38 +93,85 @@ fn probe_water(grid: Grid, frame: Frame, districts: [District], offset: Point) -
   found
 }
 
-// A small, crowded district may cover no pixel's center. It gets one pixel to grow from, on land
-// that it borders if there is any.
+// A small, crowded district may cover no pixel's center, or only one that's out at sea. It gets one
+// pixel to grow from, on land that it borders if there is any.
 fn place_missed_districts(edit grid: Grid, frame: Frame, districts: [District]) {
   require districts.size <= max_districts
   claim if succeeds { grid.has_districts(districts.size) }
 
   var areas = grid.count_areas(districts.size)
+  gap = meeting_gap / frame.scale
+  chains = meetings.find_chains(districts, areas, gap)
+  moats = find_moats(grid, frame, districts, chains)
+  landings = land_castaways(edit grid, edit areas, frame, districts, chains, moats)
   if not areas.has(0) { return }
 
-  chains = meetings.find_chains(districts, areas, meeting_gap / frame.scale)
-  moats = find_moats(grid, frame, districts, chains)
-  var shores = Shores.find(grid, chains, plot => sample(grid, frame, districts, plot))
+  // A district that meets a castaway's hidden plots goes where the castaway has landed.
+  var shores = Shores.find(grid, chains, plot => {
+    pixels = sample(grid, frame, districts, plot)
+    if pixels.is_empty() and landings.get(plot.district) is some(pixel) { [pixel] } else { pixels }
+  })
+
   for i, district in districts {
     invariant areas.size == districts.size + 1 and grid.are_areas(areas)
 
     if areas[i + 1] > 0 { continue }
-    (middle, home) = (frame.locate(district.middle()), shores.home_of(Label(i + 1)))
-    pixel = nearest_spare_pixel(grid, areas, middle, at => {
-      shores.allow(grid, home, at) and (home.is_empty() or not moats.has(at))
-    })
-      else nearest_spare_pixel(grid, areas, middle, at => shores.allow(grid, home, at))
-      else fail Error.too_small
-    shores.note_taken(grid, pixel)
-    areas[grid.labels[pixel]] -= 1
-    grid.labels[pixel] = Label(i + 1)
-    areas[i + 1] = 1
+    middle = frame.locate(district.middle())
+    _ = give_pixel(edit grid, edit areas, edit shores, moats, Label(i + 1), middle)
   }
+}
+
+// Returns the pixel that each castaway is given. `missed` has the districts with no pixel.
+fn land_castaways(
+  edit grid: Grid,
+  edit areas: List<Int>,
+  frame: Frame,
+  districts: [District],
+  missed: [Chain<Label>],
+  moats: Set<Int>,
+) -> Map<Label, Int> {
+  var landings = Map<Label, Int>()
+  found = castaways.find(grid, districts, missed, meeting_gap / frame.scale, plot => {
+    sample(grid, frame, districts, plot)
+  })
+
+  if found.is_empty() { return landings }
+  chains = found.map(castaway => castaway.chain)
+  var shores = Shores.find(grid, chains, plot => sample(grid, frame, districts, plot))
+  for castaway in found {
+    (label, middle) =
+      (castaway.plot.district, frame.locate(castaway.plot.shape(districts).middle()))
+    landings[label] = give_pixel(edit grid, edit areas, edit shores, moats, label, middle)
+  }
+
+  landings
+}
+
+// Gives a district the nearest pixel that the shores allow, and returns that.
+fn give_pixel(
+  edit grid: Grid,
+  edit areas: List<Int>,
+  edit shores: Shores,
+  moats: Set<Int>,
+  label: Label,
+  middle: (Int, Int),
+) -> Int {
+  home = shores.home_of(label)
+  pixel = nearest_spare_pixel(grid, areas, middle, at => {
+    shores.allow(grid, home, at) and (home.is_empty() or not moats.has(at))
+  })
+    else nearest_spare_pixel(grid, areas, middle, at => shores.allow(grid, home, at))
+    else fail Error.too_small
+  shores.note_taken(grid, pixel, label)
+  areas[grid.labels[pixel]] -= 1
+  grid.labels[pixel] = label
+  areas[label] += 1
+  pixel
 }
 
 // Returns the water at and beside each real islet. Filling it could join the islet to the land, so
 // it's a last resort for other districts.
-fn find_moats(grid: Grid, frame: Frame, districts: [District], chains: [Chain]) -> Set<Int> {
+fn find_moats(grid: Grid, frame: Frame, districts: [District], chains: [Chain<Label>]) -> Set<Int> {
   var moats = Set<Int>()
   for islet in chains.filter(chain => chain.plots.is_empty()).flat_map(chain => chain.links) {
     (column, row) = frame.locate(districts[islet - 1].middle())
@@ -137,7 +185,7 @@ fn find_moats(grid: Grid, frame: Frame, districts: [District], chains: [Chain]) 
 
 // Returns the first pixel of each of a plot's runs, unless smaller districts have covered the run.
 fn sample(grid: Grid, frame: Frame, districts: [District], plot: Plot) -> List<Int> {
-  find_runs(grid, frame, districts[plot.district - 1].polygons[plot.polygon])
+  find_runs(grid, frame, plot.shape(districts))
     .filter(((start, end)) => grid.labels[start..end].has(plot.district))
     .map(((start, _)) => start)
 }

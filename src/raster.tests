@@ -349,3 +349,44 @@ test "every coastal ward is on the mainland, whatever rocks it has, in any order
 
   expect plain.districts_on_mainland(grid).size == order.size
 }
+
+// A is two pixels of mainland in the west, and the picture is one row high.
+fn along_a_coast(others: [[Ring]]) -> Text {
+  sketch.show(
+    at_full_size([shaped(box(0.0, 0.0, 2.0, 1.0))] + others.map(rings => scattered(rings)))
+  )
+}
+
+fn sliver(west: F64, east: F64) -> Ring { box(west, 0.1, east, 0.2) }
+
+fn isle(west: F64, east: F64) -> Ring { box(west, 0.0, east, 1.0) }
+
+test "a ward with a rock gets just one more pixel, by the largest polygon that leads ashore" {
+  ward = [sliver(2.0, 2.1), isle(5.0, 6.0), sliver(9.6, 10.0), sliver(7.1, 7.9)]
+  expect along_a_coast([ward, [isle(10.0, 11.9)]]) == "AA...B...BCC"
+}
+
+test "a pier follows the ward that it meets ashore, though the ward's rock is nearer" {
+  ward = [sliver(2.0, 6.0), isle(8.0, 8.9)]
+  expect along_a_coast([ward, [sliver(6.0, 7.0)]]) == "AABC....B"
+}
+
+test "a ward gets no pixel ashore if it shares its island with a district that it meets" {
+  ward = [sliver(2.0, 2.2), isle(5.0, 7.0)]
+  expect along_a_coast([ward, [isle(7.0, 7.9)]]) == "AA...BBC"
+  expect along_a_coast([ward, [sliver(7.0, 7.9)]]) == "AA...BBC"
+}
+
+test "it does get one if it doesn't meet the other district on its island" {
+  expect along_a_coast([[sliver(2.0, 2.2), isle(5.0, 7.0)], [isle(7.1, 7.9)]]) == "AAB..BBC"
+}
+
+test "a sliver that leads only to its own district gets no pixel" {
+  ward = [sliver(3.0, 4.0), sliver(4.0, 5.0), isle(5.0, 6.9)]
+  expect along_a_coast([ward]) == "AA...BB"
+}
+
+test "a tiny district doesn't take the only pixel that a ward with a rock has ashore" {
+  ward = [box(2.0, 0.4, 3.0, 1.0), isle(6.0, 6.9)]
+  expect along_a_coast([ward, [sliver(2.0, 2.9)]]) == "ACB...B"
+}

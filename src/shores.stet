@@ -1,4 +1,4 @@
-// Says where a district that has no pixel may be put, so that water doesn't cut it off from the
+// Says where a district that needs a pixel may be put, so that water doesn't cut it off from the
 // land that it borders.
 import graph
 import ./bodies { Bodies, Holding }
@@ -13,7 +13,8 @@ pub type Shores {
   homes: List<Set<Int>> = [],
   chain_of: Map<Label, Int> = Map(),
 
-  // How many pixels are left in each holding that a chain borders. It has to keep one.
+  // How many pixels are left in each holding that a chain borders, or that shares its body with
+  // another. It has to keep one.
   bordered: Map<Holding, Int> = Map(),
 
   // Each pixel of water that's filled in is a new body, which is joined to those beside it.
@@ -22,10 +23,14 @@ pub type Shores {
 }
 
 // `samples` returns pixels of a plot, with at least one on each body where the plot shows.
-pub fn Shores.find(grid: Grid, chains: [Chain], samples: fn(Plot) -> List<Int>) -> Shores {
+pub fn Shores.find(grid: Grid, chains: [Chain<Label>], samples: fn(Plot) -> List<Int>) -> Shores {
   var shores = Shores { bodies: Bodies.find(grid) }, under = Map<Plot, List<Holding>>()
   sizes = shores.bodies.count_holdings(grid)
   by_district = sizes.keys().group_by(holding => holding.district)
+  for holding, size in sizes {
+    if size < shores.bodies.sizes[holding.body] { shores.bordered[holding] = size }
+  }
+
   for i, chain in chains {
     var holdings = List<Holding>()
     for plot in chain.plots {
@@ -70,19 +75,20 @@ pub fn Shores.allow(edit self, grid: Grid, home: Set<Int>, pixel: Int) -> Bool {
   @bordered.get(holding) != 1 and (home.is_empty() or home.has(@joined.find(holding.body)))
 }
 
-// Notes that a pixel is about to be given to a district that had none.
-pub fn Shores.note_taken(edit self, grid: Grid, pixel: Int) {
-  if grid.labels[pixel] != water {
+// Notes that a pixel is about to be given to a district that had none there.
+pub fn Shores.note_taken(edit self, grid: Grid, pixel: Int, taker: Label) {
+  if grid.labels[pixel] == water {
+    body = @bodies.sizes.size + @filled.size
+    @filled[pixel] = body
+    for next in grid.beside(pixel) {
+      if grid.labels[next] != water { _ = @joined.union(body, @body_at(next)) }
+    }
+  } else {
     holding = Holding { district: grid.labels[pixel], body: @body_at(pixel) }
     if edit @bordered.get(holding) is some(left) { left -= 1 }
-    return
   }
 
-  body = @bodies.sizes.size + @filled.size
-  @filled[pixel] = body
-  for next in grid.beside(pixel) {
-    if grid.labels[next] != water { _ = @joined.union(body, @body_at(next)) }
-  }
+  @bordered.increment(Holding { district: taker, body: @body_at(pixel) })
 }
 
 fn Shores.body_at(self, pixel: Int) -> Int { @filled.get(pixel) else @bodies.at(pixel) }
