@@ -266,6 +266,12 @@ test "a city of 16 wards within one pixel comes out exact" with scenarios {
   expect_exact(inland_city(600_000, 1.0, square_wards(48.0, 48.0, 0.25, populations)))
 }
 
+test "a city of 10 by 10 small tracts comes out exact" with scenarios {
+  rings: List<Text> = [square(0.0, 0.0, 100.0), square(45.0, 45.0, 10.0)]
+  tracts = square_wards(45.0, 45.0, 1.0, List.filled(100, 2400))
+  expect_exact(country_with_city(760_000, rings, tracts))
+}
+
 test "a city on the coast comes out exact" with scenarios {
   coast = "[0,0],[48,0],[48,4],[52,4],[52,0],[100,0],[100,100],[0,100]"
   wards = square_wards(48.0, 0.0, 1.0, List.filled(16, 20_000))

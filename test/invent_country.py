@@ -106,5 +106,15 @@ def checkerboard(columns, rows, population_at):
     } for x in range(columns) for y in range(rows)]}
 
 
+def tracts(lines, population):
+    """Rectangles with the same number of people, between these lines both ways."""
+    spans = list(zip(lines, lines[1:]))
+    return {"features": [{
+        "properties": {"name": f"{west} {south}", "population": population},
+        "geometry": {"type": "Polygon",
+                     "coordinates": [[[west, south], [east, south], [east, north], [west, north]]]},
+    } for south, north in spans for west, east in spans]}
+
+
 if __name__ == "__main__":
     json.dump(invent(*map(int, sys.argv[1:])), sys.stdout)
