@@ -119,6 +119,28 @@ test "every ward of a city becomes a patch, within a tenth of its quota" (city: 
   expect_wards_to_grow(City { ..city, raggedness: 0 })
 }
 
+type SmallQuota = Int where 5 <= it <= 30
+
+// The counties are given the wards' other people, so that the scale stays the same.
+test "every ward of an inland city gets at least half of its quota, even a small one" (
+  drawn: City,
+  quota: SmallQuota,
+) {
+  set_time_limit(600s)
+  city = City { ..drawn, place: :inland, raggedness: 0 }
+  var districts = city.districts(), moved = 0
+  for edit ward in districts[city.counties * city.counties..] {
+    moved += replace(edit ward.population, 100 * quota) - 100 * quota
+  }
+
+  districts[0].population += moved
+  var map = Cartogram.new(districts, 100.0)
+  map.balance()
+  areas = map.grid.count_areas(districts.size)
+  labels = List.filled_by(districts.size, i => i + 1)
+  expect labels.filter(label => 2 * areas[label] < map.quotas[label]) == []
+}
+
 // Deeper ripples turn the country's corner into a spit, where a ward may fail. See NOTES.md.
 type RaggedCity = City where it.raggedness > 0 and (it.place != :corner or it.raggedness == 1)
 

@@ -53,6 +53,29 @@ test "wards get out of a ragged cape, even through a neck that's narrower than t
   expect balanced_areas(before, quotas) == quotas
 }
 
+type Across = Int where 10 <= it <= 20
+type SmallQuota = Int where 5 <= it <= 30
+
+// No tract inside such a city can gain a pixel unless a whole row of others makes way.
+test "every tract of a solid city gets at least half of its quota, even a small one" (
+  columns: Across,
+  rows: Across,
+  quota: SmallQuota,
+) {
+  set_time_limit(600s)
+  count = columns * rows
+  side = (2 * count * quota).isqrt() + 22
+  var before = sketch.enlarged("A", side)
+  for i in 0..count {
+    (column, row) = ((side - columns) / 2 + i % columns, (side - rows) / 2 + i / columns)
+    before.labels[before.pixel_at(column, row)] = Label(2 + i)
+  }
+
+  after = balance(before, [0, side * side - count * quota] + List.filled(count, Int(quota)))
+  expect audit.keeps_the_rules(before, after.grid, after.has_moved, count + 1)
+  expect after.areas[2..].count(area => 2 * area < quota) == 0
+}
+
 test "a cramped map isn't made worse" {
   before = sketch.parse(".... B... .B.. .A.. ABCD EF..")
   expect balanced_areas(before, [2, 2, 2, 1, 1, 1]) == [2, 3, 1, 1, 1, 1]
