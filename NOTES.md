@@ -41,6 +41,8 @@
     Suppose that a district shares no body of land with any district that it meets, and one of its
     polygons covers no pixel's center but meets a district that covers one, directly or through a
     chain of such polygons. Then it also gets one pixel by that polygon.
+15. A district grows toward its quota even when that quota is small, and rules 2 to 6 come first.
+    README.md gives the limit.
 
 ## Other rules
 - A pixel whose center is on a border between two polygons goes to either one. A gap of a hundredth
@@ -78,8 +80,9 @@
 - A surplus that can't be avoided is spread in the same way: the other linked districts share the
   land that's left in proportion to their quotas, even if that leaves none of them exact.
   On a map of over 1,000 districts, each may pay a pixel more, so that the furthest pay less.
-- A district that starts under 25 pixels, and has to more than double to 25 or more, is rounded into
-  a patch and doesn't keep its shape. But if the map only comes out exact without that, it's left out.
+- A district that starts under 25 pixels, and has to more than double, is rounded into a patch and
+  doesn't keep its shape. But if the map only comes out exact without that, it's left out.
+- A map isn't traded again for a ward that the coast holds, if the ward's share is under 5 pixels.
 - A district with no people has a quota of 0, and keeps at least one pixel as a surplus. It gets no
   share of an island's spare land, unless every quota on that island is 0.
 - A district that starts in several pieces may have them joined, or lose a piece to a neighbor. One

@@ -89,6 +89,18 @@ a missed quota, and a lower `--people-per-pixel` widens the neck. A city that th
 is traded again up to four times, and many tiny wards on a maze of islands can take tens of times as
 long.
 
+**Small quotas work down to about 10 pixels.** A city of census tracts grows like any other, but the
+smaller the quotas, the more of a district goes on reaching its neighbors. This is a square of 40 by
+40 tracts, of which 400 are in a city:
+
+| Quota | 24 | 16 | 12 | 9 | 6 | 4 | 3 |
+|-|-:|-:|-:|-:|-:|-:|-:|
+| Left as surplus | 0% | 1% | 2% | 3% | 8% | 20% | 36% |
+| Tracts under half their quota | 0 | 0 | 0 | 2 | 8 | 122 | 811 |
+
+With quotas of under 5, many tracts stay at one pixel, and at 2 a city may not grow at all. So
+lower `--people-per-pixel` until most quotas are 16 or more.
+
 **Around districts of about a pixel, the contacts can differ from the real borders.** The contacts
 that are kept are those of the `--no-trade` picture, where a corner doesn't count. A border that's
 shorter than a pixel may be missing there, and so may an isthmus that's narrower than one. A ward

@@ -1,7 +1,7 @@
 import ./plain
 import ./sketch
 
-// The districts that are tiny and have targets of 25 or more are the specks.
+// The districts that are tiny and have to more than double are the specks.
 fn plumped(before: Grid, targets: [Int]) -> Board {
   var board = Board.new(before, targets.size)
   plump(edit board, Specks.find(board, [0] + targets), [0] + targets, 100)

@@ -41,8 +41,10 @@ fn deliver(edit board: Board, goals: [Int], quotas: [Int]) {
   labels = List.filled_by(goals.size, label => Label(label))
   for _ in 0..max_pries {
     // Prying roughens the borders, so it's only for a district that's short by over a fortieth.
+    // A small one, for which that's under a pixel, has to be short by over half.
     walled_in = labels.filter(label => {
-      goals[label] >= drift.min_area and 40 * board.areas[label] < 39 * goals[label]
+      (area, goal) = (board.areas[label], goals[label])
+      if goal >= drift.min_area { 40 * area < 39 * goal } else { 2 * area < goal }
     })
 
     if not pry(edit board, walled_in, goals, quotas) { return }

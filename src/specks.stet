@@ -3,12 +3,15 @@ import ./board { Board }
 import ./drift
 import ./grid { Label }
 
+// A speck with a smaller goal than this is only a few pixels short, even if it hasn't grown at all.
+const min_stuck_goal = 5
+
 // The list is indexed by label, as are the goals below.
 pub type Specks { is_speck: List<Bool> }
 
 pub fn Specks.find(board: Board, goals: [Int]) -> Specks {
   is_speck = List.filled_by(goals.size, label => {
-    board.areas[label] < drift.min_area <= goals[label] and is_stunted(board, goals, label)
+    board.areas[label] < drift.min_area and is_stunted(board, goals, label)
   })
 
   Specks { is_speck }
@@ -50,9 +53,8 @@ pub fn Specks.find_stuck(self, board: Board, goals: [Int]) -> Set<Label> {
   for label in 1..goals.size {
     // A small district can have a long border for its size without being a thread.
     is_thread = borders[label] > board.areas[label] >= 3 * drift.min_area
-    if @is_speck[label] and (is_stunted(board, goals, label) or is_thread) {
-      stuck.add(Label(label))
-    }
+    is_short = is_stunted(board, goals, label) and goals[label] >= min_stuck_goal
+    if @is_speck[label] and (is_short or is_thread) { stuck.add(Label(label)) }
   }
 
   stuck

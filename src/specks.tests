@@ -1,10 +1,15 @@
 import ./sketch
 
-test "a speck is tiny, and has to more than double to a size that can be seen" {
+test "a speck is tiny, and has to more than double, however small its goal" {
   board = Board.new(sketch.parse("ABCCCCCCCCCCCCC " + "DDDDDDDDDDDDDDD ".repeat(2)), 4)
   specks = Specks.find(board, [0, 25, 24, 26, 1000])
-  expect [0, 1, 2, 3, 4].map(label => specks.has(Label(label)))
-    == [false, true, false, false, false]
+  expect [0, 1, 2, 3, 4].map(label => specks.has(Label(label))) == [false, true, true, false, false]
+}
+
+test "a speck that's only a few pixels short isn't stuck" {
+  (board, goals) = (Board.new(sketch.parse("ABC"), 3), [0, 2, 4, 5])
+  specks = Specks.find(board, goals)
+  expect not specks.has(1) and specks.has(2) and specks.find_stuck(board, goals).keys() == [3]
 }
 
 test "specks are only crowded if they touch" {

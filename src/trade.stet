@@ -229,7 +229,7 @@ fn drift_toward(edit board: Board, goals: [Int], specks: Specks) {
   var least_misfit = misfit(board, goals), least_haul = F64.infinity()
   while setbacks < patience and is_worth_drifting(board, goals, specks) {
     haul = drifting.run_round(edit board, goals)
-    plump(edit board, specks, interim_targets(board, specks), sweeps_per_round)
+    plump(edit board, specks, interim_targets(board, goals, specks), sweeps_per_round)
     hauls_less = set_record(edit least_haul, haul)
     fits_better = set_record(edit least_misfit, misfit(board, goals))
     setbacks = if hauls_less or fits_better { 0 } else { setbacks + 1 }
@@ -237,9 +237,12 @@ fn drift_toward(edit board: Board, goals: [Int], specks: Specks) {
 }
 
 // Between rounds the areas are left to the current, once a speck is large enough to feel it.
-fn interim_targets(board: Board, specks: Specks) -> List<Int> {
+fn interim_targets(board: Board, goals: [Int], specks: Specks) -> List<Int> {
   List.filled_by(board.areas.size, label => {
-    max(board.areas[label], if specks.has(Label(label)) { drift.min_area } else { 0 })
+    max(
+      board.areas[label],
+      if specks.has(Label(label)) { min(goals[label], drift.min_area) } else { 0 },
+    )
   })
 }
 
