@@ -188,6 +188,45 @@ test "a ward at a corner grows, but a real islet leaves its land to the others, 
   expect map.quotas[1..] == [2449, 131, 318] and map.grid.count_areas(3)[1..] == [2750, 147, 1]
 }
 
+type RockSide = Int where 1 <= it <= 8
+
+// Ten wards, each under a pixel wide, are in a row on a slanting coast. Each has a rock far out.
+fn wards_with_rocks(turn: Degrees, rock_side: RockSide) -> List<District> {
+  city = City {
+    columns: 1,
+    rows: 1,
+    ward_width: 1,
+    is_irregular: false,
+    place: :coast,
+    turn,
+    seed: 0,
+  }
+
+  var districts: List<District> = [city.district(480_000, corners_of(0.0, 0.0, 80.0, 80.0))]
+  for i in 0..10 {
+    var ward = city.district(20_000, corners_of(80.0, F64(35 + i), 0.7, 1.0))
+    side = F64(rock_side)
+    ward.polygons += city.district(0, corners_of(110.0, F64(10 * i), side, side)).polygons
+    districts.push(ward)
+  }
+
+  districts
+}
+
+fn corners_of(west: F64, south: F64, width: F64, height: F64) -> List<(F64, F64)> {
+  [(west, south), (west + width, south), (west + width, south + height), (west, south + height)]
+}
+
+test "a rock doesn't keep a crowded ward from growing" {
+  set_time_limit(120s)
+  var map = Cartogram.new(wards_with_rocks(each(0, 20, 40, 130, 310), each(2, 3, 6)), 100.0)
+  map.balance()
+  areas = map.grid.count_areas(11)
+  for ward in 2..=11 {
+    expect 10 * (areas[ward] - map.quotas[ward]).abs() <= map.quotas[ward]
+  }
+}
+
 test "the wards of a long, thin city aren't drawn out into stripes" {
   city = City {
     columns: 10,
