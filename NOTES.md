@@ -82,6 +82,7 @@
   On a map of over 1,000 districts, each may pay a pixel more, so that the furthest pay less.
 - A district that starts under 25 pixels, and has to more than double, is rounded into a patch and
   doesn't keep its shape. But if the map only comes out exact without that, it's left out.
+  The islands that it has to itself aren't counted in those sizes.
 - A map isn't traded again for a ward that the coast holds, if the ward's share is under 5 pixels.
 - A district with no people has a quota of 0, and keeps at least one pixel as a surplus. It gets no
   share of an island's spare land, unless every quota on that island is 0.

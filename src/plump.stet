@@ -3,6 +3,7 @@
 // A speck has no shape of its own to keep, and the current would draw it out like a drop of ink. So
 // each district has a cost, for missing its target area and, if it's a speck, for sprawling. A
 // shove at a speck's border is made if it lowers the total.
+import graph
 import ./board { Board, Move }
 import ./grid { Grid, Label, water }
 import ./shove
@@ -52,16 +53,43 @@ pub fn plump(
   }
 }
 
+// A speck's own islands are left out of its moments and its target, or they'd count as sprawl.
 fn Plumper.new(board: Board, specks: Specks, targets: [Int], priority: Priority) -> Plumper {
-  var moments = List.filled(targets.size, Moments {}), rim = List<u32>()
+  var moments = List.filled(targets.size, Moments {}), rim = List<u32>(), ashore = List<Int>()
   for pixel, label in board.grid.labels {
     if not specks.has(label) { continue }
-    moments[label].add(board.grid, pixel, 1.0)
     if is_on_border(board.grid, pixel) { rim.push(u32(pixel)) }
+    if specks.offshore[label] == 0 {
+      moments[label].add(board.grid, pixel, 1.0)
+    } else if is_by_neighbor(board.grid, pixel) {
+      ashore.push(pixel)
+    }
   }
 
-  for label, edit sums in moments { sums.area = F64(board.areas[label]) }
-  Plumper { specks, priority, targets, moments, rim }
+  for pixel in graph.reachable(ashore, pixel => own_beside(board.grid, pixel)) {
+    moments[board.grid.labels[pixel]].add(board.grid, pixel, 1.0)
+  }
+
+  var plumper = Plumper { specks, priority, targets, moments, rim }
+  for label, edit sums in plumper.moments {
+    if specks.has(Label(label)) {
+      counted = sums.area.to_int() else panic("an area is finite")
+      plumper.targets[label] = max(targets[label] - (board.areas[label] - counted), 0)
+    } else {
+      sums.area = F64(board.areas[label])
+    }
+  }
+
+  plumper
+}
+
+fn is_by_neighbor(grid: Grid, pixel: Int) -> Bool {
+  grid.beside(pixel)
+    .any(next => grid.labels[next] != grid.labels[pixel] and grid.labels[next] != water)
+}
+
+fn own_beside(grid: Grid, pixel: Int) -> List<Int> {
+  grid.beside(pixel).filter(next => grid.labels[next] == grid.labels[pixel])
 }
 
 inline fn is_on_border(grid: Grid, pixel: Int) -> Bool {

@@ -239,10 +239,8 @@ fn drift_toward(edit board: Board, goals: [Int], specks: Specks) {
 // Between rounds the areas are left to the current, once a speck is large enough to feel it.
 fn interim_targets(board: Board, goals: [Int], specks: Specks) -> List<Int> {
   List.filled_by(board.areas.size, label => {
-    max(
-      board.areas[label],
-      if specks.has(Label(label)) { min(goals[label], drift.min_area) } else { 0 },
-    )
+    if not specks.has(Label(label)) { return board.areas[label] }
+    max(board.areas[label], min(goals[label], specks.offshore[label] + drift.min_area))
   })
 }
 
