@@ -86,10 +86,10 @@ class Picture:
 class Survey(Picture):
     """The table of one run, and what its picture shows. A district is its row's index."""
 
-    def __init__(self, *options):
+    def __init__(self, *options, seconds=None):
         command = [os.environ["PROGRAM"], "in.geojson", "map.png", *options]
-        printed = subprocess.run(command, check=True, stdout=subprocess.PIPE, text=True).stdout
-        self.rows = list(csv.DictReader(printed.splitlines()))
+        run = subprocess.run(command, check=True, stdout=subprocess.PIPE, text=True, timeout=seconds)
+        self.rows = list(csv.DictReader(run.stdout.splitlines()))
         owners = {row[key][1:]: i for i, row in enumerate(self.rows) for key in ("fill", "outline")}
         assert len(owners) == 2 * len(self.rows), "a color is shared"
         super().__init__(read_runs("map.png"), owners)
@@ -113,15 +113,15 @@ def find_splits(before, after):
     return split
 
 
-def trade(districts, drifters=()):
-    """Checks the rules, and returns the survey of the traded map.
+def trade(districts, drifters=(), seconds=None):
+    """Checks the rules and any time limit, and returns the survey of the traded map.
 
     Two pictures can't tell a split from a piece that drifts onto the old ground of another. So
     `drifters` has to list just the districts that are known to do that.
     """
     with open("in.geojson", "w") as file:
         json.dump(districts, file)
-    before, after = Survey("--no-trade"), Survey()
+    before, after = Survey("--no-trade"), Survey(seconds=seconds)
 
     land, people = sum(after.areas), sum(after.column("population"))
     assert abs(land - people / 100) < 0.01 * land, "a pixel isn't a hundred people"
@@ -137,7 +137,7 @@ def trade(districts, drifters=()):
     return after
 
 
-def check(districts):
+def check(districts, seconds=None):
     """Returns the part of the land that's still surplus after the trading."""
-    after = trade(districts)
+    after = trade(districts, seconds=seconds)
     return sum(after.column("surplus")) / sum(after.areas)
