@@ -84,6 +84,8 @@
   doesn't keep its shape. But if the map only comes out exact without that, it's left out.
   The islands that it has to itself aren't counted in those sizes.
 - A map isn't traded again for a ward that the coast holds, if the ward's share is under 5 pixels.
+- On a map of many thousands of districts, the search for land from far away stops once it has long
+  been fruitless, so a little surplus may stay that could have been moved.
 - A district with no people has a quota of 0, and keeps at least one pixel as a surplus. It gets no
   share of an island's spare land, unless every quota on that island is 0.
 - A district that starts in several pieces may have them joined, or lose a piece to a neighbor. One

@@ -6,7 +6,16 @@ import ./grid { Grid, Label, max_pixels, water }
 import ./parts { Part, Parts, no_part }
 
 // How many parts a search for a route may look at, in each pass of a sweep.
-const search_limits = [16, 128, 1024, 8192, max_pixels]
+const search_limits = [16, 128, near_limit, 8192, max_pixels]
+
+// On a large, cramped map, nearly all of the time would go on long searches for routes that carry
+// nothing. So a run has a credit of parts to look at, and earns more with each pixel it delivers.
+const near_limit = 1024
+const first_credit = 20_000_000
+const credit_per_pixel = 100_000
+
+// Without credit there are no long searches, and a sweep has to gain this part to earn another.
+const min_gain = 0.001
 
 // A border between two parts, crossed in one direction.
 data Hop { from: Part, to: Part }
@@ -36,6 +45,9 @@ type Relay {
 
   // For each part that the search for a route has reached, the next one on the way.
   leads_to: List<Part>,
+
+  // How many more parts the long searches may look at.
+  credit: Int = 0,
 }
 
 // Brings the areas as near to the goals as it can. The goals are indexed by label.
@@ -87,9 +99,12 @@ fn Relay.owner(self, part: Part) -> Label { @parts.owners[part] }
 // One sweep's transfers may clear a hop that was blocked, so it goes on while there's progress.
 fn Relay.run(edit self, edit board: Board) {
   var previous = Int.max_value()
+  @credit = first_credit
   while 0 < board.distance_from(@goals) < previous {
     previous = board.distance_from(@goals)
     @sweep(edit board)
+    gain = previous - board.distance_from(@goals)
+    if @credit <= 0 and F64(gain) < min_gain * F64(previous) { return }
   }
 }
 
@@ -110,7 +125,8 @@ fn Relay.sweep(edit self, edit board: Board) {
 }
 
 fn Relay.supply(edit self, edit board: Board, district: Label, search_limit: Int) {
-  while @surplus(board, district) < 0 {
+  is_long = search_limit > near_limit
+  while @surplus(board, district) < 0 and (not is_long or @credit > 0) {
     route = @find_route(board, district, search_limit) else return
     need = -@surplus(board, district)
     var amount = min(@surplus(board, @owner(route[0].from)), need)
@@ -124,6 +140,8 @@ fn Relay.supply(edit self, edit board: Board, district: Label, search_limit: Int
       amount = passed
       if amount == 0 { break }
     }
+
+    if is_long { @credit += credit_per_pixel * amount }
   }
 }
 
@@ -172,6 +190,8 @@ fn Relay.find_route(edit self, board: Board, end: Label, limit: Int) -> List<Hop
       queue.push(other)
     }
   }
+
+  if limit > near_limit { @credit -= next }
 
   // No surplus can reach these parts. Their marks stay, so that later searches skip them.
   if next == queue.size { return none }

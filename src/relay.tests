@@ -65,3 +65,22 @@ test "settling keeps the rules, and never moves away from the goals" (
   expect plain.keeps_the_rules(grid, board.grid, board.has_moved)
   expect board.distance_from(wanted) <= before
 }
+
+test "a long search is only made on credit, and earns more if it delivers" {
+  count = 2 * near_limit
+  var grid = Grid.new(2 * count + 1, 1)
+  for column in 0..=2 * count {
+    grid.labels[grid.pixel_at(column, 0)] = Label(max((column + 1) / 2, 1))
+  }
+
+  // The first district has a pixel to spare, and the last needs it.
+  goals = [0] + List.filled(count - 1, 2) + [3]
+  var board = Board.new(grid, count)
+  var relay = Relay.new(board, goals, Parts.of_districts(grid, count), crosses_walls: false)
+  relay.sweep(edit board)
+  expect board.grid == grid
+
+  relay.credit = 1
+  relay.sweep(edit board)
+  expect board.distance_from(goals) == 0 and relay.credit > 1
+}
