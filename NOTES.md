@@ -81,8 +81,8 @@
   land that's left in proportion to their quotas, even if that leaves none of them exact.
   On a map of over 1,000 districts, each may pay a pixel more, so that the furthest pay less.
 - A district that starts under 25 pixels, and has to more than double, is rounded into a patch and
-  doesn't keep its shape. But if the map only comes out exact without that, it's left out.
-  The islands that it has to itself aren't counted in those sizes.
+  doesn't keep its shape. The islands that it has to itself aren't counted in those sizes. But on a
+  map with up to 1,000 such districts, the rounding is left out if only that makes the map exact.
 - A map isn't traded again for a ward that the coast holds, if the ward's share is under 5 pixels.
 - On a map of many thousands of districts, the search for land from far away stops once it has long
   been fruitless, so a little surplus may stay that could have been moved.

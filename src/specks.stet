@@ -45,6 +45,8 @@ pub inline fn Specks.has(self, label: Label) -> Bool { @is_speck[label] }
 
 pub fn Specks.is_empty(self) -> Bool { not @is_speck.has(true) }
 
+pub fn Specks.count(self) -> Int { @is_speck.count(is_speck => is_speck) }
+
 // Whether some speck still has far to grow, and another beside it.
 pub fn Specks.are_crowded(self, board: Board, goals: [Int]) -> Bool {
   board.border_lengths.any((pair, _) => {

@@ -34,6 +34,9 @@ const max_stalls = 6
 // How often the districts that are short may take their last pixels from behind a wall.
 const max_loans = 3
 
+// With more specks than this, a map has no hope of coming out exact unless they're plumped.
+const max_plain_specks = 1000
+
 // The quotas are indexed by label.
 pub fn balance(grid: Grid, quotas: [Int]) -> Board {
   var board = Board.new(copy grid, quotas.size - 1)
@@ -43,7 +46,9 @@ pub fn balance(grid: Grid, quotas: [Int]) -> Board {
 
   // Plump specks press their neighbors thin, which can cost a few pixels. An exact map comes first,
   // so if there may be one, this also tries treating them like any other district.
-  if not specks.is_empty() and goals == quotas and board.distance_from(quotas) > 0 {
+  if 0 < specks.count() <= max_plain_specks
+      and goals == quotas
+      and board.distance_from(quotas) > 0 {
     var plain = Board.new(copy grid, quotas.size - 1)
     trade(edit plain, grid, quotas, goals, Specks.empty(quotas.size - 1))
     if plain.distance_from(quotas) == 0 { return plain }
