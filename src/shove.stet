@@ -13,6 +13,10 @@ import ./handover
 // A plan is given up when it has more moves than this, which bounds the time that one can waste.
 const max_moves = 256
 
+// A bit for each hash of a pixel. If that's clear, the pixel isn't in the plan, which saves a
+// search.
+type Sieve = [u64; 64]
+
 // Tries to give a pixel to the district that's one step behind it. A step is the difference between
 // two pixels that share a side. Returns whether any moves were made, and leaves them in `moves`.
 pub fn shove(edit board: Board, pixel: Int, step: Int, edit moves: List<Move>) -> Bool {
@@ -31,7 +35,8 @@ pub fn shove(edit board: Board, pixel: Int, step: Int, edit moves: List<Move>) -
 pub fn plan(grid: Grid, first: Int, step: Int, edit moves: List<Move>) -> Bool {
   across = sideways(grid, step)
   moves.clear()
-  add_move(grid, first, step, edit moves)
+  var sieve: Sieve = [0; 64]
+  add_move(grid, first, step, edit moves, edit sieve)
   var next = 0
   while next < moves.size {
     if moves.size > max_moves { return false }
@@ -40,18 +45,20 @@ pub fn plan(grid: Grid, first: Int, step: Int, edit moves: List<Move>) -> Bool {
     next += 1
 
     // If the giver is one pixel thick, its far border has to move too.
-    add_move(grid, pixel + step, step, edit moves)
+    add_move(grid, pixel + step, step, edit moves, edit sieve)
     for side in [pixel - across, pixel + across] {
       beside = grid.labels[side]
       if beside == taker { continue }
 
       // A border that's level with this one keeps up, unless the two have a district in common.
       if grid.labels[side - step] != taker and beside != giver {
-        add_move(grid, side, step, edit moves)
+        add_move(grid, side, step, edit moves, edit sieve)
       }
 
       // So does one that's just ahead, or the giver would lose its hold on the pixel at the side.
-      if grid.labels[side + step] != giver { add_move(grid, side + step, step, edit moves) }
+      if grid.labels[side + step] != giver {
+        add_move(grid, side + step, step, edit moves, edit sieve)
+      }
     }
   }
 
@@ -62,9 +69,17 @@ inline fn sideways(grid: Grid, step: Int) -> Int {
   if step.abs() == 1 { grid.width } else { 1 }
 }
 
-inline fn add_move(grid: Grid, pixel: Int, step: Int, edit moves: List<Move>) {
+inline fn add_move(grid: Grid, pixel: Int, step: Int, edit moves: List<Move>, edit sieve: Sieve) {
   (from, to) = (grid.labels[pixel], grid.labels[pixel - step])
-  if from != to and from != water and to != water { moves.push_unique(Move { pixel, to }) }
+  if from == to or from == water or to == water { return }
+  hash = (u32(pixel) *% 0x9e37_79b1) >> 20
+  (word, bit) = (hash / 64, u64(1) << (hash % 64))
+
+  // A repeat is likeliest to be of a recent move.
+  if sieve[word] & bit == 0 or moves.find_last_where(move => move.pixel == pixel) is none {
+    sieve[word] |= bit
+    moves.push(Move { pixel, to })
+  }
 }
 
 // The coast can't step aside, so it may spoil a plan. Then other moves are made in its place, if

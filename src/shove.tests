@@ -80,3 +80,14 @@ test "inland, no knot can hold a border back" (
   expect board.grid.labels[from + step] == before.labels[from]
   expect plain.keeps_the_rules(before, board.grid)
 }
+
+test "a large plan has each of its moves once, though some pixels share a hash" {
+  var grid = sketch.enlarged("A", each(17..120)), moves = List<Move>()
+  for i in 0..15 * 15 {
+    grid.labels[grid.pixel_at(1 + i % 15, 1 + i / 15)] = Label(2 + i)
+  }
+
+  expect plan(grid, grid.pixel_at(2, 8), 1, edit moves)
+  expect moves.map(move => move.pixel).sorted()
+    == List.filled_by(15 * 15, i => grid.pixel_at(2 + i % 15, 1 + i / 15))
+}
