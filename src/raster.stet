@@ -113,7 +113,8 @@ fn place_missed_districts(edit grid: Grid, frame: Frame, districts: [District]) 
   })
 
   for i, district in districts {
-    invariant areas.size == districts.size + 1 and grid.are_areas(areas)
+    invariant areas.size == districts.size + 1 and is_tally(grid, areas)
+    invariant every done in 1..i + 1 { areas[done] > 0 }
 
     if areas[i + 1] > 0 { continue }
     middle = frame.locate(district.middle())
@@ -130,6 +131,9 @@ fn land_castaways(
   missed: [Chain<Label>],
   moats: Set<Int>,
 ) -> Map<Label, Int> {
+  proved require is_tally(grid, areas)
+  claim is_tally(grid, areas) and areas.size == old areas.size
+
   var landings = Map<Label, Int>()
   found = castaways.find(grid, districts, missed, meeting_gap / frame.scale, plot => {
     sample(grid, frame, districts, plot)
@@ -156,6 +160,14 @@ fn give_pixel(
   label: Label,
   middle: (Int, Int),
 ) -> Int {
+  proved require is_tally(grid, areas)
+  claim is_tally(grid, areas) and areas.size == old areas.size
+  claim if succeeds {
+    every owner in 1..areas.size {
+      areas[owner] > 0 or (owner != label and (old areas)[owner] == 0)
+    }
+  }
+
   home = shores.home_of(label)
   pixel = nearest_spare_pixel(grid, areas, middle, at => {
     shores.allow(grid, home, at) and (home.is_empty() or not moats.has(at))
@@ -167,6 +179,11 @@ fn give_pixel(
   grid.labels[pixel] = label
   areas[label] += 1
   pixel
+}
+
+// Whether every label in the grid has an area, and each area is right.
+spec fn is_tally(grid: Grid, areas: [Int]) -> Bool {
+  grid.are_areas(areas) and every label in grid.labels { label < areas.size }
 }
 
 // Returns the water at and beside each real islet. Filling it could join the islet to the land, so
