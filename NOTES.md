@@ -1,9 +1,8 @@
 # Notes
 
 ## Open questions
-- **What should `--min-island` do with a district that has only small islands?** Clearing them all
-  would erase it, so rule 3 comes first and an island of under N pixels stays, whole. We keep no
-  island that could go. The run could instead keep all of that district's islands, or be refused.
+- **Should rule 14 cover two wards whose rocks are apart, but have pixels side by side?** If the wards
+  meet, they then share a body of land, so neither gets a pixel ashore. We keep to the rule's words.
 
 ## Rules that must always hold
 1. The quotas add up exactly to the number of land pixels that are left in the picture, and each is
@@ -11,7 +10,7 @@
 2. Trading never splits a district. It's in one piece when its pixels are linked side by side.
    Losing or joining another of its pieces doesn't make up for a split.
 3. No district is erased, however small it is and however few people live there. That goes for
-   `--min-island` too.
+   `--min-island` too, so a district that has only small islands keeps one, whole.
 4. Districts that touch in the `--no-trade` picture still touch, and no others do. Two touch when
    they have pixels that share a side, so a corner isn't a contact. Under `--min-island`, that's the
    picture after the clearing.

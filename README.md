@@ -110,19 +110,37 @@ beside whoever is there. A real islet stays an islet, unless its pixel is beside
 matter, lower `--people-per-pixel` until each is several pixels across (a quarter of the number
 makes them twice as wide), or merge the smallest wards in the input.
 
+**A ward's rock doesn't take it off the mainland.** If a district shares no body of land with any
+district that it meets, and has a polygon that covers no pixel's center but leads to another
+district's land, it gets a pixel there too. Its rock stays, unless `--min-island` clears it. That
+leaves these out, so they may still be drawn only at sea:
+- a ward that shares its rock with a district that it meets, even if that's only because their two
+  rocks have pixels side by side
+- a ward whose rock and waterfront are one polygon, joined by a spit that's narrower than a pixel
+- a ward whose waterfront does cover a center, but one whose pixel isn't beside the coast
+- a waterfront that's over a hundredth of a pixel from the land
+- the second shore of a ward that borders two islands, since it gets only one pixel
+
+Neighbors needn't list the same corners along a border. A gap between them is water where it holds
+a pixel's center, unless it's under a hundredth of a pixel wide, when it may be closed.
+
 | Invented country | Land pixels | Time | Left as surplus |
 |-|-:|-:|-:|
 | 60 million people, 400 districts | 600,000 | 1 s | none |
 | 330 million, 3,000 districts | 3,300,000 | 20 s | under 0.1% |
 | 1.4 billion, 700 districts | 14,000,000 | 40 s | none |
 | 150 million, 65,535 districts, 1,300 of them empty | 1,500,000 | 40 s | 0.6% |
+| 56 million, 34,969 tracts, with a city in the middle | 560,000 | 55 s | 1.7% |
+| 58 million, 35,000 uneven tracts, 70% of them in twelve cities | 580,000 | 2 min | 5% |
+
+If the coast holds some tracts fast, such a country is traded again, and can take several minutes.
 
 ## How it works
 | In src/ | |
 |-|-|
 | geojson, raster, quota | Read the districts, fill them into a grid of labels, and share out the land |
 | islands | Clear the small islands |
-| meetings, shores | Keep a district that's too small for a pixel with the land that it borders |
+| meetings, shores, castaways | Keep a district that's too small or thin for a pixel with the land that it borders |
 | bodies, goals | Work out how near to its quota each district can get, since land can't cross water |
 | board, neighborhood, border_changes | Make every transfer, and refuse those that would break a rule |
 | pressure, current | Find a smooth current from the undersized districts to the oversized ones |
@@ -183,13 +201,14 @@ neither can be skipped.
   them unfilled is only tested.
 
 **Only tested:** that every map that the trading makes passes its check, reading and filling the
-polygons, the scale, that a tiny district is put on land that it borders, who gets the pixels left
-over from rounding, how islands are shared, how a surplus is spread, how near the areas come to the
-quotas, and that a city's wards become patches within a tenth of theirs. That last is tried on some
-200 cities with straight coasts and 30 with ragged ones, and up to 25 rural districts, but on only a
-few that are on a spit. The tests named "known fault" hold cities where it fails. The scripts in
-test/ and slow/ find areas, pieces, splits and contacts again from the saved picture, with code of
-their own.
+polygons, that neighbors leave no water between them, the scale, that a tiny district or a ward with
+a rock is put on land that it borders, who gets the pixels left over from rounding, how islands are
+shared, how a surplus is spread, how near the areas come to the quotas, that inland tracts with
+quotas of 5 to 30 get at least half, and that a city's wards become patches within a tenth of
+theirs. That last is tried on some 200 cities with straight coasts and 30 with ragged ones, and up
+to 25 rural districts, but on only a few that are on a spit. The tests named "known fault" hold
+cities where it fails. The scripts in test/ and slow/ find areas, pieces, splits and contacts again
+from the saved picture, with code of their own. Those in slow/ also time countries of tracts.
 
 For the sheet, these are only tested: choosing the breaks, the `class` column, that every shape
 passes its check, the key's words, that no name adds markup, the labels, the hatching, the square and
