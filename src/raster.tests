@@ -315,7 +315,7 @@ fn Rock.lots(self, owner: Int, south: Int) -> List<Lot> {
     :missing => return []
     :off_center => (1, 3)
     :on_center => (4, 6)
-    :large => (0, 20)
+    :large => (1, 19)
   }
 
   [Lot { owner, west: 400 + from, south: south + from, east: 400 + to, north: south + to }]
@@ -323,6 +323,7 @@ fn Rock.lots(self, owner: Int, south: Int) -> List<Lot> {
 
 test "every coastal ward is on the mainland, whatever rocks it has, in any order" (
   wards: [Ward; 6],
+  are_rocks_close: Bool,
   seed: u16,
 ) {
   var lots: List<Lot> = [Lot { owner: 0, west: 0, south: 0, east: 100, north: 250 }]
@@ -339,7 +340,13 @@ test "every coastal ward is on the mainland, whatever rocks it has, in any order
     lots.push(Lot { owner: i + 1, west, south, east, north: south + height })
   }
 
-  for i, ward in wards { lots.extend(ward.rock.lots(i + 1, 40 * i)) }
+  // Close rocks don't meet, but their pixels may be side by side.
+  var south = 0
+  for i, ward in wards {
+    lots.extend(ward.rock.lots(i + 1, south))
+    south += if not are_rocks_close { 40 } else if ward.rock == :large { 20 } else { 10 }
+  }
+
   var order = List.filled_by(1 + wards.size, owner => owner), rng = random.new(seed)
   rng.shuffle(edit order)
   grid = at_full_size(order.map(owner => {
@@ -377,7 +384,18 @@ test "a ward gets no pixel ashore if it shares its island with a district that i
   expect along_a_coast([ward, [sliver(7.0, 7.9)]]) == "AA...BBC"
 }
 
-test "it does get one if it doesn't meet the other district on its island" {
+test "a ward gets a pixel ashore if its rock only has a pixel beside a neighbor's skerry" {
+  land = scattered([isle(0.0, 2.0), isle(6.1, 7.0)])
+  expect sketch.show(at_full_size([land, scattered([sliver(2.0, 2.2), isle(5.0, 5.9)])]))
+    == "AAB..BA"
+}
+
+test "a ward gets no more if its rock's pixel is beside the very land that it borders" {
+  ward = [sliver(2.0, 2.2), isle(2.4, 3.9)]
+  expect along_a_coast([ward, [isle(6.0, 7.0)]]) == "AABB..C"
+}
+
+test "a ward gets a pixel ashore if it doesn't meet the other district on its island" {
   expect along_a_coast([[sliver(2.0, 2.2), isle(5.0, 7.0)], [isle(7.1, 7.9)]]) == "AAB..BBC"
 }
 
