@@ -1,8 +1,7 @@
 # Notes
 
 ## Open questions
-- **Should rule 14 cover two wards whose rocks are apart, but have pixels side by side?** If the wards
-  meet, they then share a body of land, so neither gets a pixel ashore. We keep to the rule's words.
+None.
 
 ## Rules that must always hold
 1. The quotas add up exactly to the number of land pixels that are left in the picture, and each is
@@ -59,6 +58,8 @@
   all go to smaller districts counts as covering no center. If several polygons would do, the pixel
   is by the largest. It's placed before those of rule 8, and in the same way, and a district that
   meets only that district's unseen polygons goes with it.
+- Under rule 14, rocks that meet no other land don't count as shared just because a pixel of theirs
+  is beside another district's, unless that's the land that the district's polygon leads to.
 - A district can't spare its last pixel on a body of land that it shares with another.
 - A chain of tiny districts between two islands may be divided between them.
 - A real islet, which meets no district that covers a center, stays where it is. If its pixel is

@@ -114,8 +114,7 @@ makes them twice as wide), or merge the smallest wards in the input.
 district that it meets, and has a polygon that covers no pixel's center but leads to another
 district's land, it gets a pixel there too. Its rock stays, unless `--min-island` clears it. That
 leaves these out, so they may still be drawn only at sea:
-- a ward that shares its rock with a district that it meets, even if that's only because their two
-  rocks have pixels side by side
+- a ward whose rock meets other land, and shares its island with a district that the ward meets
 - a ward whose rock and waterfront are one polygon, joined by a spit that's narrower than a pixel
 - a ward whose waterfront does cover a center, but one whose pixel isn't beside the coast
 - a waterfront that's over a hundredth of a pixel from the land

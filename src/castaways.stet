@@ -9,6 +9,9 @@ import ./meetings { Chain, Plot }
 // say which land it has to be put on.
 pub data Castaway { plot: Plot, chain: Chain<Label> }
 
+// The bodies of land, and those that each district has a pixel on.
+type Land { bodies: Bodies, held: Map<Label, Set<Int>> }
+
 // `missed` has the districts with no pixel. `samples` returns pixels of a plot, with at least one
 // on each body where the plot shows.
 pub fn find(
@@ -27,11 +30,27 @@ pub fn find(
   ways = find_ways_ashore(districts, chains)
   if ways.is_empty() { return [] }
 
+  candidates = ways.values().map(((plot, at)) => Castaway.new(plot, chains[at]))
   neighbors = meetings.find_neighbors(districts, Set.of(ways.keys()), gap)
-  settled = find_settled(grid, neighbors, missed, samples)
-  ways.values()
-    .filter(((plot, _)) => not settled.has(plot.district))
-    .map(((plot, at)) => Castaway.new(plot, chains[at]))
+  land = Land.new(grid)
+  sharers = land.find_sharers(neighbors, missed, samples)
+
+  // A rock that meets no other land may still have a pixel beside some. Sharing that doesn't count,
+  // unless it's the very land that the district is to be put on.
+  unseen = Set.of(hidden)
+  moored =
+    Set.of(neighbors.keys().filter(pair => not unseen.has(pair.0)).map(pair => pair.0.district))
+  homes = land.find_homes(candidates.map(candidate => candidate.chain), samples)
+  var found = List<Castaway>()
+  for i, candidate in candidates {
+    district = candidate.plot.district
+    is_elsewhere = not homes[i].is_empty() and not land.held_by(district).has_any(homes[i])
+    if not sharers.has(district) or (is_elsewhere and not moored.has(district)) {
+      found.push(candidate)
+    }
+  }
+
+  found
 }
 
 // Plots that show come first. The chain's hidden links only say whose land will have to do.
@@ -75,49 +94,51 @@ fn find_ways_ashore(districts: [District], chains: [Chain<Plot>]) -> Map<Label, 
   Map.of(ways, way => (way.0.district, way))
 }
 
+fn Land.new(grid: Grid) -> Land {
+  var land = Land { bodies: Bodies.find(grid), held: Map() }
+  for holding, _ in land.bodies.count_holdings(grid) {
+    land.held.get_or_insert(holding.district, Set()).add(holding.body)
+  }
+
+  land
+}
+
+fn Land.held_by(self, district: Label) -> read Set<Int> {
+  @held.get(district) else panic("only a district that has a pixel is asked about")
+}
+
 // Returns the districts that share a body of land with one of their neighbors. A neighbor that has
 // no pixel yet counts if all the land that it borders is on the district's bodies.
-fn find_settled(
-  grid: Grid,
-  neighbors: Set<(Label, Label)>,
+fn Land.find_sharers(
+  self,
+  neighbors: Set<(Plot, Label)>,
   missed: [Chain<Label>],
   samples: fn(Plot) -> List<Int>,
 ) -> Set<Label> {
-  bodies = Bodies.find(grid)
-  var held = Map<Label, Set<Int>>()
-  for holding, _ in bodies.count_holdings(grid) {
-    held.get_or_insert(holding.district, Set()).add(holding.body)
-  }
-
-  var chain_of = Map<Label, Int>()
+  var chain_of = Map<Label, Int>(), sharers = Set<Label>()
   for at, chain in missed {
     for link in chain.links { chain_of[link] = at }
   }
 
-  homes = find_homes(bodies, missed, samples)
-  var settled = Set<Label>()
-  for (district, neighbor) in neighbors {
-    own = held.get(district) else panic("only a district that has a pixel is asked about")
+  homes = @find_homes(missed, samples)
+  for (district, neighbor) in Set.of(neighbors.map(((plot, other)) => (plot.district, other))) {
     is_shared = if chain_of.get(neighbor) is some(at) {
-      not homes[at].is_empty() and own.has_all(homes[at])
+      not homes[at].is_empty() and @held_by(district).has_all(homes[at])
     } else {
-      own.has_any(held.get(neighbor) else panic("a district that's in no chain has a pixel"))
+      @held_by(district).has_any(@held_by(neighbor))
     }
 
-    if is_shared { settled.add(district) }
+    if is_shared { sharers.add(district) }
   }
 
-  settled
+  sharers
 }
 
 // Returns the bodies that each chain's plots show on.
-fn find_homes(
-  bodies: Bodies,
-  chains: [Chain<Label>],
-  samples: fn(Plot) -> List<Int>,
-) -> List<Set<Int>> {
+fn Land.find_homes(self, chains: [Chain<Label>], samples: fn(Plot) -> List<Int>) -> List<Set<Int>> {
   plots = Set.of(chains.flat_map(chain => chain.plots.keys())).keys()
-  under = Map.of(plots, plot => (plot, Set.of(samples(plot).map(pixel => bodies.at(pixel))).keys()))
+  under =
+    Map.of(plots, plot => (plot, Set.of(samples(plot).map(pixel => @bodies.at(pixel))).keys()))
   chains.map(chain => {
     Set.of(chain.plots.keys().flat_map(plot => under.get(plot) else panic("every plot is sampled")))
   })

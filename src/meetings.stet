@@ -70,14 +70,14 @@ fn link_up<T: Key + Plain>(
   chains.values()
 }
 
-// Pairs each of the chosen districts with every other district that it meets.
-pub fn find_neighbors(districts: [District], chosen: Set<Label>, gap: F64) -> Set<(Label, Label)> {
+// Pairs each plot of the chosen districts with every other district that it meets.
+pub fn find_neighbors(districts: [District], chosen: Set<Label>, gap: F64) -> Set<(Plot, Label)> {
   shapes = lay_out(districts)
-  var found = Set<(Label, Label)>()
+  var found = Set<(Plot, Label)>()
   each_near_pair(shapes, gap, (i, j) => {
-    (a, b) = (shapes[i].plot.district, shapes[j].plot.district)
-    for pair in [(a, b), (b, a)] {
-      is_new = a != b and chosen.has(pair.0) and not found.has(pair)
+    (a, b) = (shapes[i].plot, shapes[j].plot)
+    for pair in [(a, b.district), (b, a.district)] {
+      is_new = a.district != b.district and chosen.has(pair.0.district) and not found.has(pair)
       if is_new and shapes[i].meets(shapes[j], gap) { found.add(pair) }
     }
   })
