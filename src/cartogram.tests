@@ -141,7 +141,7 @@ test "every ward of an inland city gets at least half of its quota, even a small
   expect labels.filter(label => 2 * areas[label] < map.quotas[label]) == []
 }
 
-// Deeper ripples turn the country's corner into a spit, where a ward may fail. See NOTES.md.
+// Deeper ripples turn the country's corner into a spit, which rule 7 of NOTES.md doesn't cover.
 type RaggedCity = City where it.raggedness > 0 and (it.place != :corner or it.raggedness == 1)
 
 // Rule 7 may miss on a ragged coast, so it's only asked of the fixed cities in the next test.
