@@ -1,7 +1,8 @@
 // Fills the districts' polygons into a grid.
 import ./castaways
 import ./district { District, Point, Polygon }
-import ./grid { Grid, Label, margin, max_districts, max_pixels, water }
+import ./frame { Frame }
+import ./grid { Grid, Label, max_districts, water }
 import ./meetings { Chain, Plot }
 import ./neighborhood
 import ./shores { Shores }
@@ -24,9 +25,6 @@ const probes = [
   Point { x: -0.002472, y: 0.004 },
 ]
 
-// Where the map lies on the grid. The scale is in pixels for each unit of the coordinates.
-type Frame { west: F64, north: F64, scale: F64, columns: Size, rows: Size }
-
 // Draws the districts at the scale at which they cover about `land` pixels in all. A pixel belongs
 // to the district that its center is in, or to the smallest if there are several. Every district
 // gets at least one pixel.
@@ -35,12 +33,13 @@ pub fn rasterize(districts: [District], land: F64) -> Grid {
   claim if succeeds { result.has_districts(districts.size) }
   claim if succeeds { result.labels.size == result.width * result.height }
 
-  var frame = Frame.around(districts, land), grid = draw(frame, districts)
+  var frame = Frame.around(districts, land) else fail Error.too_large
+  var grid = draw(frame, districts)
 
   // The polygons' areas mislead if they overlap or cross themselves, so the pixels are counted.
   drawn = F64(grid.labels.count(label => label != water))
   if drawn > 0.0 and (drawn - land).abs() > scale_tolerance * land + rounding_allowance {
-    frame = Frame.around(districts, land * (land / drawn))
+    frame = Frame.around(districts, land * (land / drawn)) else fail Error.too_large
     grid = draw(frame, districts)
   }
 
@@ -81,7 +80,7 @@ fn probe_water(grid: Grid, frame: Frame, districts: [District], offset: Point) -
   var found = Map<Int, Label>()
   for i, district in districts {
     for polygon in district.polygons {
-      for (start, end) in find_runs(grid, frame, polygon, offset) {
+      for (start, end) in frame.find_runs(grid, polygon, offset) {
         if not grid.labels[start..end].has(water) { continue }
         for pixel in start..end {
           if grid.labels[pixel] == water { found[pixel] = Label(i + 1) }
@@ -202,7 +201,7 @@ fn find_moats(grid: Grid, frame: Frame, districts: [District], chains: [Chain<La
 
 // Returns the first pixel of each of a plot's runs, unless smaller districts have covered the run.
 fn sample(grid: Grid, frame: Frame, districts: [District], plot: Plot) -> List<Int> {
-  find_runs(grid, frame, plot.shape(districts))
+  frame.find_runs(grid, plot.shape(districts))
     .filter(((start, end)) => grid.labels[start..end].has(plot.district))
     .map(((start, _)) => start)
 }
@@ -235,77 +234,6 @@ fn nearest_spare_pixel(
   none
 }
 
-fn Frame.around(districts: [District], land: F64) -> Frame {
-  var west = F64.infinity(), east = -F64.infinity()
-  var south = F64.infinity(), north = -F64.infinity()
-  for district in districts {
-    for polygon in district.polygons {
-      polygon.each_ring(
-        ring => for point in ring {
-          (west, east) = (min(west, point.x), max(east, point.x))
-          (south, north) = (min(south, point.y), max(north, point.y))
-        }
-      )
-    }
-  }
-
-  scale = land.sqrt() / districts.sum(district => district.area()).sqrt()
-  columns = ((east - west) * scale).ceil().to_int(1, max_pixels) else fail Error.too_large
-  rows = ((north - south) * scale).ceil().to_int(1, max_pixels) else fail Error.too_large
-  if (columns + 2 * margin) * (rows + 2 * margin) > max_pixels { fail Error.too_large }
-  Frame { west, north, scale, columns, rows }
-}
-
-// Converts a point to pixels, with y growing downward.
-fn Frame.place(self, point: Point) -> Point {
-  Point { x: (point.x - @west) * @scale, y: (@north - point.y) * @scale }
-}
-
-// Returns the column and the row that a point is in.
-fn Frame.locate(self, point: Point) -> (Int, Int) {
-  placed = @place(point)
-  (first_center_from(placed.x - 0.5), first_center_from(placed.y - 0.5))
-}
-
 fn fill(edit grid: Grid, frame: Frame, polygon: Polygon, label: Label) {
-  for (start, end) in find_runs(grid, frame, polygon) { grid.labels[start..end].fill(label) }
-}
-
-// Finds where the polygon's edges cross each row's center line. A row has an even number of
-// crossings, so in sorted order they pair up as the starts and ends of the runs that are inside.
-// With an offset, each pixel is judged that far from its center.
-fn find_runs(
-  grid: Grid,
-  frame: Frame,
-  polygon: Polygon,
-  offset: Point = Point { x: 0.0, y: 0.0 },
-) -> List<(Int, Int)> {
-  var crossings = List<Int>()
-  polygon.each_ring(ring => {
-    corners = ring
-      .map(point => frame.place(point))
-      .map(placed => Point { x: placed.x - offset.x, y: placed.y - offset.y })
-    for i, corner in corners {
-      add_crossings(edit crossings, grid, corner, corners[(i + 1) % corners.size])
-    }
-  })
-
-  crossings.sort_by_int(pixel => pixel)
-  crossings.chunks(2).map(pair => (pair[0], pair[1]))
-}
-
-// For each row that the edge crosses, adds the first pixel on its right.
-fn add_crossings(edit crossings: List<Int>, grid: Grid, a: Point, b: Point) {
-  // Neighbors go along a shared edge in opposite directions. Working from the top makes them round
-  // alike, so that no pixel falls between them.
-  (top, bottom) = if a.y < b.y { (a, b) } else { (b, a) }
-  for row in first_center_from(top.y)..first_center_from(bottom.y) {
-    progress = (F64(row) + 0.5 - top.y) / (bottom.y - top.y)
-    crossings.push(grid.pixel_at(first_center_from(top.x + progress * (bottom.x - top.x)), row))
-  }
-}
-
-// Returns the first row or column whose center is at this coordinate or past it.
-fn first_center_from(coordinate: F64) -> Int {
-  (coordinate - 0.5).ceil().to_int() else panic("every point is inside the frame")
+  for (start, end) in frame.find_runs(grid, polygon) { grid.labels[start..end].fill(label) }
 }
