@@ -1,18 +1,24 @@
 // Gives a pixel to each district that the filling has missed, or left out at sea. This is rule 8 of
-// NOTES.md.
+// NOTES.md, and it begins at `place_districts`, which is helped by these modules:
+//
+// - meetings finds which polygons meet in the input, and overlay where they show on the grid.
+// - land works out from those which bodies of land a district borders.
+// - castaways finds the districts that have pixels, but none on that land.
+// - shores says which pixels a district may be given.
 import ./castaways
-import ./district { District }
+import ./district { District, Point }
 import ./frame { Frame }
 import ./grid { Grid, Label, max_districts, water }
-import ./meetings { Chain, Plot }
+import ./meetings { Chain }
 import ./neighborhood
+import ./overlay { Overlay }
 import ./shores { Shores }
 
 // There's no pixel that some district could be given.
 pub type NoRoom {}
 
-// Districts meet if they come within this part of a pixel.
-const meeting_gap = 0.01
+// A district needs a pixel, as near as may be to this point.
+data Request { district: Label, middle: Point }
 
 // A small, crowded district may cover no pixel's center, or only one that's out at sea. It gets one
 // pixel to grow from, on land that it borders if there is any.
@@ -20,56 +26,72 @@ pub fn place_districts(edit grid: Grid, frame: Frame, districts: [District]) {
   require districts.size <= max_districts
   claim if succeeds { grid.has_districts(districts.size) }
 
-  var areas = grid.count_areas(districts.size)
-  gap = meeting_gap / frame.scale
-  chains = meetings.find_chains(districts, areas, gap)
-  moats = find_moats(grid, frame, districts, chains)
-  landings = land_castaways(edit grid, edit areas, frame, districts, chains, moats)
-  if not areas.has(0) { return }
+  var overlay = Overlay { districts, frame }, areas = grid.count_areas(districts.size)
+  missed = meetings.find_chains(districts, areas, overlay.gap())
+  moats = find_moats(grid, overlay, missed)
 
-  // A district that meets a castaway's hidden plots goes where the castaway has landed.
-  var shores = Shores.find(grid, chains, plot => {
-    pixels = sample(grid, frame, districts, plot)
-    if pixels.is_empty() and landings.get(plot.district) is some(pixel) { [pixel] } else { pixels }
+  // The castaways go first, since a missed district may have to follow one ashore.
+  found = castaways.find(grid, overlay, missed)
+  chains = found.map(castaway => castaway.chain)
+  ashore = found.map(castaway => {
+    Request { district: castaway.plot.district, middle: castaway.plot.shape(districts).middle() }
   })
 
-  for i, district in districts {
-    invariant areas.size == districts.size + 1 and is_tally(grid, areas)
-    invariant every done in 1..i + 1 { areas[done] > 0 }
-
-    if areas[i + 1] > 0 { continue }
-    middle = frame.locate(district.middle())
-    _ = give_pixel(edit grid, edit areas, edit shores, moats, Label(i + 1), middle)
-  }
+  overlay.landings = grant(edit grid, edit areas, overlay, moats, chains, ashore)
+  _ = grant(edit grid, edit areas, overlay, moats, missed, request_first_pixels(districts, areas))
 }
 
-// Returns the pixel that each castaway is given. `missed` has the districts with no pixel.
-fn land_castaways(
+fn request_first_pixels(districts: [District], areas: [Int]) -> List<Request> {
+  require districts.size <= max_districts, areas.size == districts.size + 1
+  claim every owner in 1..areas.size { areas[owner] != 0 or is_for(result, owner) }
+
+  var requests = List<Request>()
+  for i, district in districts {
+    invariant every owner in 1..i + 1 { areas[owner] != 0 or is_for(requests, owner) }
+
+    if areas[i + 1] != 0 { continue }
+    requests.push(Request { district: Label(i + 1), middle: district.middle() })
+  }
+
+  requests
+}
+
+spec fn is_for(requests: [Request], district: Int) -> Bool {
+  any request in requests { request.district == district }
+}
+
+// Grants the requests in order, and returns the pixel that each district is given. The chains say
+// which land those districts border.
+fn grant(
   edit grid: Grid,
   edit areas: List<Int>,
-  frame: Frame,
-  districts: [District],
-  missed: [Chain<Label>],
+  overlay: Overlay,
   moats: Set<Int>,
+  chains: [Chain<Label>],
+  requests: [Request],
 ) -> Map<Label, Int> {
   proved require is_tally(grid, areas)
   claim is_tally(grid, areas) and areas.size == old areas.size
-
-  var landings = Map<Label, Int>()
-  found = castaways.find(grid, districts, missed, meeting_gap / frame.scale, plot => {
-    sample(grid, frame, districts, plot)
-  })
-
-  if found.is_empty() { return landings }
-  chains = found.map(castaway => castaway.chain)
-  var shores = Shores.find(grid, chains, plot => sample(grid, frame, districts, plot))
-  for castaway in found {
-    (label, middle) =
-      (castaway.plot.district, frame.locate(castaway.plot.shape(districts).middle()))
-    landings[label] = give_pixel(edit grid, edit areas, edit shores, moats, label, middle)
+  claim if succeeds {
+    every owner in 1..areas.size {
+      areas[owner] > 0 or ((old areas)[owner] == 0 and not is_for(requests, owner))
+    }
   }
 
-  landings
+  var given = Map<Label, Int>()
+  if requests.is_empty() { return given }
+  var shores = Shores.find(grid, overlay, chains)
+  for i, request in requests {
+    invariant is_tally(grid, areas) and areas.size == old areas.size
+    invariant every owner in 1..areas.size {
+      areas[owner] > 0 or ((old areas)[owner] == 0 and not is_for(requests[..i], owner))
+    }
+
+    (label, middle) = (request.district, overlay.frame.locate(request.middle))
+    given[label] = give_pixel(edit grid, edit areas, edit shores, moats, label, middle)
+  }
+
+  given
 }
 
 // Gives a district the nearest pixel that the shores allow, and returns that.
@@ -109,23 +131,16 @@ spec fn is_tally(grid: Grid, areas: [Int]) -> Bool {
 
 // Returns the water at and beside each real islet. Filling it could join the islet to the land, so
 // it's a last resort for other districts.
-fn find_moats(grid: Grid, frame: Frame, districts: [District], chains: [Chain<Label>]) -> Set<Int> {
+fn find_moats(grid: Grid, overlay: Overlay, chains: [Chain<Label>]) -> Set<Int> {
   var moats = Set<Int>()
   for islet in chains.filter(chain => chain.plots.is_empty()).flat_map(chain => chain.links) {
-    (column, row) = frame.locate(districts[islet - 1].middle())
+    (column, row) = overlay.frame.locate(overlay.districts[islet - 1].middle())
     middle = grid.pixel_at(column, row)
     moat = [middle] + grid.beside(middle)[..]
     if moat.all(pixel => grid.labels[pixel] == water) { moats.extend(moat) }
   }
 
   moats
-}
-
-// Returns the first pixel of each of a plot's runs, unless smaller districts have covered the run.
-fn sample(grid: Grid, frame: Frame, districts: [District], plot: Plot) -> List<Int> {
-  frame.find_runs(grid, plot.shape(districts))
-    .filter(((start, end)) => grid.labels[start..end].has(plot.district))
-    .map(((start, _)) => start)
 }
 
 // Searches in growing squares for water, or for a pixel that its district can do without.
