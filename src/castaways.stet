@@ -1,48 +1,94 @@
 // Finds the districts whose pixels are all cut off from the land that they border, as when a ward's
-// rock covers a pixel's center and its waterfront doesn't.
+// rock covers a pixel's center and its waterfront doesn't. A plot with no pixel is called hidden.
 import ./district { District }
 import ./grid { Grid, Label }
 import ./land { Land }
 import ./meetings { Chain, Plot }
 import ./overlay { Overlay }
 
-// A district needs a pixel by this plot of its own. It's the only link of the chain, whose plots
-// say which land it has to be put on.
+// A district needs a pixel by this hidden plot of its own. It's the only link of the chain, whose
+// plots say which land it has to be put on.
 pub data Castaway { plot: Plot, chain: Chain<Label> }
 
-// `missed` has the districts with no pixel.
-pub fn find(grid: Grid, overlay: Overlay, missed: [Chain<Label>]) -> List<Castaway> {
-  (districts, gap) = (overlay.districts, overlay.gap())
-  unplaced = Set.of(missed.flat_map(chain => chain.links))
-  hidden = find_hidden(grid, overlay, unplaced)
-  if hidden.all(plot => unplaced.has(plot.district)) { return [] }
+// The areas are indexed by label, and `missed` has the districts whose area is 0.
+pub fn find(grid: Grid, areas: [Int], overlay: Overlay, missed: [Chain<Label>]) -> List<Castaway> {
+  hidden = find_hidden(grid, areas, overlay)
+  candidates = find_candidates(areas, overlay, hidden)
+  if candidates.is_empty() { return [] }
 
-  var chains = meetings.link_plots(districts, hidden, gap)
-  for edit chain in chains { chain.links.retain(plot => not unplaced.has(plot.district)) }
-  ways = find_ways_ashore(districts, chains)
-  if ways.is_empty() { return [] }
-
-  candidates = ways.values().map(((plot, at)) => Castaway.new(plot, chains[at]))
-  neighbors = meetings.find_neighbors(districts, Set.of(ways.keys()), gap)
   land = Land.survey(grid, overlay, missed + candidates.map(candidate => candidate.chain))
-  sharers = find_sharers(land, neighbors)
-
-  // A rock that meets no other land may still have a pixel beside some. Sharing that doesn't count,
-  // unless it's the very land that the district is to be put on.
-  unseen = Set.of(hidden)
-  moored =
-    Set.of(neighbors.keys().filter(pair => not unseen.has(pair.0)).map(pair => pair.0.district))
-  var found = List<Castaway>()
-  for candidate in candidates {
+  chosen = Set.of(candidates.map(candidate => candidate.plot.district))
+  neighbors = meetings.find_neighbors(overlay.districts, chosen, overlay.gap())
+  by_district = neighbors.keys().group_by(((plot, _)) => plot.district)
+  candidates.filter(candidate => {
     district = candidate.plot.district
-    home = land.home_of(district)
-    is_elsewhere = not home.is_empty() and not land.held_by(district).has_any(home)
-    if not sharers.has(district) or (is_elsewhere and not moored.has(district)) {
-      found.push(candidate)
+    is_cut_off(land, hidden, district, by_district.get(district) else [])
+  })
+}
+
+// Whether a candidate shares no land with the districts that it meets. `met` pairs each of those
+// with the candidate's plot that meets it.
+fn is_cut_off(land: Land, hidden: Set<Plot>, district: Label, met: [(Plot, Label)]) -> Bool {
+  // If only its hidden plots meet anyone, its pixels are on rocks, and may be beside a neighbor's
+  // just by chance. Then they only count if they're on the very land that it would be put on.
+  is_on_rocks = met.all(((plot, _)) => hidden.has(plot))
+  if is_on_rocks and is_away_from_home(land, district) { return true }
+
+  neighbors = Set.of(met.map(((_, neighbor)) => neighbor))
+  not neighbors.any(neighbor => are_together(land, district, neighbor))
+}
+
+// Whether a candidate's hidden plot leads to land that shows, and it has no pixel on any of that.
+fn is_away_from_home(land: Land, district: Label) -> Bool {
+  home = land.home_of(district)
+  not home.is_empty() and not land.held_by(district).has_any(home)
+}
+
+// Whether a district shares a body of land with a neighbor. One that has no pixel yet counts if all
+// the land that it borders is on the district's bodies.
+fn are_together(land: Land, district: Label, neighbor: Label) -> Bool {
+  if land.has_pixel(neighbor) {
+    return land.held_by(district).has_any(land.held_by(neighbor))
+  }
+
+  home = land.home_of(neighbor)
+  not home.is_empty() and land.held_by(district).has_all(home)
+}
+
+fn find_hidden(grid: Grid, areas: [Int], overlay: Overlay) -> Set<Plot> {
+  var hidden = Set<Plot>()
+  for i, district in overlay.districts {
+    for polygon in 0..district.polygons.size {
+      plot = Plot { district: Label(i + 1), polygon }
+      is_hidden =
+        areas[i + 1] == 0 or (district.polygons.size > 1 and overlay.sample(grid, plot).is_empty())
+      if is_hidden { hidden.add(plot) }
     }
   }
 
-  found
+  hidden
+}
+
+// Returns each district that has a pixel, and a hidden plot that leads to another such district.
+fn find_candidates(areas: [Int], overlay: Overlay, hidden: Set<Plot>) -> List<Castaway> {
+  if hidden.all(plot => areas[plot.district] == 0) { return [] }
+
+  // A district with no pixel may link a chain, but is neither a candidate nor land to lead to.
+  var chains = meetings.link_plots(overlay.districts, hidden.keys(), overlay.gap())
+  for edit chain in chains { chain.links.retain(plot => areas[plot.district] > 0) }
+  find_ways_ashore(overlay.districts, chains).map(((plot, at)) => Castaway.new(plot, chains[at]))
+}
+
+// Returns each district's largest link that leads to another district, and its chain's position.
+fn find_ways_ashore(districts: [District], chains: [Chain<Plot>]) -> List<(Plot, Int)> {
+  var ways = List<(Plot, Int)>()
+  for at, chain in chains {
+    owners = Set.of((chain.links + chain.plots.keys()).map(plot => plot.district))
+    if owners.size > 1 { ways.extend(chain.links.map(plot => (plot, at))) }
+  }
+
+  ways.sort_by(((plot, _)) => (plot.district, plot.shape(districts).area(), -plot.polygon))
+  Map.of(ways, way => (way.0.district, way)).values()
 }
 
 // Plots that show come first. The chain's hidden links only say whose land will have to do.
@@ -53,50 +99,4 @@ fn Castaway.new(plot: Plot, way: Chain<Plot>) -> Castaway {
   }
 
   Castaway { plot, chain: Chain { links: [plot.district], plots } }
-}
-
-// Returns the plots that have no pixel.
-fn find_hidden(grid: Grid, overlay: Overlay, unplaced: Set<Label>) -> List<Plot> {
-  var hidden = List<Plot>()
-  for i, district in overlay.districts {
-    for polygon in 0..district.polygons.size {
-      plot = Plot { district: Label(i + 1), polygon }
-      if unplaced.has(plot.district)
-          or (district.polygons.size > 1 and overlay.sample(grid, plot).is_empty()) {
-        hidden.push(plot)
-      }
-    }
-  }
-
-  hidden
-}
-
-// Returns each district's largest link that leads to another district, and its chain's position.
-fn find_ways_ashore(districts: [District], chains: [Chain<Plot>]) -> Map<Label, (Plot, Int)> {
-  var ways = List<(Plot, Int)>()
-  for at, chain in chains {
-    owners = Set.of((chain.links + chain.plots.keys()).map(plot => plot.district))
-    if owners.size > 1 { ways.extend(chain.links.map(plot => (plot, at))) }
-  }
-
-  ways.sort_by(((plot, _)) => (plot.district, plot.shape(districts).area(), -plot.polygon))
-  Map.of(ways, way => (way.0.district, way))
-}
-
-// Returns the districts that share a body of land with one of their neighbors. A neighbor that has
-// no pixel yet counts if all the land that it borders is on the district's bodies.
-fn find_sharers(land: Land, neighbors: Set<(Plot, Label)>) -> Set<Label> {
-  var sharers = Set<Label>()
-  for (district, neighbor) in Set.of(neighbors.map(((plot, other)) => (plot.district, other))) {
-    is_shared = if land.has_pixel(neighbor) {
-      land.held_by(district).has_any(land.held_by(neighbor))
-    } else {
-      not land.home_of(neighbor).is_empty()
-        and land.held_by(district).has_all(land.home_of(neighbor))
-    }
-
-    if is_shared { sharers.add(district) }
-  }
-
-  sharers
 }

@@ -31,7 +31,7 @@ pub fn place_districts(edit grid: Grid, frame: Frame, districts: [District]) {
   moats = find_moats(grid, overlay, missed)
 
   // The castaways go first, since a missed district may have to follow one ashore.
-  found = castaways.find(grid, overlay, missed)
+  found = castaways.find(grid, areas, overlay, missed)
   chains = found.map(castaway => castaway.chain)
   ashore = found.map(castaway => {
     Request { district: castaway.plot.district, middle: castaway.plot.shape(districts).middle() }
