@@ -61,18 +61,20 @@ pub fn Drift.new(board: Board, may_shove: Bool = false) -> Drift {
   }
 }
 
-// Spreads out from the coast, as far as the grid's margin allows.
+// Works outward from the coast, as far as the grid's margin allows.
 fn find_shore(grid: Grid) -> List<(u32, u32)> {
   var shore = List<(u32, u32)>(), is_reached = grid.labels.map(label => label != water)
   for pixel, label in grid.labels {
-    if label != water { spread(grid, pixel, u32(pixel), edit is_reached, edit shore) }
+    if label != water {
+      extend_shore(grid, pixel, u32(pixel), edit is_reached, edit shore)
+    }
   }
 
   var done = 0
   for _ in 1..margin {
     end = shore.size
     for i in done..end {
-      spread(grid, shore[i].0, shore[i].1, edit is_reached, edit shore)
+      extend_shore(grid, shore[i].0, shore[i].1, edit is_reached, edit shore)
     }
 
     done = end
@@ -81,7 +83,13 @@ fn find_shore(grid: Grid) -> List<(u32, u32)> {
   shore
 }
 
-fn spread(grid: Grid, from: Int, land: u32, edit is_reached: [Bool], edit shore: List<(u32, u32)>) {
+fn extend_shore(
+  grid: Grid,
+  from: Int,
+  land: u32,
+  edit is_reached: [Bool],
+  edit shore: List<(u32, u32)>,
+) {
   for next in grid.beside(from) {
     if not replace(edit is_reached[next], true) { shore.push((u32(next), land)) }
   }

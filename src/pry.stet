@@ -8,8 +8,10 @@ import ./shove
 // A wall that's shoved may get longer. The shoves that add the fewest pixels to walls go first.
 const waste_limits = [0, 1, 2, 4, 8, 16]
 
-// Returns whether any of the districts grew. The goals and the quotas are indexed by label.
-pub fn pry(edit board: Board, districts: [Label], goals: [Int], quotas: [Int]) -> Bool {
+// Returns whether any of the districts grew. The goals and the weights are indexed by label. Nobody
+// is left with less land for their weight than the district that they pay, so one with a weight of
+// 0 pays whatever it's asked.
+pub fn pry(edit board: Board, districts: [Label], goals: [Int], weights: [Int]) -> Bool {
   if districts.is_empty() { return false }
   var rims = Map.of(districts, district => (district, Set<Int>())), has_grown = false
   borders.each_side(board.grid, (a, b) => {
@@ -22,7 +24,7 @@ pub fn pry(edit board: Board, districts: [Label], goals: [Int], quotas: [Int]) -
     for district, edit rim in rims {
       while board.areas[district] < goals[district] {
         before = board.areas[district]
-        push_out(edit board, edit rim, district, goals[district], quotas, waste_limit)
+        push_out(edit board, edit rim, district, goals[district], weights, waste_limit)
         if board.areas[district] <= before { break }
         has_grown = true
       }
@@ -38,7 +40,7 @@ fn push_out(
   edit rim: Set<Int>,
   district: Label,
   goal: Int,
-  quotas: [Int],
+  weights: [Int],
   waste_limit: Int,
 ) {
   var moves = List<Move>()
@@ -47,7 +49,7 @@ fn push_out(
       if board.areas[district] >= goal { return }
       is_made = board.grid.labels[pixel] == district
         and shove.plan(board.grid, next, next - pixel, edit moves)
-        and is_fair(board, moves, district, quotas, waste_limit)
+        and is_fair(board, moves, district, weights, waste_limit)
         and shove.carry_out(edit board, next - pixel, edit moves)
       if is_made { rim.extend(moves.map(move => move.pixel)) }
     }
@@ -55,7 +57,7 @@ fn push_out(
 }
 
 // Whether the taker gains by the moves, and nobody who pays is left worse off than the taker was.
-fn is_fair(board: Board, moves: [Move], taker: Label, quotas: [Int], waste_limit: Int) -> Bool {
+fn is_fair(board: Board, moves: [Move], taker: Label, weights: [Int], waste_limit: Int) -> Bool {
   var gains = Map<Label, Int>()
   for move in moves {
     gains.get_or_insert(move.to, 0) += 1
@@ -65,6 +67,7 @@ fn is_fair(board: Board, moves: [Move], taker: Label, quotas: [Int], waste_limit
   (gains.swap_remove(taker) else 0) > 0
     and gains.values().sum(gain => max(gain, 0)) <= waste_limit
     and gains.all((other, gain) => {
-      gain >= 0 or (board.areas[other] + gain) * quotas[taker] > board.areas[taker] * quotas[other]
+      gain >= 0
+        or (board.areas[other] + gain) * weights[taker] > board.areas[taker] * weights[other]
     })
 }

@@ -1,5 +1,5 @@
-// Spreads the cost of a surplus that can't be avoided, which the relay leaves to whoever it served
-// last. The other districts share what's left in proportion to their quotas.
+// Evens out the cost of a surplus that can't be avoided, which the relay leaves to whoever it
+// served last. The other districts share what's left in proportion to their quotas.
 import ./board { Board }
 import ./drift
 import ./goals { Sharing }
@@ -19,7 +19,7 @@ const max_exact_districts = 1000
 
 // The quotas are indexed by label. The total of the surpluses and shortfalls stays within
 // `max_distance`, unless that would leave a district badly short.
-pub fn spread(edit board: Board, quotas: [Int], max_distance: Int) {
+pub fn even_out(edit board: Board, quotas: [Int], max_distance: Int) {
   var even = copy board, sharing = Sharing.new(board, quotas)
   slack = if quotas.size - 1 > max_exact_districts { 1 } else { 0 }
   for _ in 0..max_sharings {

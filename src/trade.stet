@@ -28,7 +28,8 @@ const spit_stretch = 8
 const spit_reach = 10
 const spit_allowance = 250_000
 
-// How often the districts are spread again when no more of a spit's stretch can be taken out.
+// How often the districts approach their goals again when no more of a spit's stretch can be taken
+// out.
 const max_stalls = 6
 
 // How often the districts that are short may take their last pixels from behind a wall.
@@ -58,7 +59,7 @@ pub fn balance(grid: Grid, quotas: [Int]) -> Board {
   settled = trade_across_water(board, grid, goals)
   is_nearer = settled.distance_from(goals) < board.distance_from(goals)
   if is_nearer and settled.distance_from(quotas) <= first_distance { board = settled }
-  if board.distance_from(goals) > 0 { shortfall.spread(edit board, quotas, first_distance) }
+  if board.distance_from(goals) > 0 { shortfall.even_out(edit board, quotas, first_distance) }
   board
 }
 
@@ -66,7 +67,7 @@ pub fn balance(grid: Grid, quotas: [Int]) -> Board {
 // The board starts as a copy of the grid.
 fn trade(edit board: Board, grid: Grid, quotas: [Int], goals: [Int], specks: Specks) {
   first_distance = board.distance_from(quotas)
-  spread(edit board, goals, specks)
+  approach(edit board, goals, specks)
   free_jammed_specks(edit board, grid, goals, specks)
   finish(edit board, goals, specks)
   if clear_spits(board, grid, goals, specks) is some(cleared)
@@ -83,7 +84,7 @@ fn trade(edit board: Board, grid: Grid, quotas: [Int], goals: [Int], specks: Spe
 }
 
 // Brings the districts near to their goals.
-fn spread(edit board: Board, goals: [Int], specks: Specks) {
+fn approach(edit board: Board, goals: [Int], specks: Specks) {
   if is_worth_drifting(board, goals, specks) {
     grow_tiny_districts(edit board, goals, specks)
     drift_toward(edit board, goals, specks)
@@ -124,9 +125,11 @@ fn settle_past_walls(edit board: Board, goals: [Int]) {
     short = List
       .filled_by(goals.size, label => Label(label))
       .filter(label => board.areas[label] < goals[label])
-    var trial = copy board, claims = List.filled(goals.size, 0)
-    for label in short { claims[label] = goals[label] }
-    if not pry(edit trial, short, goals, claims) { return }
+
+    // The others have no weight, so they lend even if that leaves them short for now.
+    var trial = copy board, weights = List.filled(goals.size, 0)
+    for label in short { weights[label] = goals[label] }
+    if not pry(edit trial, short, goals, weights) { return }
     relay.settle_by_pieces(edit trial, goals)
     if trial.distance_from(goals) >= board.distance_from(goals) { return }
     board = trial
@@ -142,7 +145,7 @@ fn free_jammed_specks(edit board: Board, first: Grid, goals: [Int], specks: Spec
     if latest.is_empty() { return }
     jams.extend(latest)
     stretch = Stretch.around(first, jams, factor) else return
-    freed = spread_stretched(first, stretch, goals, specks) else continue
+    freed = approach_stretched(first, stretch, goals, specks) else continue
     if trouble(freed, goals, specks) < trouble(board, goals, specks) { board = freed }
   }
 }
@@ -157,7 +160,7 @@ fn clear_spits(board: Board, first: Grid, goals: [Int], specks: Specks) -> Board
   if stretch.size() > 2 * first.labels.size + spit_allowance { return none }
 
   var freed = Board.new(stretch.apply(first), goals.size - 1)
-  spread(edit freed, reachable_goals(freed, goals), specks)
+  approach(edit freed, reachable_goals(freed, goals), specks)
   var repeats = Int.max_value(), stalls = 0
   while repeats > 0 {
     previous = replace(edit repeats, stretch.release(edit freed))
@@ -166,13 +169,13 @@ fn clear_spits(board: Board, first: Grid, goals: [Int], specks: Specks) -> Board
       plump(edit freed, specks, targets, last_sweeps)
     } else if stalls < max_stalls {
       stalls += 1
-      spread(edit freed, targets, specks)
+      approach(edit freed, targets, specks)
     } else {
       return none
     }
   }
 
-  spread(edit freed, goals, specks)
+  approach(edit freed, goals, specks)
   finish(edit freed, goals, specks)
   freed
 }
@@ -193,9 +196,9 @@ fn trouble(board: Board, goals: [Int], specks: Specks) -> F64 {
 }
 
 // Returns none if the stretch can't be undone.
-fn spread_stretched(first: Grid, take stretch: Stretch, goals: [Int], specks: Specks) -> Board? {
+fn approach_stretched(first: Grid, take stretch: Stretch, goals: [Int], specks: Specks) -> Board? {
   var board = Board.new(stretch.apply(first), goals.size - 1)
-  spread(edit board, reachable_goals(board, goals), specks)
+  approach(edit board, reachable_goals(board, goals), specks)
 
   // As the place narrows, plumping draws the specks out of it, so that more repeats can go.
   var repeats = Int.max_value()
@@ -205,7 +208,7 @@ fn spread_stretched(first: Grid, take stretch: Stretch, goals: [Int], specks: Sp
     plump(edit board, specks, reachable_goals(board, goals), last_sweeps)
   }
 
-  spread(edit board, goals, specks)
+  approach(edit board, goals, specks)
   board
 }
 
