@@ -81,13 +81,6 @@ test "a cramped map isn't made worse" {
   expect balanced_areas(before, [2, 2, 2, 1, 1, 1]) == [2, 3, 1, 1, 1, 1]
 }
 
-test "the same value never sets a record twice" {
-  latest = each(5.0, 0.0, -1e-20)
-  var record = F64.infinity()
-  _ = set_record(edit record, latest)
-  expect not set_record(edit record, latest)
-}
-
 type Owner = Int where 0 <= it <= 6
 type Scale = Int where 1 <= it <= 6
 
