@@ -15,7 +15,7 @@ pub type Stretch { columns: List<Int>, rows: List<Int> }
 
 // Returns the stretch that makes these pixels `factor` times as wide and as high, or none if the
 // grid would be too large. Lines within `reach` of a pixel are repeated along with its own.
-pub fn Stretch.around(grid: Grid, pixels: [Int], factor: Size, reach: Size = 2) -> Stretch? {
+pub fn Stretch.around(grid: Grid, pixels: [Int], factor: Size, reach: Size) -> Stretch? {
   columns =
     repeat_near(pixels.map(pixel => pixel % grid.width - margin), grid.columns(), factor, reach)
   rows = repeat_near(pixels.map(pixel => pixel / grid.width - margin), grid.rows(), factor, reach)

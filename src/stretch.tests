@@ -3,7 +3,7 @@ import ./plain
 import ./sketch
 
 fn stretch_at(grid: Grid, column: Int, row: Int, factor: Size) -> Stretch {
-  Stretch.around(grid, [grid.pixel_at(column, row)], factor) else panic("the grid is small")
+  Stretch.around(grid, [grid.pixel_at(column, row)], factor, 2) else panic("the grid is small")
 }
 
 test "the lines near a pixel are repeated" {

@@ -3,26 +3,12 @@ import ./board { Board }
 import ./footholds
 import ./goals { reachable_goals }
 import ./grid { Grid, Label }
-import ./neighborhood
-import ./passes { approach, finish, last_sweeps, misfit }
-import ./plump { plump }
+import ./jams
+import ./passes { approach, finish }
 import ./pry { pry }
 import ./relay
 import ./shortfall
 import ./specks { Specks }
-import ./stretch { Stretch }
-
-// A place where specks are jammed is stretched to twice its width, and if need be up to this.
-const max_stretch = 4
-
-// A spit is stretched this much and this far, if that adds no more than the grid's size and this.
-const spit_stretch = 8
-const spit_reach = 10
-const spit_allowance = 250_000
-
-// How often the districts approach their goals again when no more of a spit's stretch can be taken
-// out.
-const max_stalls = 6
 
 // How often the districts that are short may take their last pixels from behind a wall.
 const max_loans = 3
@@ -60,12 +46,9 @@ pub fn balance(grid: Grid, quotas: [Int]) -> Board {
 fn trade(edit board: Board, grid: Grid, quotas: [Int], goals: [Int], specks: Specks) {
   first_distance = board.distance_from(quotas)
   approach(edit board, goals, specks)
-  free_jammed_specks(edit board, grid, goals, specks)
+  jams.clear_capes(edit board, grid, goals, specks)
   finish(edit board, goals, specks)
-  if clear_spits(board, grid, goals, specks) is some(cleared)
-      and trouble(cleared, goals, specks) < trouble(board, goals, specks) {
-    board = cleared
-  }
+  jams.clear_spits(edit board, grid, goals, specks)
 
   // On a very cramped map, drifting can jam the districts. The relay alone never makes things
   // worse.
@@ -102,80 +85,4 @@ fn settle_past_walls(edit board: Board, goals: [Int]) {
     if trial.distance_from(goals) >= board.distance_from(goals) { return }
     board = trial
   }
-}
-
-// A ragged coast can hold specks so that they stay tiny or trail threads. Then this starts again
-// from the first grid, stretched where they were stuck.
-fn free_jammed_specks(edit board: Board, first: Grid, goals: [Int], specks: Specks) {
-  var jams = List<Int>()
-  for factor in 2..=max_stretch {
-    latest = coastal_pixels(board.grid, specks.find_stuck(board, goals))
-    if latest.is_empty() { return }
-    jams.extend(latest)
-    stretch = Stretch.around(first, jams, factor) else return
-    freed = approach_stretched(first, stretch, goals, specks) else continue
-    if trouble(freed, goals, specks) < trouble(board, goals, specks) { board = freed }
-  }
-}
-
-// A city at the end of a spit has to pass through its neck, which may be well away from the wards
-// and far too narrow. This is the slowest way to free specks, so it's only for those left tiny.
-// Returns a finished board, or none if there's no need or the stretch can't be undone.
-fn clear_spits(board: Board, first: Grid, goals: [Int], specks: Specks) -> Board? {
-  jams = coastal_pixels(board.grid, specks.find_stunted(board, goals))
-  if jams.is_empty() { return none }
-  var stretch = try Stretch.around(first, jams, spit_stretch, spit_reach)
-  if stretch.size() > 2 * first.labels.size + spit_allowance { return none }
-
-  var freed = Board.new(stretch.apply(first), goals.size - 1)
-  approach(edit freed, reachable_goals(freed, goals), specks)
-  var repeats = Int.max_value(), stalls = 0
-  while repeats > 0 {
-    previous = replace(edit repeats, stretch.release(edit freed))
-    targets = reachable_goals(freed, stretch.inflate(freed, goals))
-    if repeats < previous {
-      plump(edit freed, specks, targets, last_sweeps)
-    } else if stalls < max_stalls {
-      stalls += 1
-      approach(edit freed, targets, specks)
-    } else {
-      return none
-    }
-  }
-
-  approach(edit freed, goals, specks)
-  finish(edit freed, goals, specks)
-  freed
-}
-
-fn coastal_pixels(grid: Grid, districts: Set<Label>) -> List<Int> {
-  var pixels = List<Int>()
-  if districts.is_empty() { return pixels }
-  for pixel, label in grid.labels {
-    if districts.has(label) and neighborhood.is_by_water(grid, pixel) { pixels.push(pixel) }
-  }
-
-  pixels
-}
-
-// A stuck speck counts as much as missing its whole goal.
-fn trouble(board: Board, goals: [Int], specks: Specks) -> F64 {
-  misfit(board, goals) + specks.find_stuck(board, goals).keys().sum(label => F64(goals[label]))
-}
-
-// Returns none if the stretch can't be undone.
-fn approach_stretched(first: Grid, take stretch: Stretch, goals: [Int], specks: Specks) -> Board? {
-  var board = Board.new(stretch.apply(first), goals.size - 1)
-  approach(edit board, reachable_goals(board, goals), specks)
-
-  // As the place narrows, plumping draws the specks out of it, so that more repeats can go.
-  var repeats = Int.max_value()
-  while repeats > 0 {
-    previous = replace(edit repeats, stretch.release(edit board))
-    if repeats == previous { return none }
-    plump(edit board, specks, reachable_goals(board, goals), last_sweeps)
-  }
-
-  approach(edit board, goals, specks)
-  board
 }
