@@ -75,7 +75,7 @@ fn drift_toward(edit board: Board, goals: [Int], specks: Specks) {
 fn interim_targets(board: Board, goals: [Int], specks: Specks) -> List<Int> {
   List.filled_by(board.areas.size, label => {
     if not specks.has(Label(label)) { return board.areas[label] }
-    max(board.areas[label], min(goals[label], specks.offshore[label] + drift.min_area))
+    max(board.areas[label], min(goals[label], specks.area_to_drift(Label(label))))
   })
 }
 

@@ -54,27 +54,30 @@ pub fn plump(
 }
 
 // A speck's own islands are left out of its moments and its target, or they'd count as sprawl.
+// Specks only knows how large they were at the start. This needs to know which pixels they are, on
+// a board that may since have been stretched or traded, so it finds them afresh.
 fn Plumper.new(board: Board, specks: Specks, targets: [Int], priority: Priority) -> Plumper {
-  var moments = List.filled(targets.size, Moments {}), rim = List<u32>(), ashore = List<Int>()
+  var moments = List.filled(targets.size, Moments {}), rim = List<u32>(), by_neighbors = List<Int>()
   for pixel, label in board.grid.labels {
     if not specks.has(label) { continue }
     if is_on_border(board.grid, pixel) { rim.push(u32(pixel)) }
-    if specks.offshore[label] == 0 {
+    if not specks.has_own_islands(label) {
       moments[label].add(board.grid, pixel, 1.0)
     } else if is_by_neighbor(board.grid, pixel) {
-      ashore.push(pixel)
+      by_neighbors.push(pixel)
     }
   }
 
-  for pixel in graph.reachable(ashore, pixel => own_beside(board.grid, pixel)) {
+  // Of a speck that has islands, just the pieces that touch another district count.
+  for pixel in graph.reachable(by_neighbors, pixel => own_beside(board.grid, pixel)) {
     moments[board.grid.labels[pixel]].add(board.grid, pixel, 1.0)
   }
 
   var plumper = Plumper { specks, priority, targets, moments, rim }
   for label, edit sums in plumper.moments {
     if specks.has(Label(label)) {
-      counted = sums.area.to_int() else panic("an area is finite")
-      plumper.targets[label] = max(targets[label] - (board.areas[label] - counted), 0)
+      on_islands = board.areas[label] - (sums.area.to_int() else panic("an area is finite"))
+      plumper.targets[label] = max(targets[label] - on_islands, 0)
     } else {
       sums.area = F64(board.areas[label])
     }

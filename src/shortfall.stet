@@ -1,7 +1,6 @@
 // Evens out the cost of a surplus that can't be avoided, which the relay leaves to whoever it
 // served last. The other districts share what's left in proportion to their quotas.
 import ./board { Board }
-import ./drift
 import ./goals { Sharing }
 import ./grid { Label }
 import ./pry { pry }
@@ -12,6 +11,9 @@ const max_sharings = 8
 
 // A district that's pried open may leave a neighbor short, which needs prying in its turn.
 const max_pries = 4
+
+// For a goal under this, a fortieth is too fine a measure of being short.
+const small_goal = 25
 
 // With more districts than this, each may end a pixel below its goal. Then there's always land to
 // spare nearby, where rounding would have single pixels hauled across the whole map.
@@ -41,10 +43,10 @@ fn deliver(edit board: Board, goals: [Int], quotas: [Int]) {
   labels = List.filled_by(goals.size, label => Label(label))
   for _ in 0..max_pries {
     // Prying roughens the borders, so it's only for a district that's short by over a fortieth.
-    // A small one, for which that's under a pixel, has to be short by over half.
+    // One with a small goal has to be short by over half.
     walled_in = labels.filter(label => {
       (area, goal) = (board.areas[label], goals[label])
-      if goal >= drift.min_area { 40 * area < 39 * goal } else { 2 * area < goal }
+      if goal >= small_goal { 40 * area < 39 * goal } else { 2 * area < goal }
     })
 
     if not pry(edit board, walled_in, goals, quotas) { return }
