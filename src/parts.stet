@@ -7,6 +7,9 @@ import ./pieces
 pub type Part = u32
 pub const no_part: Part = 0
 
+// A border between two parts, crossed in one direction.
+pub data Hop { from: Part, to: Part }
+
 pub data Parts {
   at: List<Part>,           // by pixel
   owners: List<Label>,      // by part

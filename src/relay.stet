@@ -1,9 +1,10 @@
 // Passes exact numbers of pixels from oversized districts to undersized ones. If the two don't
 // touch, each district on the way takes pixels on one side and gives as many on the other.
-import ./board { Board, Move }
+import ./board { Board }
 import ./borders
-import ./grid { Grid, Label, max_pixels, water }
-import ./parts { Part, Parts, no_part }
+import ./fronts { Fronts }
+import ./grid { Label, max_pixels }
+import ./parts { Hop, Part, Parts, no_part }
 
 // How many parts a search for a route may look at, in each pass of a sweep.
 const search_limits = [16, 128, near_limit, 8192, max_pixels]
@@ -17,17 +18,10 @@ const credit_per_pixel = 100_000
 // Without credit there are no long searches, and a sweep has to gain this part to earn another.
 const min_gain = 0.001
 
-// A border between two parts, crossed in one direction.
-data Hop { from: Part, to: Part }
-
 type Relay {
   goals: List<Int>,
-  parts: Parts,
+  fronts: Fronts,
   neighbors: List<List<Part>>,
-
-  // The pixels that each hop could move. A list may also have repeats, and pixels that no longer
-  // belong in it, which are weeded out when it's used.
-  fronts: Map<Hop, List<u32>>,
 
   // The hops that have run out of pixels that they may move, in this sweep.
   blocked: Set<Hop> = Set(),
@@ -74,12 +68,12 @@ pub fn settle_by_pieces(edit board: Board, goals: [Int]) {
 fn Relay.new(board: Board, goals: [Int], take parts: Parts, crosses_walls: Bool) -> Relay {
   neighbors = List.filled(parts.owners.size, List<Part>())
   leads_to = List.filled(parts.owners.size, no_part)
-  var relay = Relay { goals, parts, neighbors, fronts: Map(), crosses_walls, leads_to }
-  borders.each_side(board.grid, (a, b) => relay.note_side(a, b))
+  fronts = Fronts.new(board.grid, parts)
+  var relay = Relay { goals, fronts, neighbors, crosses_walls, leads_to }
 
   // Routes try long borders first, where the same number of pixels makes less of a bulge.
   hops =
-    relay.fronts.keys().group_by(hop => borders.Pair.of(relay.owner(hop.from), relay.owner(hop.to)))
+    relay.fronts.hops().group_by(hop => borders.Pair.of(relay.owner(hop.from), relay.owner(hop.to)))
   for border in board.border_lengths.entry_list().sorted_by(border => -border.value) {
     for hop in hops.get(border.key) else panic("a border has a front") {
       relay.neighbors[hop.to].push(hop.from)
@@ -89,12 +83,7 @@ fn Relay.new(board: Board, goals: [Int], take parts: Parts, crosses_walls: Bool)
   relay
 }
 
-fn Relay.note_side(edit self, a: Int, b: Int) {
-  @fronts.get_or_insert(Hop { from: @parts.at[a], to: @parts.at[b] }, []).push(u32(a))
-  @fronts.get_or_insert(Hop { from: @parts.at[b], to: @parts.at[a] }, []).push(u32(b))
-}
-
-fn Relay.owner(self, part: Part) -> Label { @parts.owners[part] }
+fn Relay.owner(self, part: Part) -> Label { @fronts.parts.owners[part] }
 
 // One sweep's transfers may clear a hop that was blocked, so it goes on while there's progress.
 fn Relay.run(edit self, edit board: Board) {
@@ -131,7 +120,7 @@ fn Relay.supply(edit self, edit board: Board, district: Label, search_limit: Int
     need = -@surplus(board, district)
     var amount = min(@surplus(board, @owner(route[0].from)), need)
     for i, hop in route {
-      passed = @pass(edit board, hop, amount)
+      passed = @fronts.pass(edit board, hop, amount, @keeps_pieces)
       if passed < amount {
         @rule_out(route[..i + 1], is_full_load: amount == need)
         if @crosses_walls { @hand_back(edit board, route[..i], amount - passed) }
@@ -160,14 +149,14 @@ fn Relay.rule_out(edit self, hops: [Hop], is_full_load: Bool) {
 fn Relay.hand_back(edit self, edit board: Board, hops: [Hop], amount: Int) {
   var left = amount
   for hop in reverse hops {
-    left = @pass(edit board, Hop { from: hop.to, to: hop.from }, left)
+    left = @fronts.pass(edit board, Hop { from: hop.to, to: hop.from }, left, @keeps_pieces)
   }
 }
 
 // Returns the hops from the nearest part that can give a surplus, if it's among the `limit`
 // nearest.
 fn Relay.find_route(edit self, board: Board, end: Label, limit: Int) -> List<Hop>? {
-  var queue = copy @parts.owned[end], next = 0, entered = Set<Label>()
+  var queue = copy @fronts.parts.owned[end], next = 0, entered = Set<Label>()
   for part in queue { @leads_to[part] = part }
   while next < min(queue.size, limit) {
     (to, owner) = (queue[next], @owner(queue[next]))
@@ -182,9 +171,9 @@ fn Relay.find_route(edit self, board: Board, end: Label, limit: Int) -> List<Hop
     }
 
     // What a district gives from one part may be made up to it in another.
-    if @parts.owned[owner].size == 1 or entered.has(owner) or @thin.has(onward) { continue }
+    if @fronts.parts.owned[owner].size == 1 or entered.has(owner) or @thin.has(onward) { continue }
     entered.add(owner)
-    for other in @parts.owned[owner] {
+    for other in @fronts.parts.owned[owner] {
       if @leads_to[other] != no_part { continue }
       @leads_to[other] = to
       queue.push(other)
@@ -210,69 +199,4 @@ fn Relay.trace_route(self, start: Part, end: Label) -> List<Hop> {
   }
 
   route
-}
-
-// Moves up to `amount` pixels across a border, and returns how many it moved.
-fn Relay.pass(edit self, edit board: Board, hop: Hop, amount: Int) -> Int {
-  var passed = 0
-  while passed < amount {
-    // Only the better part of a layer is taken at once, which keeps the border smooth.
-    offers = @offers(board.grid, hop)
-    (before, limit) = (passed, min(amount, passed + offers.size.ceil_div(3)))
-    for pixel in offers {
-      if passed == limit { break }
-      if @give(edit board, pixel, hop.to) { passed += 1 }
-    }
-
-    if passed == before { break }
-  }
-
-  passed
-}
-
-// Returns whether the pixel could be given.
-fn Relay.give(edit self, edit board: Board, pixel: Int, to: Part) -> Bool {
-  sides = board.grid.beside(pixel)
-  if @keeps_pieces and sides.all(next => board.grid.labels[next] != board.grid.labels[pixel]) {
-    return false
-  }
-
-  if board.transfer([Move { pixel, to: @owner(to) }]) is not none { return false }
-  @parts.at[pixel] = to
-  for next in sides {
-    other = board.grid.labels[next]
-    if other != @owner(to) and other != water { @note_side(pixel, next) }
-  }
-
-  true
-}
-
-// Returns the pixels that a hop could move, starting with those that jut furthest into the taker.
-fn Relay.offers(edit self, grid: Grid, hop: Hop) -> List<u32> {
-  (giver, taker) = (@owner(hop.from), @owner(hop.to))
-  edit front = @fronts.get(hop) else panic("neighbors have a front")
-  front.retain(pixel => {
-    @parts.at[pixel] == hop.from and grid.beside(pixel).any(next => @parts.at[next] == hop.to)
-  })
-
-  front.sort()
-  front.dedup()
-  var ranked = front.map(pixel => (giver_lead(grid, pixel, giver, taker), pixel))
-  ranked.sort()
-  ranked.map(((_, pixel)) => pixel)
-}
-
-// Returns how much more of the 7 by 7 pixels around this one is the giver's than the taker's.
-// Nearer pixels count for more.
-fn giver_lead(grid: Grid, pixel: Int, giver: Label, taker: Label) -> Int {
-  weights = [1, 3, 6, 8, 6, 3, 1]
-  var lead = 0
-  for row, row_weight in weights {
-    start = pixel + (row - 3) * grid.width - 3
-    for column, label in grid.labels[start..start + 7] {
-      lead += row_weight * weights[column] * (Int(label == giver) - Int(label == taker))
-    }
-  }
-
-  lead
 }

@@ -1,3 +1,4 @@
+import ./grid { Grid }
 import ./plain
 import ./sketch
 
