@@ -1,10 +1,10 @@
 // Passes exact numbers of pixels from oversized districts to undersized ones. If the two don't
 // touch, each district on the way takes pixels on one side and gives as many on the other.
 import ./board { Board }
-import ./borders
 import ./fronts { Fronts }
 import ./grid { Label, max_pixels }
-import ./parts { Hop, Part, Parts, no_part }
+import ./parts { Hop, Part, Parts }
+import ./routes { Routes }
 
 // How many parts a search for a route may look at, in each pass of a sweep.
 const search_limits = [16, 128, near_limit, 8192, max_pixels]
@@ -21,24 +21,13 @@ const min_gain = 0.001
 type Relay {
   goals: List<Int>,
   fronts: Fronts,
-  neighbors: List<List<Part>>,
+  routes: Routes,
 
-  // The hops that have run out of pixels that they may move, in this sweep.
-  blocked: Set<Hop> = Set(),
-
-  // Whether a district that can't give its surplus away may be passed land to hand on. If so, `dry`
-  // has the hops that can't start a route in this sweep, though they may carry one on.
+  // Whether a district that can't give its surplus away may be passed land to hand on.
   crosses_walls: Bool,
-  dry: Set<Hop> = Set(),
-
-  // The dry hops whose giver is too thin. The others only have too small a surplus to move a wall.
-  thin: Set<Hop> = Set(),
 
   // Whether a piece keeps its last pixel, which a later route may need.
   keeps_pieces: Bool = false,
-
-  // For each part that the search for a route has reached, the next one on the way.
-  leads_to: List<Part>,
 
   // How many more parts the long searches may look at.
   credit: Int = 0,
@@ -66,21 +55,9 @@ pub fn settle_by_pieces(edit board: Board, goals: [Int]) {
 }
 
 fn Relay.new(board: Board, goals: [Int], take parts: Parts, crosses_walls: Bool) -> Relay {
-  neighbors = List.filled(parts.owners.size, List<Part>())
-  leads_to = List.filled(parts.owners.size, no_part)
   fronts = Fronts.new(board.grid, parts)
-  var relay = Relay { goals, fronts, neighbors, crosses_walls, leads_to }
-
-  // Routes try long borders first, where the same number of pixels makes less of a bulge.
-  hops =
-    relay.fronts.hops().group_by(hop => borders.Pair.of(relay.owner(hop.from), relay.owner(hop.to)))
-  for border in board.border_lengths.entry_list().sorted_by(border => -border.value) {
-    for hop in hops.get(border.key) else panic("a border has a front") {
-      relay.neighbors[hop.to].push(hop.from)
-    }
-  }
-
-  relay
+  routes = Routes.new(board, fronts.parts, fronts.hops())
+  Relay { goals, fronts, routes, crosses_walls }
 }
 
 fn Relay.owner(self, part: Part) -> Label { @fronts.parts.owners[part] }
@@ -104,10 +81,7 @@ fn Relay.surplus(self, board: Board, district: Label) -> Int {
 // Each route either brings the areas nearer to the goals or rules out a hop, so a sweep ends. Short
 // routes are used up first, so that land isn't hauled past a district that needs it.
 fn Relay.sweep(edit self, edit board: Board) {
-  @blocked.clear()
-  @dry.clear()
-  @thin.clear()
-  @leads_to.fill(no_part)
+  @routes.reopen()
   for search_limit in search_limits {
     for label in 1..@goals.size { @supply(edit board, Label(label), search_limit) }
   }
@@ -116,7 +90,12 @@ fn Relay.sweep(edit self, edit board: Board) {
 fn Relay.supply(edit self, edit board: Board, district: Label, search_limit: Int) {
   is_long = search_limit > near_limit
   while @surplus(board, district) < 0 and (not is_long or @credit > 0) {
-    route = @find_route(board, district, search_limit) else return
+    search = @routes.find(@fronts.parts, district, search_limit, giver => {
+      board.areas[giver] > @goals[giver]
+    })
+
+    if is_long { @credit -= search.cost }
+    route = search.route else return
     need = -@surplus(board, district)
     var amount = min(@surplus(board, @owner(route[0].from)), need)
     for i, hop in route {
@@ -138,11 +117,10 @@ fn Relay.supply(edit self, edit board: Board, district: Label, search_limit: Int
 fn Relay.rule_out(edit self, hops: [Hop], is_full_load: Bool) {
   last = hops[hops.size - 1]
   was_passed_land = hops.get(hops.size - 2)?.to == last.from
-  if not @crosses_walls or (was_passed_land and is_full_load) { return @blocked.add(last) }
+  if not @crosses_walls or (was_passed_land and is_full_load) { return @routes.ban(last, :blocked) }
 
   // A wall that a little land doesn't move may give way to more, from further back.
-  @dry.add(if was_passed_land { hops[0] } else { last })
-  if not was_passed_land { @thin.add(last) }
+  if was_passed_land { @routes.ban(hops[0], :dry) } else { @routes.ban(last, :thin) }
 }
 
 // Land that's held up goes back the way that it came, so that it doesn't swell a thin district.
@@ -151,52 +129,4 @@ fn Relay.hand_back(edit self, edit board: Board, hops: [Hop], amount: Int) {
   for hop in reverse hops {
     left = @fronts.pass(edit board, Hop { from: hop.to, to: hop.from }, left, @keeps_pieces)
   }
-}
-
-// Returns the hops from the nearest part that can give a surplus, if it's among the `limit`
-// nearest.
-fn Relay.find_route(edit self, board: Board, end: Label, limit: Int) -> List<Hop>? {
-  var queue = copy @fronts.parts.owned[end], next = 0, entered = Set<Label>()
-  for part in queue { @leads_to[part] = part }
-  while next < min(queue.size, limit) {
-    (to, owner) = (queue[next], @owner(queue[next]))
-    onward = Hop { from: to, to: @leads_to[to] }
-    is_border = @owner(onward.to) != owner
-    if is_border and @surplus(board, owner) > 0 and not @dry.has(onward) { break }
-    next += 1
-    for from in @neighbors[to] {
-      if @leads_to[from] != no_part or @blocked.has(Hop { from, to }) { continue }
-      @leads_to[from] = to
-      queue.push(from)
-    }
-
-    // What a district gives from one part may be made up to it in another.
-    if @fronts.parts.owned[owner].size == 1 or entered.has(owner) or @thin.has(onward) { continue }
-    entered.add(owner)
-    for other in @fronts.parts.owned[owner] {
-      if @leads_to[other] != no_part { continue }
-      @leads_to[other] = to
-      queue.push(other)
-    }
-  }
-
-  if limit > near_limit { @credit -= next }
-
-  // No surplus can reach these parts. Their marks stay, so that later searches skip them.
-  if next == queue.size { return none }
-
-  route = if next < limit { some(@trace_route(queue[next], end)) } else { none }
-  for part in queue { @leads_to[part] = no_part }
-  route
-}
-
-fn Relay.trace_route(self, start: Part, end: Label) -> List<Hop> {
-  var route = List<Hop>(), from = start
-  while @owner(from) != end {
-    to = @leads_to[from]
-    if @owner(to) != @owner(from) { route.push(Hop { from, to }) }
-    from = to
-  }
-
-  route
 }
