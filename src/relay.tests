@@ -77,11 +77,11 @@ test "a long search is only made on credit, and earns more if it delivers" {
   // The first district has a pixel to spare, and the last needs it.
   goals = [0] + List.filled(count - 1, 2) + [3]
   var board = Board.new(grid, count)
-  var relay = Relay.new(board, goals, Parts.of_districts(grid, count), crosses_walls: false)
-  relay.sweep(edit board)
+  var relay = Relay.new(board, goals, Parts.of_districts(grid, count)), credit = Credit { parts: 0 }
+  relay.sweep(edit board, :up_to_walls, edit credit)
   expect board.grid == grid
 
-  relay.credit = 1
-  relay.sweep(edit board)
-  expect board.distance_from(goals) == 0 and relay.credit > 1
+  credit.parts = 1
+  relay.sweep(edit board, :up_to_walls, edit credit)
+  expect board.distance_from(goals) == 0 and credit.parts > 1
 }
