@@ -20,6 +20,9 @@ pub type Routes {
   neighbors: List<List<Part>>,
   bans: Map<Hop, Ban> = Map(),
 
+  // The neighbors whose hop to a part isn't blocked. Looking each up in `bans` would slow a search.
+  open: List<List<Part>>,
+
   // For each part that a search has reached, the next one on the way. Between searches, each entry
   // is either `no_part` or `cut_off`.
   leads_to: List<Part>,
@@ -38,11 +41,15 @@ pub fn Routes.new(board: Board, parts: Parts, hops: [Hop]) -> Routes {
     }
   }
 
-  Routes { neighbors, leads_to: List.filled(parts.owners.size, no_part) }
+  Routes { neighbors, open: neighbors, leads_to: List.filled(parts.owners.size, no_part) }
 }
 
 // Forgets the bans, and which parts were cut off.
 pub fn Routes.reopen(edit self) {
+  for hop, ban in @bans {
+    if ban == :blocked { @open[hop.to] = @neighbors[hop.to] }
+  }
+
   @bans.clear()
   @leads_to.fill(no_part)
 }
@@ -50,6 +57,7 @@ pub fn Routes.reopen(edit self) {
 pub fn Routes.ban(edit self, hop: Hop, ban: Ban) {
   edit worst = @bans.get_or_insert(hop, ban)
   if Int(ban) > Int(worst) { worst = ban }
+  if ban == :blocked { @open[hop.to].retain(from => from != hop.from) }
 }
 
 // Finds the hops from the nearest part that can give a surplus, if it's among the `limit` nearest.
@@ -87,8 +95,8 @@ fn Routes.explore(
     is_border = parts.owners[onward.to] != owner
     if is_border and has_surplus(owner) and not @bans.has(onward) { break }
     next += 1
-    for from in @neighbors[to] {
-      if @leads_to[from] != no_part or @bans.get(Hop { from, to }) == :blocked { continue }
+    for from in @open[to] {
+      if @leads_to[from] != no_part { continue }
       @leads_to[from] = to
       queue.push(from)
     }
