@@ -1,5 +1,6 @@
 import random
-import ./district { Point, Polygon }
+import ./district { Point, Ring }
+import ./figures { box, ring, scattered, square, turned }
 import ./plain
 
 type Count = Int where 1 <= it <= 10
@@ -50,41 +51,35 @@ fn City.districts(self) -> List<District> {
     width = side / F64(@counties)
     (west, south) = (width * F64(i % @counties), width * F64(i / @counties))
     (east, north) = (width * F64(i % @counties + 1), width * F64(i / @counties + 1))
-    @district(rural / (@counties * @counties), [
-      (west, south),
-      (east, south),
-      (east, north),
-      (west, north),
-    ])
+    @district(rural / (@counties * @counties), box(west, south, east, north))
   })
 
   for i, population in populations {
     (below, above, at) = (corners[i / @columns], corners[i / @columns + 1], i % @columns)
-    districts.push(@district(population, [below[at], below[at + 1], above[at + 1], above[at]]))
+    outline = ring([below[at], below[at + 1], above[at + 1], above[at]])
+    districts.push(@district(population, outline))
   }
 
   districts
 }
 
-fn City.district(self, population: Size, corners: [(F64, F64)]) -> District {
-  (cos, sin) = (F64(@turn).to_radians().cos(), F64(@turn).to_radians().sin())
-  outline = @ripple(corners).map(((x, y)) => Point { x: x * cos - y * sin, y: x * sin + y * cos })
-  District { name: "", population, polygons: [Polygon { outline }] }
+fn City.district(self, population: Size, outline: Ring) -> District {
+  scattered([turned(@ripple(outline), @turn)], population)
 }
 
 // Slides the rows sideways, and then the columns up and down, so that nothing folds over.
-fn City.ripple(self, corners: [(F64, F64)]) -> List<(F64, F64)> {
+fn City.ripple(self, corners: [Point]) -> Ring {
   if @raggedness == 0 { return copy corners }
   (depth, phase) = (F64(@raggedness), F64(@seed))
-  var points = List<(F64, F64)>()
-  for i, (x, y) in corners {
-    (next_x, next_y) = corners[(i + 1) % corners.size]
+  var points = List<Point>()
+  for i, Point { x, y } in corners {
+    Point { x: next_x, y: next_y } = corners[(i + 1) % corners.size]
     steps = (4.0 * (next_x - x).hypot(next_y - y)).round().to_int_clamped(1, 10_000)
     for step in 0..steps {
       part = F64(step) / F64(steps)
       (along_x, along_y) = (x + part * (next_x - x), y + part * (next_y - y))
       slid_x = along_x + depth * (0.5 * along_y + phase).sin()
-      points.push((slid_x, along_y + depth * (0.8 * slid_x + 2.0 * phase).sin()))
+      points.push(Point { x: slid_x, y: along_y + depth * (0.8 * slid_x + 2.0 * phase).sin() })
     }
   }
 
@@ -192,29 +187,12 @@ type RockSide = Int where 1 <= it <= 8
 
 // Ten wards, each under a pixel wide, are in a row on a slanting coast. Each has a rock far out.
 fn wards_with_rocks(turn: Degrees, rock_side: RockSide) -> List<District> {
-  city = City {
-    columns: 1,
-    rows: 1,
-    ward_width: 1,
-    is_irregular: false,
-    place: :coast,
-    turn,
-    seed: 0,
-  }
-
-  var districts: List<District> = [city.district(480_000, corners_of(0.0, 0.0, 80.0, 80.0))]
-  for i in 0..10 {
-    var ward = city.district(20_000, corners_of(80.0, F64(35 + i), 0.7, 1.0))
-    side = F64(rock_side)
-    ward.polygons += city.district(0, corners_of(110.0, F64(10 * i), side, side)).polygons
-    districts.push(ward)
-  }
-
-  districts
-}
-
-fn corners_of(west: F64, south: F64, width: F64, height: F64) -> List<(F64, F64)> {
-  [(west, south), (west + width, south), (west + width, south + height), (west, south + height)]
+  country = scattered([turned(square(0.0, 0.0, 80.0), turn)], 480_000)
+  [country] + List.filled_by(10, i => {
+    waterfront = box(80.0, F64(35 + i), 80.7, F64(36 + i))
+    rock = square(110.0, F64(10 * i), F64(rock_side))
+    scattered([turned(waterfront, turn), turned(rock, turn)], 20_000)
+  })
 }
 
 test "a rock doesn't keep a crowded ward from growing" {

@@ -1,3 +1,4 @@
+import ./figures { box, scattered }
 import ./grid { Grid, Label }
 import ./raster
 
@@ -5,21 +6,13 @@ type Longitude = Int where -180 <= it < 180
 type Degrees = Int where 1 <= it <= 30
 type Strait = Int where 0 <= it <= 2
 
-fn box(west: Int, east: Int) -> Polygon {
-  corners = [(west, 40), (east, 40), (east, 60), (west, 60)]
-  Polygon { outline: corners.map(((x, y)) => Point { x: F64(x), y: F64(y) }) }
-}
+fn zone(west: Int, east: Int) -> Ring { box(F64(west), 40.0, F64(east), 60.0) }
 
 // A shape that crosses the 180th meridian is cut in two, as RFC 7946 asks.
 fn band(start: Int, width: Int) -> District {
   west = (start + 180).floor_mod(360) - 180
-  polygons: List<Polygon> = if west + width <= 180 {
-    [box(west, west + width)]
-  } else {
-    [box(west, 180), box(-180, west + width - 360)]
-  }
-
-  District { name: "", population: 1, polygons }
+  if west + width <= 180 { return scattered([zone(west, west + width)]) }
+  scattered([zone(west, 180), zone(-180, west + width - 360)])
 }
 
 // The districts run from west to east, and each may have water after it.
@@ -42,10 +35,7 @@ test "a country looks the same at any longitude" (
 }
 
 fn west_edges(spans: [(Int, Int)]) -> List<F64> {
-  var districts = spans.map(((west, east)) => {
-    District { name: "", population: 1, polygons: [box(west, east)] }
-  })
-
+  var districts = spans.map(((west, east)) => scattered([zone(west, east)]))
   join_at_the_180th_meridian(edit districts)
   districts.map(district => district.polygons[0].span().west)
 }

@@ -1,14 +1,5 @@
 import ./district { Ring }
-
-fn ring(corners: [(F64, F64)]) -> Ring { corners.map(((x, y)) => Point { x, y }) }
-
-fn square(x: F64, y: F64, side: F64) -> Ring {
-  ring([(x, y), (x + side, y), (x + side, y + side), (x, y + side)])
-}
-
-fn shaped(outline: Ring, holes: List<Ring> = []) -> District {
-  District { name: "", population: 1, polygons: [Polygon { outline, holes }] }
-}
+import ./figures { ring, shaped, square }
 
 fn meet(a: District, b: District) -> Bool {
   not find_chains([a, b], each([0, 0, 1], [0, 1, 0]), 0.01)[0].plots.is_empty()

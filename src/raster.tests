@@ -1,18 +1,9 @@
 import graph
 import random
 import ./district { Ring }
+import ./figures { box, ring, scattered, shaped }
 import ./plain
 import ./sketch
-
-fn ring(corners: [(F64, F64)]) -> Ring { corners.map(((x, y)) => Point { x, y }) }
-
-fn box(west: F64, south: F64, east: F64, north: F64) -> Ring {
-  ring([(west, south), (east, south), (east, north), (west, north)])
-}
-
-fn shaped(outline: Ring, holes: List<Ring> = []) -> District {
-  District { name: "", population: 1, polygons: [Polygon { outline, holes }] }
-}
 
 // Draws one pixel for each unit of the coordinates.
 fn at_full_size(districts: [District]) -> Grid {
@@ -207,10 +198,15 @@ fn Lot.meets(self, other: Lot) -> Bool {
   @west <= other.east and other.west <= @east and @south <= other.north and other.south <= @north
 }
 
-fn Lot.polygon(self) -> Polygon {
-  Polygon {
-    outline: box(F64(@west) / 10.0, F64(@south) / 10.0, F64(@east) / 10.0, F64(@north) / 10.0),
-  }
+fn Lot.outline(self) -> Ring {
+  box(F64(@west) / 10.0, F64(@south) / 10.0, F64(@east) / 10.0, F64(@north) / 10.0)
+}
+
+// Draws the lots at full size. `order` has their owners, in the order of the input.
+fn draw_lots(lots: [Lot], order: [Int]) -> Grid {
+  at_full_size(order.map(owner => {
+    scattered(lots.filter(lot => lot.owner == owner).map(lot => lot.outline()))
+  }))
 }
 
 type Owner = Int where 0 <= it <= 2
@@ -249,11 +245,7 @@ test "a district that covers no pixel's center is on land that it borders, in an
 
   var order = List.filled_by(3 + piers.size, owner => owner), rng = random.new(seed)
   rng.shuffle(edit order)
-  grid = at_full_size(order.map(owner => {
-    polygons = (land + slivers).filter(lot => lot.owner == owner).map(lot => lot.polygon())
-    District { name: "", population: 1, polygons }
-  }))
-
+  grid = draw_lots(land + slivers, order)
   for body in plain.bodies_of_land(grid) {
     owners = Set.of(body.map(pixel => order[grid.labels[pixel] - 1]))
     here = land.filter(lot => {
@@ -266,10 +258,6 @@ test "a district that covers no pixel's center is on land that it borders, in an
       expect bordered.is_empty() or bordered.any(lot => here.has(lot))
     }
   }
-}
-
-fn scattered(outlines: [Ring]) -> District {
-  District { name: "", population: 1, polygons: outlines.map(outline => Polygon { outline }) }
 }
 
 test "a ward meets the coast within a hundredth of a pixel, whatever the units" {
@@ -349,12 +337,7 @@ test "every coastal ward is on the mainland, whatever rocks it has, in any order
 
   var order = List.filled_by(1 + wards.size, owner => owner), rng = random.new(seed)
   rng.shuffle(edit order)
-  grid = at_full_size(order.map(owner => {
-    polygons = lots.filter(lot => lot.owner == owner).map(lot => lot.polygon())
-    District { name: "", population: 1, polygons }
-  }))
-
-  expect plain.districts_on_mainland(grid).size == order.size
+  expect plain.districts_on_mainland(draw_lots(lots, order)).size == order.size
 }
 
 // A is two pixels of mainland in the west, and the picture is one row high.
