@@ -2,22 +2,16 @@
 import csv
 import tasks
 import server/scenarios { CommandResult, check_all_or_nothing, read_file_bytes, run_command }
+import ./district { Ring }
+import ./features { Feature, band, closed, collection, feature, rectangles, strip }
+import ./figures { ring, square }
 import ./grid { Grid, Label, water }
 import ./plain
 import ./png_reader
 import ./svg_reader
 
-// A district that's a rectangle from `west` to `east`, and 10 units high.
-fn strip(name: Str, population: Int, west: Int, east: Int) -> Text {
-  ring = "[[{west},0],[{east},0],[{east},10],[{west},10],[{west},0]]"
-  properties = "\{\"name\":{json.quote(name)},\"population\":{population}}"
-  "\{\"properties\":{properties},\"geometry\":\{\"type\":\"Polygon\",\"coordinates\":[{ring}]}}"
-}
-
-fn collection(features: [Text]) -> Text { `{"features":[` + features.join(",") + "]}" }
-
-fn town_and_moor() -> Text {
-  collection([strip("Town", 15_000, 0, 5), strip("Moor, North", 5000, 5, 20)])
+fn town_and_moor() -> List<Feature> {
+  [strip("Town", 15_000, 0, 5), strip("Moor, North", 5000, 5, 20)]
 }
 
 // Runs a test's commands on a machine where the file "in" holds the districts.
@@ -51,7 +45,7 @@ fn expect_table_matches_picture(printed: Str) {
 }
 
 test "a pixel stands for a hundred people" with scenarios {
-  with_input(town_and_moor(), () => {
+  with_input(collection(town_and_moor()), () => {
     run = run_command("in out")
     expect run.stdout.lines() == [
       "district,population,quota,pixels,surplus,shortfall,fill,outline",
@@ -81,7 +75,7 @@ test "islands can't trade, and the table says what's left" with scenarios {
 }
 
 test "--no-trade shows the real shapes" with scenarios {
-  with_input(town_and_moor(), () => {
+  with_input(collection(town_and_moor()), () => {
     run = run_command("in out --no-trade")
     expect run.stdout.lines() == [
       "district,population,quota,pixels,surplus,shortfall,fill,outline",
@@ -94,14 +88,14 @@ test "--no-trade shows the real shapes" with scenarios {
 }
 
 test "the scale and the properties can be chosen" with scenarios {
-  with_input(town_and_moor().replace("name", "id").replace("population", "adults"), () => {
+  with_input(collection(town_and_moor(), name: "id", population: "adults"), () => {
     run = run_command("in out --people-per-pixel 25 --name id --population adults")
     expect csv.decode<Row>(run.stdout, ',').map(row => row.quota) == [600, 200]
   })
 }
 
 test "--degrees narrows a map that's far from the equator" with scenarios {
-  northern = collection([strip("A", 40_000, 0, 20)]).replace(",10]", ",65]").replace(",0]", ",55]")
+  northern = collection([rectangles("A", 40_000, [[0.0, 55.0, 20.0, 65.0]])])
   with_input(northern, () => {
     expect run_command("in out --degrees").exit_code == 0
     rows = png_reader.decode(read_file_bytes("out") else panic("no picture was saved"))
@@ -120,7 +114,7 @@ test "--degrees keeps a country whole across the 180th meridian" with scenarios 
 }
 
 test "--degrees refuses coordinates that can't be degrees" with scenarios {
-  with_input(town_and_moor().replace(",10]", ",91]"), () => {
+  with_input(collection([rectangles("A", 20_000, [[0.0, 0.0, 20.0, 91.0]])]), () => {
     expect run_command("in out --degrees")
       == refusal(1, "a latitude is beyond a pole: leave out --degrees")
   })
@@ -151,14 +145,14 @@ test "districts that can't be drawn are refused, and nothing is saved" with scen
 }
 
 test "a map with fewer pixels than districts is refused" with scenarios {
-  with_input(town_and_moor(), () => {
+  with_input(collection(town_and_moor()), () => {
     expect run_command("in out --people-per-pixel 100000")
       == refusal(1, "there are too few pixels for the districts: lower --people-per-pixel")
   })
 }
 
 test "a wrong command line is refused" with scenarios {
-  with_input(town_and_moor(), () => {
+  with_input(collection(town_and_moor()), () => {
     expect run_command("x out") == refusal(2, `"x": no such file or folder`)
     expect run_command("in x/out") == refusal(2, `"x/out": no such file or folder`)
     expect run_command("in in") == refusal(2, "the picture would overwrite the districts")
@@ -169,12 +163,12 @@ test "a wrong command line is refused" with scenarios {
 }
 
 test "whatever fails, the picture is saved whole or not at all" with scenarios {
-  with_input(town_and_moor(), () => check_all_or_nothing("in out"))
+  with_input(collection(town_and_moor()), () => check_all_or_nothing("in out"))
 }
 
 // Changes one byte of a valid input, or truncates the input there.
 test "damaged input doesn't crash or hang the program" (position: u16, new_byte: u8?) {
-  var input = copy town_and_moor().bytes
+  var input = copy collection(town_and_moor()).bytes
   index = Int(position) % input.size
   if new_byte is some(byte) { input[index] = byte } else { input.truncate(index) }
   _ = tasks.isolated(limits: tasks.Limits { cpu: :total(10s), memory: 1 << 28 }, () => {
@@ -185,37 +179,24 @@ test "damaged input doesn't crash or hang the program" (position: u16, new_byte:
   })
 }
 
-// The rings are as in GeoJSON, without their outer brackets.
-fn feature(name: Str, population: Int, rings: [Text]) -> Text {
-  properties = "\{\"name\":{json.quote(name)},\"population\":{population}}"
-  coordinates = rings.map(ring => "[{ring}]").join(",")
-  "\{\"properties\":{properties},\"geometry\":\{\"type\":\"Polygon\",\"coordinates\":[{coordinates}]}}"
-}
-
-fn square(x: F64, y: F64, side: F64) -> Text {
-  "[{x},{y}],[{x + side},{y}],[{x + side},{y + side}],[{x},{y + side}]"
-}
-
 // Each ward is a population and a ring.
-fn country_with_city(population: Int, rings: [Text], wards: [(Int, Text)]) -> Text {
-  var features: List<Text> = [feature("Country", population, rings)]
-  for i, (people, ring) in wards { features.push(feature("Ward {i + 1}", people, [ring])) }
-  collection(features)
+fn with_city(take country: Feature, wards: [(Int, Ring)]) -> List<Feature> {
+  [country] + List.filled_by(wards.size, i => feature("Ward {i + 1}", wards[i].0, wards[i].1))
 }
 
-fn square_wards(x: F64, y: F64, side: F64, populations: [Int]) -> List<(Int, Text)> {
+fn square_wards(x: F64, y: F64, side: F64, populations: [Int]) -> List<(Int, Ring)> {
   across = populations.size.isqrt()
   List.filled_by(populations.size, i => {
     (populations[i], square(x + side * F64(i % across), y + side * F64(i / across), side))
   })
 }
 
-fn inland_city(country_population: Int, width: F64, wards: [(Int, Text)]) -> Text {
-  rings: List<Text> = [square(0.0, 0.0, 100.0), square(48.0, 48.0, width)]
-  country_with_city(country_population, rings, wards)
+fn inland_city(country_population: Int, width: F64, wards: [(Int, Ring)]) -> List<Feature> {
+  site = square(48.0, 48.0, width)
+  with_city(feature("Country", country_population, square(0.0, 0.0, 100.0), [site]), wards)
 }
 
-fn nine_wards() -> Text {
+fn nine_wards() -> List<Feature> {
   inland_city(820_000, 3.0, square_wards(48.0, 48.0, 1.0, List.filled(9, 20_000)))
 }
 
@@ -240,9 +221,9 @@ fn survey(options: Str) -> (List<Row>, Grid) {
 }
 
 // Checks that each district ends in one piece, with a pixel for every hundred people.
-fn expect_exact(districts: Str) {
-  populations = geojson.read_districts(districts, geojson.Fields {}).map(one => one.population)
-  with_input(districts, () => {
+fn expect_exact(features: [Feature]) {
+  populations = features.map(district => district.population)
+  with_input(collection(features), () => {
     ((first_rows, before), (rows, after)) = (survey("--no-trade"), survey(""))
     expect rows.map(row => (row.quota, row.pixels)) == populations.map(n => (n / 100, n / 100))
     expect plain.keeps_the_rules(before, after)
@@ -267,52 +248,113 @@ test "a city of 16 wards within one pixel comes out exact" with scenarios {
 }
 
 test "a city of 10 by 10 small tracts comes out exact" with scenarios {
-  rings: List<Text> = [square(0.0, 0.0, 100.0), square(45.0, 45.0, 10.0)]
+  country = feature("Country", 760_000, square(0.0, 0.0, 100.0), [square(45.0, 45.0, 10.0)])
   tracts = square_wards(45.0, 45.0, 1.0, List.filled(100, 2400))
-  expect_exact(country_with_city(760_000, rings, tracts))
+  expect_exact(with_city(country, tracts))
 }
 
 test "a city on the coast comes out exact" with scenarios {
-  coast = "[0,0],[48,0],[48,4],[52,4],[52,0],[100,0],[100,100],[0,100]"
+  coast = ring([
+    (0.0, 0.0),
+    (48.0, 0.0),
+    (48.0, 4.0),
+    (52.0, 4.0),
+    (52.0, 0.0),
+    (100.0, 0.0),
+    (100.0, 100.0),
+    (0.0, 100.0),
+  ])
   wards = square_wards(48.0, 0.0, 1.0, List.filled(16, 20_000))
-  expect_exact(country_with_city(680_000, [coast], wards))
+  expect_exact(with_city(feature("Country", 680_000, coast), wards))
 }
 
 test "a city of irregular wards comes out exact" with scenarios {
-  wards: List<(Int, Text)> = [
-    (20300, "[51.202,51.02],[50.038,51.774],[49.626,50.965],[50.998,50.318]"),
-    (34800, "[52,51.447],[52,52],[50.972,52],[51.301,51.094]"),
-    (20500, "[51.301,51.094],[50.972,52],[50.035,52],[50.038,51.774],[51.202,51.02]"),
-    (39500, "[48.701,50.717],[48,50.67],[48,49.37],[48.939,49.31],[49.198,49.83],[49.052,50.522]"),
+  wards: List<(Int, Ring)> = [
+    (20300, ring([(51.202, 51.02), (50.038, 51.774), (49.626, 50.965), (50.998, 50.318)])),
+    (34800, ring([(52.0, 51.447), (52.0, 52.0), (50.972, 52.0), (51.301, 51.094)])),
+    (
+      20500,
+      ring([(51.301, 51.094), (50.972, 52.0), (50.035, 52.0), (50.038, 51.774), (51.202, 51.02)]),
+    ),
+    (
+      39500,
+      ring([
+        (48.701, 50.717),
+        (48.0, 50.67),
+        (48.0, 49.37),
+        (48.939, 49.31),
+        (49.198, 49.83),
+        (49.052, 50.522),
+      ]),
+    ),
     (
       19200,
-      "[52,49.5],[52,51.447],[51.301,51.094],[51.202,51.02],[50.998,50.318],[51.109,49.729],[51.67,49.526]",
+      ring([
+        (52.0, 49.5),
+        (52.0, 51.447),
+        (51.301, 51.094),
+        (51.202, 51.02),
+        (50.998, 50.318),
+        (51.109, 49.729),
+        (51.67, 49.526),
+      ]),
     ),
-    (37300, "[51.272,48],[52,48],[52,49.5],[51.67,49.526],[51.592,49.3]"),
-    (19200, "[49.025,48],[49.57,48],[50.608,49.285],[50.669,49.494],[49.198,49.83],[48.939,49.31]"),
+    (37300, ring([(51.272, 48.0), (52.0, 48.0), (52.0, 49.5), (51.67, 49.526), (51.592, 49.3)])),
+    (
+      19200,
+      ring([
+        (49.025, 48.0),
+        (49.57, 48.0),
+        (50.608, 49.285),
+        (50.669, 49.494),
+        (49.198, 49.83),
+        (48.939, 49.31),
+      ]),
+    ),
     (
       22400,
-      "[50.998,50.318],[49.626,50.965],[49.052,50.522],[49.198,49.83],[50.669,49.494],[51.109,49.729]",
+      ring([
+        (50.998, 50.318),
+        (49.626, 50.965),
+        (49.052, 50.522),
+        (49.198, 49.83),
+        (50.669, 49.494),
+        (51.109, 49.729),
+      ]),
     ),
-    (23000, "[48,48],[49.025,48],[48.939,49.31],[48,49.37]"),
+    (23000, ring([(48.0, 48.0), (49.025, 48.0), (48.939, 49.31), (48.0, 49.37)])),
     (
       39600,
-      "[50.035,52],[48.494,52],[48.701,50.717],[49.052,50.522],[49.626,50.965],[50.038,51.774]",
+      ring([
+        (50.035, 52.0),
+        (48.494, 52.0),
+        (48.701, 50.717),
+        (49.052, 50.522),
+        (49.626, 50.965),
+        (50.038, 51.774),
+      ]),
     ),
     (
       20000,
-      "[50.852,48.185],[51.592,49.3],[51.67,49.526],[51.109,49.729],[50.669,49.494],[50.608,49.285]",
+      ring([
+        (50.852, 48.185),
+        (51.592, 49.3),
+        (51.67, 49.526),
+        (51.109, 49.729),
+        (50.669, 49.494),
+        (50.608, 49.285),
+      ]),
     ),
-    (28800, "[50.865,48],[51.272,48],[51.592,49.3],[50.852,48.185]"),
-    (37400, "[49.57,48],[50.865,48],[50.852,48.185],[50.608,49.285]"),
-    (32300, "[48.701,50.717],[48.494,52],[48,52],[48,50.67]"),
+    (28800, ring([(50.865, 48.0), (51.272, 48.0), (51.592, 49.3), (50.852, 48.185)])),
+    (37400, ring([(49.57, 48.0), (50.865, 48.0), (50.852, 48.185), (50.608, 49.285)])),
+    (32300, ring([(48.701, 50.717), (48.494, 52.0), (48.0, 52.0), (48.0, 50.67)])),
   ]
 
   expect_exact(inland_city(605_700, 4.0, wards))
 }
 
 test "--no-trade leaves a city's wards at one pixel" with scenarios {
-  with_input(nine_wards(), () => {
+  with_input(collection(nine_wards()), () => {
     expect run_command("in out --no-trade").stdout.lines() == [
       "district,population,quota,pixels,surplus,shortfall,fill,outline",
       `Country,820000,8200,9991,1791,0,"#e0a081","#804041"`,
@@ -330,9 +372,9 @@ test "--no-trade leaves a city's wards at one pixel" with scenarios {
 }
 
 test "a city that's alone on an island can't grow" with scenarios {
-  coast = "[0,0],[97,0],[97,3],[100,3],[100,100],[0,100]"
+  coast = ring([(0.0, 0.0), (97.0, 0.0), (97.0, 3.0), (100.0, 3.0), (100.0, 100.0), (0.0, 100.0)])
   wards = square_wards(102.0, 48.0, 1.0, List.filled(9, 20_000))
-  with_input(country_with_city(820_000, [coast], wards), () => {
+  with_input(collection(with_city(feature("Country", 820_000, coast), wards)), () => {
     expect survey("").1 == survey("--no-trade").1
     expect run_command("in out").stdout.lines() == [
       "district,population,quota,pixels,surplus,shortfall,fill,outline",
@@ -350,16 +392,8 @@ test "a city that's alone on an island can't grow" with scenarios {
   })
 }
 
-// Each rectangle is given as west, south, east and north.
-fn rectangles(name: Str, population: Int, bounds: [[F64; 4]]) -> Text {
-  polygons = bounds.map(([w, s, e, n]) => "[[[{w},{s}],[{e},{s}],[{e},{n}],[{w},{n}],[{w},{s}]]]")
-  properties = "\{\"name\":{json.quote(name)},\"population\":{population}}"
-  geometry = "\{\"type\":\"MultiPolygon\",\"coordinates\":[{polygons.join(",")}]}"
-  "\{\"properties\":{properties},\"geometry\":{geometry}}"
-}
-
 // Checks the rules, the picture and the table's lines after its header.
-fn expect_table(features: [Text], lines: [Text]) {
+fn expect_table(features: [Feature], lines: [Text]) {
   with_input(collection(features), () => {
     expect plain.keeps_the_rules(survey("--no-trade").1, survey("").1)
     expect run_command("in out").stdout.lines()[1..].join("\n") == lines.join("\n")
@@ -393,9 +427,10 @@ test "a pier reaches the coast through another that comes later in the input" wi
 test "a quay is put on the island that it borders, though the mainland is nearer" with scenarios {
   mainland = rectangles("Mainland", 900_000, [[0.0, 0.0, 90.0, 100.0]])
   isle = rectangles("Isle", 80_000, [[100.0, 0.0, 110.0, 100.0]])
-  quay = "[91,50.15],[92,50.1],[100,50.1],[100,50.3],[92,50.3],[91,50.25],[91,50.15]"
+  quay =
+    ring([(91.0, 50.15), (92.0, 50.1), (100.0, 50.1), (100.0, 50.3), (92.0, 50.3), (91.0, 50.25)])
   expect_table(
-    [mainland, isle, feature("Quay", 20_000, [quay])],
+    [mainland, isle, feature("Quay", 20_000, closed(quay))],
     [
       `Mainland,900000,9001,9000,0,1,"#e0a081","#804041"`,
       `Isle,80000,800,801,1,0,"#80c1c0","#206180"`,
@@ -466,7 +501,7 @@ fn saved_sheet() -> Text {
 
 // Checks the table's lines after its header, and that the picture is the one that's saved without a
 // sheet. Returns the sheet.
-fn expect_sheet(features: [Text], options: Str, lines: [Text]) -> Text {
+fn expect_sheet(features: [Feature], options: Str, lines: [Text]) -> Text {
   var sheet = ""
   with_input(collection(features), () => {
     run = run_command("in out --sheet sheet {options}")
@@ -488,18 +523,16 @@ fn expect_refusal(districts: Str, options: Str, exit_code: u8, message: Str) {
 }
 
 test "a sheet has a path for each district, with its pieces and holes" with scenarios {
-  ayr = rectangles("Ayr & <Bute>", 700_000, [[0.0, 0.0, 90.0, 100.0], [95.0, 0.0, 105.0, 100.0]])
-  sheet = expect_sheet(
-    [
-      ayr.replace("[0,100],[0,0]]", "[0,100],[0,0]],[{square(40.0, 40.0, 10.0)}]"),
-      rectangles("Århus", 300_000, [[40.0, 40.0, 50.0, 50.0]]),
-    ],
-    "",
-    [
-      `Ayr & <Bute>,700000,7000,7000,0,0,"#e0a081","#804041"`,
-      `Århus,300000,3000,3000,0,0,"#80c1c0","#206180"`,
-    ],
+  ayr = rectangles(
+    "Ayr & <Bute>",
+    700_000,
+    [[0.0, 0.0, 90.0, 100.0], [95.0, 0.0, 105.0, 100.0]],
+    holes: [square(40.0, 40.0, 10.0)],
   )
+  sheet = expect_sheet([ayr, rectangles("Århus", 300_000, [[40.0, 40.0, 50.0, 50.0]])], "", [
+    `Ayr & <Bute>,700000,7000,7000,0,0,"#e0a081","#804041"`,
+    `Århus,300000,3000,3000,0,0,"#80c1c0","#206180"`,
+  ])
 
   expect svg_reader.elements(sheet, "districts", "path").map(path => path.at("d").count("M"))
     == [3, 1]
@@ -517,19 +550,15 @@ test "a sheet that's another file, or can't be saved, is refused" with scenarios
     ("x/sheet", `"x/sheet": no such file or folder`),
   )
 
-  expect_refusal(town_and_moor(), "--sheet {path}", 2, message)
+  expect_refusal(collection(town_and_moor()), "--sheet {path}", 2, message)
 }
 
 // Each row is a name, a population, the west and east of a band 100 units high, and the JSON of a
 // rate, or "" to leave that out.
-fn bands(rows: [(Str, Int, Int, Int, Str)]) -> List<Text> {
+fn bands(rows: [(Str, Int, Int, Int, Str)]) -> List<Feature> {
   rows.map(((name, population, west, east, rate)) => {
-    band = rectangles(name, population, [[F64(west), 0.0, F64(east), 100.0]])
-    if rate == "" {
-      band
-    } else {
-      band.replace(`"population"`, `"rate":` + rate + `,"population"`)
-    }
+    district = band(name, population, west, east)
+    if rate == "" { district } else { district.with_property("rate", rate) }
   })
 }
 
@@ -697,7 +726,7 @@ test "a name that doesn't fit is listed by number, and a note counts the rest" w
 }
 
 // Vale has skerries of 1 and 4 pixels, and Moor has two of 9 and 10.
-fn skerries() -> List<Text> {
+fn skerries() -> List<Feature> {
   [
     rectangles("Vale", 601_440, [
       [0.0, 0.0, 50.0, 100.0],
@@ -714,7 +743,7 @@ fn skerries() -> List<Text> {
 
 // Checks the table's lines after its header, and that the picture has lost just this many pixels of
 // the land that it has without any option.
-fn expect_clearing(features: [Text], options: Str, cleared: Int, lines: [Text]) {
+fn expect_clearing(features: [Feature], options: Str, cleared: Int, lines: [Text]) {
   with_input(collection(features), () => {
     expect run_command("in out {options}").stdout.lines()[1..].join("\n") == lines.join("\n")
     (before, after) = (survey("--no-trade").1, survey(options).1)
@@ -751,8 +780,6 @@ test "--min-island 1 clears nothing" with scenarios {
   ])
 }
 
-fn with_hole(district: Str, hole: Str) -> Text { district.replace_first("]]]", "]],[{hole}]]") }
-
 test "a shared island is measured whole, and an exclave isn't an island" with scenarios {
   vale = rectangles("Vale", 501_000, [
     [0.0, 0.0, 50.0, 100.0],
@@ -760,52 +787,44 @@ test "a shared island is measured whole, and an exclave isn't an island" with sc
     [103.0, 50.0, 105.0, 52.0],
     [70.0, 70.0, 72.0, 72.0],
   ])
-  moor = rectangles("Moor", 501_000, [
-    [50.0, 0.0, 100.0, 100.0],
-    [105.0, 10.0, 107.0, 13.0],
-    [105.0, 50.0, 107.0, 52.0],
-  ])
-  expect_clearing(
-    [vale, with_hole(moor, square(70.0, 70.0, 2.0))],
-    "--min-island 10 --no-trade",
-    8,
-    [
-      `Vale,501000,5006,5010,4,0,"#e0a081","#804041"`,
-      `Moor,501000,5006,5002,0,4,"#80c1c0","#206180"`,
-    ],
+  moor = rectangles(
+    "Moor",
+    501_000,
+    [[50.0, 0.0, 100.0, 100.0], [105.0, 10.0, 107.0, 13.0], [105.0, 50.0, 107.0, 52.0]],
+    holes: [square(70.0, 70.0, 2.0)],
   )
+  expect_clearing([vale, moor], "--min-island 10 --no-trade", 8, [
+    `Vale,501000,5006,5010,4,0,"#e0a081","#804041"`,
+    `Moor,501000,5006,5002,0,4,"#80c1c0","#206180"`,
+  ])
 }
 
 test "islands in a lake or at a corner are cleared, and a pier isn't" with scenarios {
-  vale = rectangles("Vale", 500_000, [
-    [0.0, 0.0, 50.0, 100.0],
-    [23.0, 23.0, 26.0, 26.0],
-    [-2.0, 40.0, 0.0, 41.0],
-  ])
+  vale = rectangles(
+    "Vale",
+    500_000,
+    [[0.0, 0.0, 50.0, 100.0], [23.0, 23.0, 26.0, 26.0], [-2.0, 40.0, 0.0, 41.0]],
+    holes: [square(20.0, 20.0, 10.0)],
+  )
   moor = rectangles("Moor", 492_700, [
     [50.0, 0.0, 100.0, 100.0],
     [103.0, 10.0, 105.0, 13.0],
     [105.0, 13.0, 107.0, 16.0],
     [100.0, 100.0, 102.0, 102.0],
   ])
-  expect_clearing(
-    [with_hole(vale, square(20.0, 20.0, 10.0)), moor],
-    "--min-island 10 --no-trade",
-    25,
-    [
-      `Vale,500000,4987,4902,0,85,"#e0a081","#804041"`,
-      `Moor,492700,4915,5000,85,0,"#80c1c0","#206180"`,
-    ],
-  )
+  expect_clearing([vale, moor], "--min-island 10 --no-trade", 25, [
+    `Vale,500000,4987,4902,0,85,"#e0a081","#804041"`,
+    `Moor,492700,4915,5000,85,0,"#80c1c0","#206180"`,
+  ])
 }
 
 test "the sheet goes by the land that's left" with scenarios {
-  vale = rectangles("Vale", 700_000, [[0.0, 0.0, 60.0, 80.0]]).replace(`"name"`, `"rate":3,"name"`)
+  vale = rectangles("Vale", 700_000, [[0.0, 0.0, 60.0, 80.0]]).with_property("rate", "3")
   moor = rectangles("Moor", 300_000, [
     [60.0, 0.0, 100.0, 80.0],
     [110.0, 0.0, 130.0, 50.0],
     [110.0, 55.0, 150.0, 80.0],
-  ]).replace(`"name"`, `"rate":5,"name"`)
+  ]).with_property("rate", "5")
   with_input(collection([vale, moor]), () => {
     expect run_command("in out --min-island 1001 --sheet sheet --shade rate").stdout.lines()[1..]
       == [
@@ -878,7 +897,7 @@ test "a map is saved under any name but a boundary file's" (
     name.push_char(Char(if (capitals >> (i % 8)) & 1 == 1 { letter.upper_ascii() } else { letter }))
   }
 
-  with_input(town_and_moor(), () => {
+  with_input(collection(town_and_moor()), () => {
     if exists { scenarios.write_file(name, "old") }
     before = read_file_bytes(name)
     run = run_command(if is_sheet { "in out --sheet {name}" } else { "in {name} --sheet sheet" })
@@ -893,12 +912,12 @@ test "a map is saved under any name but a boundary file's" (
 }
 
 test "a corner on a neighbor's slanting side leaves no water" with scenarios {
-  (side, x, y) = each(("100", "81", "19"), ("1", "0.934", "0.066"))
+  (side, x, y) = each((100.0, 81.0, 19.0), (1.0, 0.934, 0.066))
   expect_table(
     [
-      feature("A", 500_000, ["[0,{side}],[{side},0],[0,0]"]),
-      feature("B", 250_000, ["[0,{side}],[{x},{y}],[{x},{side}]"]),
-      feature("C", 250_000, ["[{x},{y}],[{side},0],[{side},{side}],[{x},{side}]"]),
+      feature("A", 500_000, ring([(0.0, side), (side, 0.0), (0.0, 0.0)])),
+      feature("B", 250_000, ring([(0.0, side), (x, y), (x, side)])),
+      feature("C", 250_000, ring([(x, y), (side, 0.0), (side, side), (x, side)])),
     ],
     [
       `A,500000,5000,5000,0,0,"#e0a081","#804041"`,
@@ -908,7 +927,7 @@ test "a corner on a neighbor's slanting side leaves no water" with scenarios {
   )
 }
 
-fn land_and_port() -> List<Text> {
+fn land_and_port() -> List<Feature> {
   [
     rectangles("Land", 200_000, [[0.0, 0.0, 50.0, 50.0]]),
     rectangles("Port", 50_000, [[50.0, 20.0, 50.4, 30.0], [55.4, 25.4, 55.6, 25.6]]),
