@@ -42,7 +42,7 @@ pub fn band(name: Str, population: Int, west: Int, east: Int) -> Feature {
 }
 
 // Repeats the first corner at the end, as GeoJSON asks. The program takes a ring either way.
-pub fn closed(corners: Ring) -> Ring { corners + [corners[0]] }
+fn closed(corners: Ring) -> Ring { corners + [corners[0]] }
 
 // The value is JSON.
 pub fn Feature.with_property(take self, name: Str, value: Str) -> Feature {

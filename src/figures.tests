@@ -3,6 +3,14 @@ import ./district { District, Point, Polygon, Ring }
 
 pub fn ring(corners: [(F64, F64)]) -> Ring { corners.map(((x, y)) => Point { x, y }) }
 
+// Reads corners that are written as "0,0 2.5,0 0,1", which is shorter for a long ring.
+pub fn parse_ring(corners: Str) -> Ring {
+  corners.words().map(corner => {
+    numbers = corner.split(',').map(digits => digits.to_float() else panic("not a number"))
+    Point { x: numbers[0], y: numbers[1] }
+  })
+}
+
 pub fn box(west: F64, south: F64, east: F64, north: F64) -> Ring {
   ring([(west, south), (east, south), (east, north), (west, north)])
 }
