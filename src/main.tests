@@ -84,6 +84,14 @@ pub fn draw(features: [Feature], options: Str = "") -> Drawing {
   Drawing { features, is_traded, lines: lines[1..], rows, png, grid, sheet }
 }
 
+// Checks that every row with land has as much of it. Returns that width, and the number of rows.
+pub fn land_size(map: Drawing) -> (Int, Int) {
+  rows = map.grid.labels.chunks(map.grid.width).map(row => row.count(label => label != water))
+  widths = rows.filter(width => width > 0)
+  expect widths.all(width => width == widths[0])
+  (widths[0], widths.size)
+}
+
 // Each district's label is the number of the row that has its colors.
 fn read_picture(png: [u8], rows: [Row]) -> Grid {
   var labels = Map<Text, Label>()

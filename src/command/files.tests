@@ -36,6 +36,18 @@ test "a sheet that's another file, or can't be saved, is refused" with scenarios
   expect_refusal(collection(town_and_moor()), "--sheet {path}", 2, message)
 }
 
+test "a sheet isn't saved under a boundary file's name, in capitals or not" with scenarios {
+  features = [
+    band("West", 100_000, 0, 20),
+    band("Middle", 100_000, 20, 50),
+    band("East", 100_000, 50, 100),
+  ]
+  with_input(collection(features), () => {
+    expect run_command("in map.png --sheet Map.JSON") == overwrite_refusal("Map.JSON")
+    expect read_file_bytes("map.png") is none and read_file_bytes("Map.JSON") is none
+  })
+}
+
 test "a second boundary file isn't taken for the picture" with scenarios {
   north = collection([band("Vale", 600_000, 0, 50), band("Moor", 400_000, 50, 100)])
   south = collection([band("Fen", 300_000, 0, 50), band("Wold", 700_000, 50, 100)])

@@ -3,15 +3,35 @@ import csv
 import tasks
 import server/scenarios { run_command }
 import ../cartogram { Cartogram }
-import ../features { collection, strip }
+import ../features { band, collection, strip }
 import ../geojson
-import ../main { Row, draw, expect_refusal, town_and_moor, with_input }
+import ../main { Row, draw, expect_refusal, land_size, town_and_moor, with_input }
 
 test "the scale and the properties can be chosen" with scenarios {
   with_input(collection(town_and_moor(), name: "id", population: "adults"), () => {
     run = run_command("in out --people-per-pixel 25 --name id --population adults")
     expect csv.decode<Row>(run.stdout, ',').map(row => row.quota) == [600, 200]
   })
+}
+
+test "a name may be a number and a population a float, and other properties are ignored"
+    with scenarios {
+  first = band("unused", 1, 0, 20).with_property("code", "1207").with_property("adults", "150000.0")
+  second = band("unused", 1, 20, 100)
+    .with_property("code", `"Moor, North"`)
+    .with_property("adults", "100000.0")
+  map = draw([first, second], "--name code --population adults --people-per-pixel 25")
+  expect land_size(map) == (100, 100)
+  expect map.lines == [
+    `1207,150000,6000,6000,0,0,"#e0a081","#804041"`,
+    `"Moor, North",100000,4000,4000,0,0,"#80c1c0","#206180"`,
+  ]
+}
+
+test "a population that isn't whole is refused" with scenarios {
+  middle = band("Middle", 0, 20, 50).with_property("population", "1200.5")
+  message = `"features[1].properties.population": must be a whole number from 0 to 10^15`
+  expect_refusal(collection([band("West", 100_000, 0, 20), middle]), "", 1, message)
 }
 
 test "a name can't run as a formula in a spreadsheet" with scenarios {

@@ -1,8 +1,8 @@
 // The table, the scale, and how polygons become pixels.
 import server/scenarios
-import ../features { collection, feature, strip }
+import ../features { band, collection, feature, strip }
 import ../figures { ring }
-import ../main { draw, expect_refusal, town_and_moor }
+import ../main { draw, expect_refusal, land_size, town_and_moor }
 
 test "a pixel stands for a hundred people" with scenarios {
   expect draw(town_and_moor()).lines == [
@@ -14,6 +14,30 @@ test "a pixel stands for a hundred people" with scenarios {
 test "a pixel stands for a hundred people where a town is drawn over its county" with scenarios {
   map = draw([strip("County", 500_000, 0, 10), strip("Town", 500_000, 0, 5)])
   expect map.rows.all(row => (row.quota - 5000).abs() <= 100)
+}
+
+test "under --no-trade, a town that's drawn over its county has those pixels" with scenarios {
+  map = draw([band("Town", 700_000, 0, 50), band("County", 300_000, 0, 100)], "--no-trade")
+  expect land_size(map) == (100, 100)
+  expect map.lines == [
+    `Town,700000,7000,5000,0,2000,"#e0a081","#804041"`,
+    `County,300000,3000,5000,2000,0,"#80c1c0","#206180"`,
+  ]
+}
+
+test "a pixel that's left over from rounding goes to the earlier district in a tie" with scenarios {
+  features = [
+    band("West", 100_000, 0, 20),
+    band("Middle", 100_000, 20, 50),
+    band("East", 100_000, 50, 100),
+  ]
+  map = draw(features, "--people-per-pixel 30")
+  expect land_size(map) == (100, 100)
+  expect map.lines == [
+    `West,100000,3334,3334,0,0,"#e0a081","#804041"`,
+    `Middle,100000,3333,3333,0,0,"#80c1c0","#206180"`,
+    `East,100000,3333,3333,0,0,"#e0c181","#806141"`,
+  ]
 }
 
 test "--no-trade shows the real shapes" with scenarios {

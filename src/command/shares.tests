@@ -1,7 +1,8 @@
 // Who gets the land when there are islands or empty districts.
 import server/scenarios
 import ../features { rectangles, strip }
-import ../main { draw }
+import ../figures { square }
+import ../main { draw, land_size }
 
 test "islands can't trade, and the table says what's left" with scenarios {
   map = draw([strip("Skerry", 15_000, 0, 5), strip("Main", 5000, 8, 23)])
@@ -28,6 +29,14 @@ test "so do neighbors that have half of an island each" with scenarios {
     `B,150000,1500,1500,0,0,"#80c1c0","#206180"`,
     `C,150000,1500,1500,0,0,"#e0c181","#806141"`,
   ]
+}
+
+test "an empty district inside another keeps one pixel" with scenarios {
+  country = rectangles("Country", 1_000_000, [[0.0, 0.0, 100.0, 100.0]], [square(40.0, 40.0, 20.0)])
+  map = draw([country, rectangles("Park", 0, [[40.0, 40.0, 60.0, 60.0]])])
+  expect land_size(map) == (100, 100)
+  expect map.lines
+    == [`Country,1000000,10000,9999,0,1,"#e0a081","#804041"`, `Park,0,0,1,1,0,"#80c1c0","#206180"`]
 }
 
 test "a small town pays only its part of its empty neighbor's surplus" with scenarios {
