@@ -2,8 +2,8 @@
 
 ## Open questions
 - Rule 9 is known to be missed behind empty districts, in 7 of 12,000 squares that were cut into
-  rectangles. README.md lists that as a limit. Should the trading be mended, or the rule allow for it?
-  Until that's decided, the rule stands as it's written.
+  rectangles. The "known fault" in src/command/shares.tests is one. Should the trading be mended, or
+  the rule allow for it? Until that's decided, the rule stands, and README.md lists the miss.
 
 ## Rules that must always hold
 Comments in the code cite these by number.

@@ -1,6 +1,6 @@
 // Who gets the land when there are islands or empty districts.
 import server/scenarios
-import ../features { rectangles, strip }
+import ../features { band, rectangles, strip }
 import ../figures { square }
 import ../main { draw, land_size }
 
@@ -51,4 +51,20 @@ test "a small town pays only its part of its empty neighbor's surplus" with scen
   expect rows.map(row => row.quota) == [4900, 0, 4900, 200]
   expect rows[3].pixels == 198
   expect rows[1].pixels <= 110 and (rows[0].pixels - rows[2].pixels).abs() <= 1
+}
+
+// This misses rule 9 of NOTES.md, and mustn't get worse. There's a map with the same contacts in
+// which A has 96 pixels, E and F being lines beside it.
+test "known fault: one district may pay all of its empty neighbors' surplus" with scenarios {
+  map = draw([
+    band("A", 10_000, 35, 100),
+    rectangles("B", 10_000, [[0.0, 35.0, 15.0, 100.0]]),
+    rectangles("C", 6000, [[0.0, 0.0, 15.0, 30.0]]),
+    rectangles("D", 50_000, [[0.0, 30.0, 15.0, 35.0]]),
+    band("E", 0, 15, 30),
+    band("F", 0, 30, 35),
+  ])
+
+  expect map.rows.map(row => (row.quota, row.pixels))
+    == [(103, 60), (103, 104), (62, 63), (516, 515), (0, 24), (0, 18)]
 }
