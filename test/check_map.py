@@ -113,12 +113,23 @@ def find_splits(before, after):
     return split
 
 
-def trade(districts, drifters=(), seconds=None):
-    """Checks the rules and any time limit, and returns the survey of the traded map.
+def check_trading(before, after, drifters=()):
+    """Checks the rules of trading, from the surveys of a map before it and after.
 
     Two pictures can't tell a split from a piece that drifts onto the old ground of another. So
     `drifters` has to list just the districts that are known to do that.
     """
+    for survey in before, after:
+        assert survey.areas == survey.column("pixels")
+        assert sum(survey.column("quota")) == sum(before.areas)
+    assert all(1 <= now <= then for now, then in zip(after.pieces, before.pieces))
+    assert find_splits(before, after) == set(drifters)
+    assert after.contacts == before.contacts
+    assert after.water == before.water
+
+
+def trade(districts, drifters=(), seconds=None):
+    """Checks the rules, the scale and any time limit, and returns the survey of the traded map."""
     with open("in.geojson", "w") as file:
         json.dump(districts, file)
     before, after = Survey("--no-trade"), Survey(seconds=seconds)
@@ -129,11 +140,7 @@ def trade(districts, drifters=(), seconds=None):
     for quota, population in zip(after.column("quota"), after.column("population")):
         assert abs(quota * people - population * land) < people
 
-    assert before.areas == before.column("pixels") and after.areas == after.column("pixels")
-    assert all(1 <= now <= then for now, then in zip(after.pieces, before.pieces))
-    assert find_splits(before, after) == set(drifters)
-    assert after.contacts == before.contacts
-    assert after.water == before.water
+    check_trading(before, after, drifters)
     return after
 
 

@@ -9,6 +9,8 @@ import math
 import random
 import sys
 
+from features import box, district, square
+
 
 def clip(cell, site, other):
     """Keeps the part of a convex cell that's nearer to `site` than to `other`."""
@@ -97,23 +99,19 @@ def invent(district_count, people, seed=1, wards=0, capital_width=0.01):
 
 def checkerboard(columns, rows, population_at):
     """Square districts, which meet four at each corner."""
-    def square(x, y):
-        return [[x, y], [x + 1, y], [x + 1, y + 1], [x, y + 1], [x, y]]
-
-    return {"features": [{
-        "properties": {"name": f"{x} {y}", "population": population_at(x, y)},
-        "geometry": {"type": "Polygon", "coordinates": [square(x, y)]},
-    } for x in range(columns) for y in range(rows)]}
+    return {"features": [
+        district(f"{x} {y}", population_at(x, y), square(x, y, 1))
+        for x in range(columns) for y in range(rows)
+    ]}
 
 
 def tracts(lines, population):
     """Rectangles with the same number of people, between these lines both ways."""
     spans = list(zip(lines, lines[1:]))
-    return {"features": [{
-        "properties": {"name": f"{west} {south}", "population": population},
-        "geometry": {"type": "Polygon",
-                     "coordinates": [[[west, south], [east, south], [east, north], [west, north]]]},
-    } for south, north in spans for west, east in spans]}
+    return {"features": [
+        district(f"{west} {south}", population, box(west, south, east, north))
+        for south, north in spans for west, east in spans
+    ]}
 
 
 if __name__ == "__main__":

@@ -3,20 +3,12 @@
 import random
 from collections import Counter
 
-from check_map import Picture, Survey, find_splits, overlaps
+from check_map import Picture, Survey, check_trading, overlaps
 from check_sheet import Sheet
+from features import add_polygons, district, square
 from invent_country import checkerboard, invent
 
 rng = random.Random(1)
-
-
-def rock(x, y, side):
-    return [[[x, y], [x + side, y], [x + side, y + side], [x, y + side], [x, y]]]
-
-
-def add_rocks(feature, rocks):
-    geometry = feature["geometry"]
-    geometry.update(type="MultiPolygon", coordinates=[geometry["coordinates"], *rocks])
 
 
 def list_islands(picture):
@@ -34,7 +26,7 @@ def size(island):
 
 
 def districts_on(island):
-    return {district for *_, district in island}
+    return {owner for *_, owner in island}
 
 
 def check(districts, least):
@@ -46,33 +38,26 @@ def check(districts, least):
 
     had, has = set(list_islands(whole)), set(list_islands(cleared))
     assert has <= had and all(size(island) < least for island in had - has)
-    homes = Counter(district for island in has for district in districts_on(island))
+    homes = Counter(owner for island in has for owner in districts_on(island))
     assert len(homes) == len(districts["features"])
     spared = [island for island in has if size(island) < least]
-    assert all(any(homes[district] == 1 for district in districts_on(island)) for island in spared)
+    assert all(any(homes[owner] == 1 for owner in districts_on(island)) for island in spared)
 
-    for survey in cleared, traded:
-        assert survey.areas == survey.column("pixels")
-        assert sum(survey.column("quota")) == sum(map(size, has))
-    assert traded.water == cleared.water and traded.contacts == cleared.contacts
-    assert all(1 <= now <= then for now, then in zip(traded.pieces, cleared.pieces))
-    assert not find_splits(cleared, traded)
+    assert sum(cleared.areas) == sum(map(size, has))
+    check_trading(cleared, traded)
     return len(had - has), len(spared)
 
 
 def scatter(count):
-    return [rock(rng.uniform(-2, 2), rng.uniform(1.2, 1.5), rng.uniform(0.002, 0.03)) for _ in range(count)]
+    return [square(rng.uniform(-2, 2), rng.uniform(1.2, 1.5), rng.uniform(0.002, 0.03)) for _ in range(count)]
 
 
 # The last five districts have nothing but skerries.
 country = invent(60, 6_000_000, seed=1)
 for _ in range(5):
-    country["features"].append({
-        "properties": {"name": "Skerries", "population": 500},
-        "geometry": {"type": "Polygon", "coordinates": scatter(1)[0]},
-    })
+    country["features"].append(district("Skerries", 500, scatter(1)[0]))
 for feature in country["features"]:
-    add_rocks(feature, scatter(6))
+    add_polygons(feature, scatter(6))
 for least in 2, 20, 10**30:
     gone, spared = check(country, least)
     print(f"--min-island {least}: {gone} islands went, and {spared} were spared")
@@ -82,5 +67,5 @@ assert spared > 1
 # These are the most districts that there may be, and each has a skerry.
 most = checkerboard(255, 257, lambda x, y: 1700)
 for i, feature in enumerate(most["features"]):
-    add_rocks(feature, [rock(256 + i // 257 / 2, i % 257, 0.25)])
+    add_polygons(feature, [square(256 + i // 257 / 2, i % 257, 0.25)])
 assert check(most, 10) == (65_535, 0)

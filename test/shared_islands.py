@@ -1,22 +1,15 @@
 #!/usr/bin/env python3
 """Checks the built program on countries in which a mainland district has a share of an island."""
 from check_map import trade
+from features import add_polygons, district, square
 from invent_country import invent
-
-
-def square(west, side):
-    return [[[west, 0], [west + side, 0], [west + side, side], [west, side], [west, 0]]]
 
 
 def check_one_scale(seed, holders_side, islanders):
     """The other districts of the mainland have to end at the same multiple of their quotas."""
     country = invent(60, 5_000_000, seed)
-    holder = country["features"][-1]["geometry"]
-    holder.update(type="MultiPolygon", coordinates=[holder["coordinates"], square(2, holders_side)])
-    country["features"].append({
-        "properties": {"name": "Island", "population": islanders},
-        "geometry": {"type": "Polygon", "coordinates": square(2 + holders_side, 0.1)},
-    })
+    add_polygons(country["features"][-1], [square(2, 0, holders_side)])
+    country["features"].append(district("Island", islanders, square(2 + holders_side, 0, 0.1)))
 
     after = trade(country)
     quotas, areas = after.column("quota")[:-2], after.areas[:-2]
