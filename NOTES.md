@@ -117,4 +117,3 @@ Comments in the code cite these by number.
   may be a number. The note on districts with no label is left out if there are none.
 - The key, the note and the list are below the map. The key's square stands for 1, 2 or 5 times a
   power of ten: the most that's within a fiftieth of all the people, or else one person.
-- The sheet is saved before the picture, so if it can't be saved, nothing is.

@@ -1,17 +1,51 @@
 # One Pixel per Hundred People
 
-`cartogram` draws a map in which area stands for people. It fills district polygons into pixels,
-gives each district a quota from its population, and trades border pixels until the areas match,
-without splitting a district, erasing one or changing which ones touch.
+An ordinary map makes a large, empty district look more important than a small, crowded one.
+`cartogram` draws a map in which area stands for people instead. You give it each district's
+boundary and population, and it saves a picture and prints a table of how near each area came.
 
-    stet build -o tmp/cartogram
+It first draws the districts in their real shapes, with about one pixel of land for every hundred
+people. Each district gets a *quota*, which is its share of those pixels. The districts then trade
+pixels along their borders until their areas match their quotas. No trade splits a district, erases
+one, changes which ones touch or moves the coast.
+
+## A first map
+Run these commands in the project's folder. They build the program, and draw a square country in
+which a narrow town has three times as many people as the moor beside it.
+
+```sh
+stet build -o tmp/cartogram
+cat > tmp/districts.geojson <<'END'
+{"type": "FeatureCollection", "features": [
+  {"type": "Feature", "properties": {"name": "Town", "population": 750000},
+   "geometry": {"type": "Polygon", "coordinates": [[[0,0], [2,0], [2,10], [0,10], [0,0]]]}},
+  {"type": "Feature", "properties": {"name": "Moor", "population": 250000},
+   "geometry": {"type": "Polygon", "coordinates": [[[2,0], [10,0], [10,10], [2,10], [2,0]]]}}
+]}
+END
+tmp/cartogram tmp/districts.geojson tmp/map.png
+```
+
+The last command saves the picture as tmp/map.png, and prints this table. The town started with a
+fifth of the land, and now has three quarters of it.
+
+```csv
+district,population,quota,pixels,surplus,shortfall,fill,outline
+Town,750000,7500,7500,0,0,"#e0a081","#804041"
+Moor,250000,2500,2500,0,0,"#80c1c0","#206180"
+```
+
+To try a larger map, invent a country of 400 districts, and also save it as a labeled sheet:
+
     python3 test/invent_country.py 400 60000000 > tmp/country.geojson
-    tmp/cartogram tmp/country.geojson tmp/map.png > tmp/areas.csv
-    tmp/cartogram tmp/country.geojson tmp/before.png --no-trade > tmp/before.csv
-    tmp/cartogram tmp/country.geojson tmp/map.png --sheet tmp/map.svg --shade population
+    tmp/cartogram tmp/country.geojson tmp/map.png --sheet tmp/map.svg --shade population > tmp/areas.csv
+
+## Running it
+    cartogram DISTRICTS PICTURE [options]
 
 The input is a GeoJSON FeatureCollection of Polygons and MultiPolygons, each with a `name` and a
-`population` among its properties. There may be 65,535 districts, and 2^30 pixels in the picture.
+`population` among its properties. If its coordinates are longitudes and latitudes, add `--degrees`.
+There may be up to 65,535 districts, and up to 2^30 pixels in the picture.
 
 | Option | What it does |
 |-|-|
@@ -24,20 +58,19 @@ The input is a GeoJSON FeatureCollection of Polygons and MultiPolygons, each wit
 | `--shade PROPERTY` | Colors the sheet by the classes of that property, from light to dark blue |
 | `--breaks -2,0,4.5` | Begins a class at each of one to eight rising numbers |
 
-The table has a row for each district:
-
-    district,population,quota,pixels,surplus,shortfall,fill,outline
+The table has a row for each district, in the input's order. Its `surplus` is how many pixels the
+district has over its quota, and its `shortfall` is how many it has under.
 
 No two districts share a color, and an outline is drawn on the district's own pixels. So `pixels` is
 the number of pixels in the picture that have the color `fill` or `outline`. Water is white.
 Under `--shade` there's a last column, `class`, which counts from 1 and is empty for no data.
 
-It exits with 0 even if some surplus remains, with 1 if the districts can't be drawn or shaded, and
+The program exits with 0 even if some surplus remains, with 1 if the districts can't be drawn or shaded, and
 with 2 for a wrong command line or a file that can't be read or saved.
 
 A picture or a sheet whose name ends in `.geojson` or `.json`, in capitals or not, is refused with 2,
 and nothing is saved. That goes by the name as you give it. **A file with any other name is saved
-over without warning,** unless it's the input.
+over without warning,** except that the program refuses to save over its input.
 
 ## Small islands
 `--min-island N` clears the specks off the picture and the sheet. An island is all the land that's
@@ -55,8 +88,9 @@ that's the last that some district is on stays whole. So a district that has onl
 The clearing adds about 20 s to the largest picture, and takes its memory from 2 GB to 10 GB.
 
 ## The sheet
-The sheet is the picture's map, with one path for each district and one unit to a pixel. It needs no
-other file, and adds under a second for 3,000 districts.
+`--sheet` saves an SVG file for publishing. It shows the picture's map, with one path for each
+district and one unit to a pixel. It needs no other file, and adds under a second for 3,000
+districts.
 
 - **Classes.** A value that's on a break is in the class above it. Without `--breaks` there are up
   to five classes, with about equal numbers of people. A missing or null value is "no data", in
@@ -72,57 +106,77 @@ The text is in the viewer's monospace font, and is fitted to its place by SVG's 
 viewer that ignores that, a label in a wide script such as Chinese may spill over its border.
 
 ## What to expect
-The coast doesn't move, so an island keeps its size. Nor do lakes, and if much land has to flow past
-a large one, the districts on its shore are drawn out into a dark streak. To avoid that, use
-boundaries that run through the lake. A district that needs more pixels than its quota just to reach
-all of its neighbors keeps a surplus. The other linked districts share the land that's left in
-proportion to their quotas, so on such a map few are exact. One that's held on a ragged cape, behind
-several thin districts, may still fall well short. The trading is a heuristic, so it may also leave
-a surplus that could have been avoided.
+Most maps come out exact, or nearly so. The table shows every missed quota, so look there first, and
+run `--no-trade` to see the map that the trading started from. Many problems go away with a lower
+`--people-per-pixel`, since a quarter of the number makes everything twice as many pixels wide.
 
-The wards of a crowded city grow into rounded patches, even if they start at one pixel or cover no
-pixel's center. The districts around a large city are pressed into thin arcs. In about one in a
-hundred invented cities on a ragged or slanting coast, a ward still ends far from its quota or as a
-thread. **A city behind a narrow neck usually misses its quotas.** Behind a neck of 2 pixels, every
-ward missed by over a tenth in 14 of 20 cities. Behind one of 8 pixels, none missed. The table shows
-a missed quota, and a lower `--people-per-pixel` widens the neck. A city that the coast holds fast
-is traded again up to four times, and many tiny wards on a maze of islands can take tens of times as
-long.
+### Districts miss their quotas
+- **An island keeps its size,** since the coast doesn't move. No option changes that.
+- **A district that needs more pixels than its quota just to reach all of its neighbors keeps a
+  surplus.** The other linked districts share the land that's left in proportion to their quotas, so
+  on such a map few are exact.
+- **One district may pay far more than its part of that surplus.** That happens rarely behind empty
+  districts, even on a plain square. A district that's held on a ragged cape, behind several thin
+  ones, may also fall well short. You can merge an empty district with a neighbor in the input.
+- **A district with many lakes may not shrink to its quota,** since lakes don't move either. Use
+  boundaries that run through the lakes.
+- **Some surplus may stay that could have been avoided,** since the trading is a heuristic.
 
-**Small quotas work down to about 10 pixels.** A city of census tracts grows like any other, but the
-smaller the quotas, the more of a district goes on reaching its neighbors. This is a square of 40 by
-40 tracts, of which 400 are in a city:
+### A city's wards stay tiny
+The wards of a crowded city normally grow into rounded patches, even if they start at one pixel or
+cover no pixel's center. These are the exceptions:
+- **A city behind a narrow neck usually misses its quotas.** Behind a neck of 2 pixels, every ward
+  missed by over a tenth in 14 of 20 cities. Behind one of 8 pixels, none missed. A lower
+  `--people-per-pixel` widens the neck.
+- **Ponds can hold an inland city's wards at one pixel.** A lower `--people-per-pixel` mends that.
+- **On a ragged or slanting coast, a ward may end far from its quota or as a thread.** That happened
+  in about one in a hundred invented cities.
+- **Small quotas only work down to about 10 pixels,** since the smaller they are, the more of a
+  district goes on reaching its neighbors. With quotas of under 5, many census tracts stay at one
+  pixel, and at 2 a city may not grow at all. Lower `--people-per-pixel` until most quotas are 16 or
+  more. The table below is for a square of 40 by 40 tracts, of which 400 are in a city.
 
 | Quota | 24 | 16 | 12 | 9 | 6 | 4 | 3 |
 |-|-:|-:|-:|-:|-:|-:|-:|
 | Left as surplus | 0% | 1% | 2% | 3% | 8% | 20% | 36% |
 | Tracts under half their quota | 0 | 0 | 0 | 2 | 8 | 122 | 811 |
 
-With quotas of under 5, many tracts stay at one pixel, and at 2 a city may not grow at all. So
-lower `--people-per-pixel` until most quotas are 16 or more.
+### A small district has the wrong neighbors, or is out at sea
+The contacts that are kept are those of the `--no-trade` picture, where a corner doesn't count. So
+look in that run's table for districts of only a few pixels. If their neighbors matter, lower
+`--people-per-pixel` until each is several pixels across, or merge the smallest wards in the input.
+- **A border that's shorter than a pixel may be missing,** and so may an isthmus that's narrower
+  than one.
+- **A ward that covers no pixel's center is put on a spare pixel nearby.** That's on land that it
+  really borders, and beside whoever is there. A real islet stays an islet, unless its pixel is
+  beside the coast.
+- **A ward whose only pixel is on a rock usually gets one on the mainland too.** Its rock stays,
+  unless `--min-island` clears it. Rule 8 of NOTES.md says just when that happens. The ward may still
+  be drawn only at sea in these cases:
+  - Its rock meets other land, and shares its island with a district that the ward meets.
+  - Its rock and its waterfront are one polygon, joined by a spit that's narrower than a pixel.
+  - Its waterfront does cover a pixel's center, but that pixel isn't beside the coast.
+  - Its waterfront is over a hundredth of a pixel from the land.
+- **A ward that borders two islands may be missing from one,** since it's given only one pixel.
 
-**Around districts of about a pixel, the contacts can differ from the real borders.** The contacts
-that are kept are those of the `--no-trade` picture, where a corner doesn't count. A border that's
-shorter than a pixel may be missing there, and so may an isthmus that's narrower than one. A ward
-that covers no pixel's center is put on a spare pixel nearby, on land that it really borders, and
-beside whoever is there. A real islet stays an islet, unless its pixel is beside the coast. So run
-`--no-trade` first, and look in its table for districts of only a few pixels. If their neighbors
-matter, lower `--people-per-pixel` until each is several pixels across (a quarter of the number
-makes them twice as wide), or merge the smallest wards in the input.
+### Land is missing
+- **`--min-island` clears a small cape whose isthmus misses the pixels' centers,** since it's drawn
+  as an island. Lower `--people-per-pixel` until the isthmus shows, or use a smaller N.
+- **A gap between neighbors is water where it holds a pixel's center,** so close such gaps in the
+  input. One that's under a hundredth of a pixel wide may be closed for you, and neighbors needn't
+  list the same corners along a border.
 
-**A ward's rock doesn't take it off the mainland.** If a district shares no body of land with any
-district that it meets, and has a polygon that covers no pixel's center but leads to another
-district's land, it gets a pixel there too. Its rock stays, unless `--min-island` clears it. That
-leaves these out, so they may still be drawn only at sea:
-- a ward whose rock meets other land, and shares its island with a district that the ward meets
-- a ward whose rock and waterfront are one polygon, joined by a spit that's narrower than a pixel
-- a ward whose waterfront does cover a center, but one whose pixel isn't beside the coast
-- a waterfront that's over a hundredth of a pixel from the land
-- the second shore of a ward that borders two islands, since it gets only one pixel
+### Shapes are distorted
+- **The districts around a large city are pressed into thin arcs,** to make room for it.
+- **The districts on a large lake's shore are drawn out into a dark streak,** if much land has to
+  flow past it. To avoid that, use boundaries that run through the lake.
+- **Under `--degrees`, one far rock changes the whole country's shape,** even if `--min-island`
+  clears it. The whole map is narrowed by one amount, which goes by the latitude midway between its
+  northern and southern ends. Take such a rock out of the input.
+- **Under `--degrees`, islands nearer the pole come out too large,** and trading can't mend that.
+  Project the boundaries onto an equal-area plane first, and leave out `--degrees`.
 
-Neighbors needn't list the same corners along a border. A gap between them is water where it holds
-a pixel's center, unless it's under a hundredth of a pixel wide, when it may be closed.
-
+### It takes a long time
 | Invented country | Land pixels | Time | Left as surplus |
 |-|-:|-:|-:|
 | 60 million people, 400 districts | 600,000 | 1 s | none |
@@ -132,32 +186,20 @@ a pixel's center, unless it's under a hundredth of a pixel wide, when it may be 
 | 56 million, 34,969 tracts, with a city in the middle | 560,000 | 55 s | 1.7% |
 | 58 million, 35,000 uneven tracts, 70% of them in twelve cities | 580,000 | 2 min | 5% |
 
-If the coast holds some tracts fast, such a country is traded again, and can take several minutes.
+If the coast holds a city fast, the map is traded again up to four times, so a country of tracts can
+take several minutes. Many tiny wards on a maze of islands can take tens of times as long as usual.
+You can try out the other options under `--no-trade`, which is much quicker.
 
-## How it works
-| In src/ | |
-|-|-|
-| geojson, raster, quota | Read the districts, fill them into a grid of labels, and share out the land |
-| islands | Clear the small islands |
-| meetings, shores, castaways | Keep a district that's too small or thin for a pixel with the land that it borders |
-| bodies, goals | Work out how near to its quota each district can get, since land can't cross water |
-| board, neighborhood, border_changes | Make every transfer, and refuse those that would break a rule |
-| pressure, current | Find a smooth current from the undersized districts to the oversized ones |
-| drift, handover | Move border pixels with that current, which does most of the work and keeps the shapes |
-| specks, shove, plump | Find the districts that start tiny, let them push whole rows of others aside, and round them |
-| stretch | Widen a ragged coast for a while, where it holds specks fast |
-| relay, parts | Pass exact numbers of pixels along chains of neighbors, to finish |
-| footholds | Put a district back on an island that it lost and turns out to need |
-| shortfall, pry | Spread the cost of a surplus that remains, even to districts that are walled in |
-| trade, audit, pieces | Run those stages, and check the result |
-| picture, png, cartogram | Write the picture and the table |
-| breaks, shading | Sort the districts into classes |
-| shapes, coverage | Trace the districts' edges, and check the result |
-| captions, scale, key, sheet, svg | Place the labels, lay out the key, and write the sheet |
-| rules, links, heirs | State the rules for the claims, and prove that no transfer splits a district |
+### A run fails, but there's a new sheet
+The sheet is saved first, so if it can't be saved, nothing is. But **if the picture can't be saved,
+the new sheet has been saved already,** and may not match an older picture or table. Mend the cause
+and run the command again.
 
-## How sure it is
-**Proved,** for every run that doesn't stop with an error:
+## What is proved, and what is only tested
+A rule that's *proved* has been shown by the compiler to hold for every input. One that's *tested*
+has only been tried on examples.
+
+**These are proved,** for every run that doesn't stop with an error:
 - Handing pixels from one district to another never splits a district, gives it another piece, erases
   it, changes which ones touch or moves the coast. A transfer that's refused changes nothing. That a
   fair one is accepted is only tested. The finished map is checked as well, as described below.
@@ -176,17 +218,18 @@ If the coast holds some tracts fast, such a country is traded again, and can tak
   color, which no other class has. The key is given every class, each with the people that its range
   holds, and those add up to the whole population. Without `--shade`, the sheet has the table's colors.
 
-The proofs begin after the input is read, and end before the output is encoded. So these are only
-tested:
-- reading the names, populations, values and options, and that each option takes effect
-- writing the colors, cells and shapes as PNG, CSV and SVG, including the header row and `#rrggbb`
-- that each file is saved under the name that you gave, and never over the input or under a
-  boundary file's name
-- that the picture has water at its left and right edges, without which the proofs would count the
-  end of one row as touching the start of the next
+The proofs begin after the input is read, and end before the output is encoded. So it's only tested
+that:
+- The names, populations, values and options are read correctly, and each option takes effect.
+- The colors, cells and shapes are written correctly as PNG, CSV and SVG, including the header row
+  and `#rrggbb`.
+- Each file is saved under the name that you gave, and never over the input or under a boundary
+  file's name.
+- The picture has water at its left and right edges. Without that, the proofs would count the end of
+  one row as touching the start of the next.
 
-**Checked on every run.** If either check fails, the run stops and saves nothing. It's proved that
-neither can be skipped.
+**Two more things are checked on every run.** If either check fails, the run stops and saves
+nothing. It's proved that neither can be skipped.
 - **A traded map** is compared with the `--no-trade` one, after any clearing. This also covers the two
   steps that aren't plain transfers: widening a coast for a while, and putting a district back on an
   island. It's proved that a map passes only if the coast and the contacts are the same, and no
@@ -199,17 +242,50 @@ neither can be skipped.
   outline encloses exactly its district's pixels. That its holes are drawn so that a viewer leaves
   them unfilled is only tested.
 
-**Only tested:** that every map that the trading makes passes its check, reading and filling the
-polygons, that neighbors leave no water between them, the scale, that a tiny district or a ward with
-a rock is put on land that it borders, who gets the pixels left over from rounding, how islands are
-shared, how a surplus is spread, how near the areas come to the quotas, that inland tracts with
-quotas of 5 to 30 get at least half, and that a city's wards become patches within a tenth of
-theirs. That last is tried on some 200 cities with straight coasts and 30 with ragged ones, and up
-to 25 rural districts, but on only a few that are on a spit. The tests named "known fault" hold
-cities where it fails. The scripts in test/ and slow/ find areas, pieces, splits and contacts again
-from the saved picture, with code of their own. Those in slow/ also time countries of tracts.
+**The rest is only tested:**
+- The polygons are read and filled at the right scale, and neighbors leave no water between them.
+- A tiny district, or a ward with a rock, is put on land that it borders.
+- Every map that the trading makes passes its check, and its areas come near to the quotas.
+- The pixels that are left over from rounding, the land of shared islands and the cost of a surplus
+  go to the right districts.
+- Inland tracts with quotas of 5 to 30 get at least half of them.
+- A city's wards become patches within a tenth of their quotas. That's tried on some 200 cities with
+  straight coasts and 30 with ragged ones, and up to 25 rural districts, but on only a few that are
+  on a spit.
+- The sheet has the right breaks, key, labels, hatching, square and layout, and the table has the
+  right `class`. Every shape passes its check, and no name adds markup.
 
-For the sheet, these are only tested: choosing the breaks, the `class` column, that every shape
-passes its check, the key's words, that no name adds markup, the labels, the hatching, the square and
-the layout. test/sheets.py reads saved sheets with an XML parser, and compares them with the picture
-and the table.
+The tests named "known fault" hold maps on which a city or the sharing of a surplus goes wrong.
+
+## Working on it
+`stet prove --thorough` proves the rules, and `stet test --thorough --scripts` runs the tests.
+NOTES.md has the rules that must always hold, and the finer points that this page leaves out.
+
+Each module's tests are beside it. Those in src/command/ run the whole command, with a file for each
+feature. The scripts in test/ and slow/ run the built program, and use code of their own to find the
+areas, pieces, splits and contacts in its picture. test/sheets.py reads saved sheets with an XML
+parser, and compares them with the picture and the table. Those in slow/ also time countries of
+tracts, and are run by hand, with the built program's path in `PROGRAM`.
+
+| In src/ | What they do |
+|-|-|
+| geojson, frame, raster, quota | Read the districts, fill them into a grid of labels, and share out the land |
+| islands | Clear the small islands |
+| placing, castaways, shores | Give a pixel to a district that's too small or thin for one, on land that it borders |
+| meetings, overlay, land | Work out which land that is |
+| bodies, goals | Work out how near to its quota each district can get, since land can't cross water |
+| trade, passes | Run the stages of the trading, in order |
+| board, neighborhood, border_changes | Make every transfer, and refuse those that would break a rule |
+| pressure, current | Find a smooth current from the undersized districts to the oversized ones |
+| drift, handover | Move border pixels with that current, which does most of the work and keeps the shapes |
+| specks, shove, plump | Find the districts that start tiny, let them push whole rows of others aside, and round them |
+| jams, stretch | Widen a ragged coast for a while, where it holds specks fast |
+| relay, routes, fronts, parts | Pass exact numbers of pixels along chains of neighbors, to finish |
+| footholds | Put a district back on an island that it lost and turns out to need |
+| shortfall, pry | Even out the cost of a surplus that remains, even to districts that are walled in |
+| audit, pieces | Check the traded map |
+| picture, png, cartogram | Write the picture and the table |
+| breaks, shading | Sort the districts into classes |
+| shapes, coverage | Trace the districts' edges, and check the result |
+| captions, scale, key, sheet, svg | Place the labels, lay out the key, and write the sheet |
+| rules, links, heirs | State the rules for the claims, and prove that no transfer splits a district |
