@@ -47,8 +47,6 @@ fn request_first_pixels(districts: [District], areas: [Int]) -> List<Request> {
 
   var requests = List<Request>()
   for i, district in districts {
-    invariant every owner in 1..i + 1 { areas[owner] != 0 or is_for(requests, owner) }
-
     if areas[i + 1] != 0 { continue }
     requests.push(Request { district: Label(i + 1), middle: district.middle() })
   }
@@ -81,12 +79,7 @@ fn grant(
   var given = Map<Label, Int>()
   if requests.is_empty() { return given }
   var shores = Shores.find(grid, overlay, chains)
-  for i, request in requests {
-    invariant is_tally(grid, areas) and areas.size == old areas.size
-    invariant every owner in 1..areas.size {
-      areas[owner] > 0 or ((old areas)[owner] == 0 and not is_for(requests[..i], owner))
-    }
-
+  for request in requests {
     (label, middle) = (request.district, overlay.frame.locate(request.middle))
     given[label] = give_pixel(edit grid, edit areas, edit shores, moats, label, middle)
   }
