@@ -65,11 +65,11 @@ No two districts share a color, and an outline is drawn on the district's own pi
 the number of pixels in the picture that have the color `fill` or `outline`. Water is white.
 Under `--shade` there's a last column, `class`, which counts from 1 and is empty for no data.
 
-The program exits with 0 even if some surplus remains, with 1 if the districts can't be drawn or shaded, and
-with 2 for a wrong command line or a file that can't be read or saved.
+The program exits with 0 even if some surplus remains, with 1 if the districts can't be drawn or
+shaded, and with 2 for a wrong command line or a file that can't be read or saved.
 
-A picture or a sheet whose name ends in `.geojson` or `.json`, in capitals or not, is refused with 2,
-and nothing is saved. That goes by the name as you give it. **A file with any other name is saved
+A picture or a sheet whose name ends in `.geojson` or `.json`, in capitals or not, is refused with
+2, and nothing is saved. That goes by the name as you give it. **A file with any other name is saved
 over without warning,** except that the program refuses to save over its input.
 
 ## Small islands
@@ -83,7 +83,8 @@ hatching and the key's square then go by the land that's left. The picture keeps
 scale, and the populations and classes don't change.
 
 **No district is erased, so a few specks may stay.** The islands go from the smallest up, and one
-that's the last that some district is on stays whole. So a district that has only skerries keeps one.
+that's the last that some district is on stays whole. So a district that has only skerries keeps
+one.
 
 The clearing adds about 20 s to the largest picture, and takes its memory from 2 GB to 10 GB.
 
